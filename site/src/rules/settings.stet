@@ -1,0 +1,18 @@
+// What the two ends agree on before the first packet leaves.
+
+pub const largest_window = 8
+pub const shortest_timeout = 5
+pub const longest_timeout = 20
+
+pub table Method   | title: Str         | in_sentence: Str {
+  go_back_n        | "Go-back-N"        | "go-back-N"
+  selective_repeat | "Selective repeat" | "selective repeat"
+}
+
+// How many packets may be unacknowledged at once.
+pub type WindowSize = Int where 1 <= it <= largest_window
+
+// How many ticks a timer runs for.
+pub type Timeout = Int where shortest_timeout <= it <= longest_timeout
+
+pub data Settings { method: Method, window: WindowSize, timeout: Timeout }
