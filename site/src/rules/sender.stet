@@ -77,6 +77,10 @@ pub spec fn Sender.rule_calls_for(self, number: Int, now: Int) -> Bool {
   }
 }
 
+pub spec fn Sender.owes_resend(self, number: Int, now: Int) -> Bool {
+  @rule_calls_for(number, now) or @slots.get(number)?.status == :overdue
+}
+
 // Marks each packet whose timer has run out as overdue, and returns their numbers.
 pub fn Sender.check_timers(edit self, now: Int) -> List<Size> {
   claim identical(self, Sender { ..old self, slots: @slots }) and @slots.size == old @slots.size

@@ -1,0 +1,162 @@
+// Both ends and the link between them, at one tick of the clock.
+import ./link { Flight, Mishaps, Trip }
+import ./receiver { Outcome, Receiver }
+import ./sender { Sender }
+import ./settings { Settings }
+
+// What an ACK did: it slid the window, marked a packet further along in it, or brought no news.
+pub type AckEffect = slid(by: Int) | marked | ignored
+
+pub type Event =
+  | sent(Flight)
+  | lost(Flight)
+  | received(flight: Flight, outcome: Outcome, reply: Size?)
+  | acknowledged(number: Size, effect: AckEffect)
+  | timed_out(numbers: List<Size>)
+
+pub type Exchange {
+  // Packet n carries letter n.
+  pub readonly letters: List<Text>,
+  pub readonly now: Size = 0,
+  pub readonly sender: Sender,
+  pub readonly receiver: Receiver,
+  pub readonly in_flight: List<Flight> = [],
+  // These happened during this tick, in this order.
+  pub readonly events: List<Event> = [],
+}
+  // What's delivered is an exact beginning of what was sent.
+  claim @receiver.delivered.size <= @letters.size
+  claim every n, letter in @receiver.delivered { letter == @letters[n] }
+  // The sender never believes that a packet has arrived when it hasn't.
+  claim every n, slot in @sender.slots {
+    if slot.status == :acknowledged { @receiver.has(n) }
+  }
+  // The rest is what keeps those true.
+  claim @sender.slots.size == @letters.size and @sender.settings == @receiver.settings
+  claim @receiver.delivered.size <= @sender.next
+  claim every n, letter in @receiver.held { n < @sender.next and letter == @letters[n] }
+  claim every flight in @in_flight { is_genuine(flight, @letters, @sender.next, @receiver) }
+
+// A packet carries its own letter, and an ACK tells the truth, however late either one is.
+spec fn is_genuine(flight: Flight, letters: [Text], sent_count: Int, receiver: Receiver) -> Bool {
+  match flight.cargo {
+    :letter(letter) => flight.trip.number < sent_count and letters.get(flight.trip.number) == letter
+    :ack(number) => match receiver.settings.method {
+      :go_back_n => number < receiver.delivered.size
+      :selective_repeat => receiver.has(number)
+    }
+  }
+}
+
+// The exchange at tick 0, when the first packet has just left.
+pub fn Exchange.new(take letters: List<Text>, settings: Settings, mishaps: Mishaps) -> Exchange {
+  claim result.letters == letters and result.sender.settings == settings and result.now == 0
+
+  sender = Sender(settings, letters.size)
+  var exchange = Exchange { letters, sender, receiver: Receiver(settings) }
+  exchange.transmit(mishaps)
+  exchange
+}
+
+// Arrivals come before timers, so an ACK that comes at the last moment is still in time.
+pub fn Exchange.tick(edit self, mishaps: Mishaps) {
+  claim @letters == old @letters and @sender.settings == old @sender.settings
+  claim @now == old @now + 1
+
+  // A packet is resent only if its timeout rule calls for it now, or did and it's still overdue.
+  claim every event in @events {
+    if event is :sent(flight) and flight.is_resend() {
+      (old @sender).owes_resend(flight.trip.number, @now)
+    }
+  }
+
+  claim every n, slot in @sender.slots {
+    if slot.status == :overdue { (old @sender).owes_resend(n, @now) }
+  }
+
+  @now += 1
+  @events.clear()
+  @land_flights(mishaps)
+  @check_timers()
+  @transmit(mishaps)
+}
+
+pub fn Exchange.is_over(self) -> Bool { @sender.is_done() and @in_flight.is_empty() }
+
+pub fn Exchange.delivered_text(self) -> Text {
+  claim @letters.join("").starts_with(result)
+  claim if @sender.is_done() { result == @letters.join("") }
+
+  prove not @receiver.has(@receiver.delivered.size)
+  prove @sender.slots.get(@receiver.delivered.size)?.status != :acknowledged
+  prove @sender.base <= @receiver.delivered.size
+  prove @letters == @receiver.delivered + @letters[@receiver.delivered.size..]
+  @receiver.delivered.join("")
+}
+
+// Flights that end at the same tick are taken in the order in which they left.
+fn Exchange.land_flights(edit self, mishaps: Mishaps) {
+  proved require @events.is_empty()
+
+  now = @now
+  while @in_flight.find_where(flight => flight.ends() <= now) is some(index) {
+    invariant @now == now and @letters == old @letters and @sender.settings == old @sender.settings
+    invariant @sender.shared_timer_start == old @sender.shared_timer_start
+      or @sender.shared_timer_start == now
+    invariant every n, slot in @sender.slots {
+      slot.status == :acknowledged or slot == (old @sender.slots)[n]
+    }
+
+    invariant every event in @events { event is not :sent(_) }
+
+    flight = @in_flight.remove(index)
+    match flight.cargo {
+      _ if flight.is_lost() => @events.push(:lost(flight))
+      :letter(letter) => @receive_packet(flight, letter, mishaps)
+      :ack(number) => @receive_ack(number)
+    }
+  }
+}
+
+fn Exchange.receive_packet(edit self, flight: Flight, letter: Str, mishaps: Mishaps) {
+  proved require flight.trip.number < @sender.next and letter == @letters[flight.trip.number]
+
+  outcome = @receiver.receive(flight.trip.number, letter)
+  reply = @receiver.reply_to(flight.trip.number)
+  @events.push(:received(flight, outcome, reply))
+  if reply is some(number) {
+    @in_flight.push(link.launch(Trip { ..flight.trip, leg: :ack }, :ack(number), @now, mishaps))
+  }
+}
+
+fn Exchange.receive_ack(edit self, number: Size) {
+  proved require @receiver.has(number)
+  proved require if @sender.settings.method == :go_back_n { number < @receiver.delivered.size }
+
+  is_news = @sender.slots[number].is_outstanding()
+  base = @sender.base
+  @sender.acknowledge(number, @now)
+  effect: AckEffect = if @sender.base > base {
+    :slid(@sender.base - base)
+  } else if is_news {
+    :marked
+  } else {
+    :ignored
+  }
+
+  @events.push(:acknowledged(number, effect))
+}
+
+fn Exchange.check_timers(edit self) {
+  expired = @sender.check_timers(@now)
+  if not expired.is_empty() { @events.push(:timed_out(expired)) }
+}
+
+// The link takes one packet a tick.
+fn Exchange.transmit(edit self, mishaps: Mishaps) {
+  number = @sender.send(@now) else return
+  trip = Trip { leg: :packet, number, attempt: @sender.slots[number].attempts }
+  flight = link.launch(trip, :letter(@letters[number]), @now, mishaps)
+  @events.push(:sent(flight))
+  @in_flight.push(flight)
+}

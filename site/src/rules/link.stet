@@ -1,0 +1,39 @@
+// The unreliable link. Nothing on it is random: it does only what the student's mishaps say.
+
+pub const crossing_ticks = 4
+pub const round_trip_ticks = 2 * crossing_ticks
+
+pub type Leg = packet | ack
+
+// Names one crossing in a way that means the same under both methods. An ACK is named after the
+// copy of the packet that it answers, since the number that it carries depends on the method.
+// A packet's first copy is attempt 1.
+pub data Trip { leg: Leg, number: Size, attempt: Int = 1 }
+
+pub type Delay = Int where 1 <= it <= round_trip_ticks
+pub type Mishap = lost | delayed(ticks: Delay)
+pub type Mishaps = Map<Trip, Mishap>
+
+// A packet carries a letter, and an ACK carries the number that it acknowledges.
+pub type Cargo = letter(Text) | ack(Size)
+
+pub data Flight { trip: Trip, cargo: Cargo, departs: Int, mishap: Mishap? }
+
+pub fn launch(trip: Trip, take cargo: Cargo, now: Int, mishaps: Mishaps) -> Flight {
+  Flight { trip, cargo, departs: now, mishap: mishaps.get(trip) }
+}
+
+pub fn Flight.is_lost(self) -> Bool { @mishap is some(:lost) }
+
+pub fn Flight.is_resend(self) -> Bool { @trip.leg == :packet and @trip.attempt > 1 }
+
+// The tick at which it leaves the link. One that's lost gets halfway.
+pub fn Flight.ends(self) -> Int {
+  claim result > @departs
+
+  match @mishap {
+    none => @departs + crossing_ticks
+    some(:lost) => @departs + crossing_ticks / 2
+    some(:delayed(ticks)) => @departs + crossing_ticks + ticks
+  }
+}
