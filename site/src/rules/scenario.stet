@@ -1,0 +1,73 @@
+// All that the student chooses, and the two runs that follow from it.
+import unicode
+import ./link { Flight, Mishap, Mishaps, Trip }
+import ./run { Run }
+import ./settings { Method, Settings, Timeout, WindowSize }
+
+// Any more wouldn't fit across a buffer.
+pub const most_letters = 24
+
+pub data Scenario {
+  message: Text,
+  window: WindowSize = 4,
+  timeout: Timeout = 10,
+  mishaps: Mishaps = Mishaps(),
+}
+
+// A letter is what a reader would call one, so an accent or an emoji is never split.
+pub fn Scenario.letters(self) -> List<Text> {
+  var letters = List<Text>()
+  for letter in unicode.graphemes(unicode.first_graphemes(@message, most_letters)) {
+    letters.push(letter)
+  }
+
+  letters
+}
+
+pub fn Scenario.is_cut_short(self) -> Bool { unicode.grapheme_count(@message) > most_letters }
+
+// With no mishap, the trip goes through unharmed.
+pub fn Scenario.set_mishap(edit self, trip: Trip, mishap: Mishap?) {
+  claim every other: Trip {
+    @mishaps.get(other) == if other == trip { mishap } else { (old @mishaps).get(other) }
+  }
+
+  match mishap {
+    some(chosen) => @mishaps[trip] = chosen
+    none => _ = @mishaps.swap_remove(trip)
+  }
+}
+
+pub fn Scenario.run(self, method: Method) -> Run {
+  Run(@letters(), Settings { method, window: @window, timeout: @timeout }, @mishaps)
+}
+
+// Both methods under the same mishaps, and on the same clock.
+pub data Comparison { go_back_n: Run, selective_repeat: Run }
+
+pub fn Scenario.compare(self) -> Comparison {
+  Comparison { go_back_n: @run(:go_back_n), selective_repeat: @run(:selective_repeat) }
+}
+
+pub fn Comparison.run(self, method: Method) -> read Run {
+  match method {
+    :go_back_n => @go_back_n
+    :selective_repeat => @selective_repeat
+  }
+}
+
+pub fn Comparison.last_tick(self) -> Int {
+  max(@go_back_n.last_tick(), @selective_repeat.last_tick())
+}
+
+// The ticks at which something happens under either method.
+pub fn Comparison.eventful_ticks(self) -> List<Int> {
+  List
+    .filled_by(@last_tick() + 1, tick => Int(tick))
+    .filter(tick => Method.all.any(method => not @run(method).events_at(tick).is_empty()))
+}
+
+// The first tick at which either method sets out on this trip.
+pub fn Comparison.first_departure(self, trip: Trip) -> Int? {
+  Method.all.filter_map(method => @run(method).flight(trip)?.departs).min()
+}
