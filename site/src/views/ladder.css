@@ -1,0 +1,61 @@
+.ladder {
+  display: flex;
+  position: relative;
+}
+
+.ruler {
+  position: relative;
+  width: 1.5rem;
+  flex: none;
+}
+
+.ruler span {
+  position: absolute;
+  translate: 0 -50%;
+  font: 0.65rem var(--mono);
+  color: var(--muted-foreground);
+}
+
+.gap {
+  position: relative;
+  flex: 1;
+  border-inline: 2px solid var(--rail);
+}
+
+.crossing { --ink: var(--packet); }
+.crossing.ack { --ink: var(--ack); }
+.crossing.resend { --ink: var(--resend); }
+.crossing.lost { --ink: var(--lost); }
+
+.crossing svg {
+  position: absolute;
+  width: 100%;
+  height: 1px;
+  overflow: visible;
+}
+
+.trail { stroke: var(--ink); stroke-width: 2; }
+.ack .trail { stroke-width: 1.2; }
+.delayed .trail { stroke-dasharray: 6 4; }
+
+.tag {
+  position: absolute;
+  z-index: 2;
+  translate: -50% -50%;
+  min-height: 0;
+  padding: 0 5px;
+  border: 1px solid var(--ink);
+  border-radius: 5px;
+  background: var(--ink);
+  color: var(--paper);
+  font: 11px/16px var(--mono);
+  white-space: nowrap;
+}
+
+.ack .tag {
+  padding: 0 4px;
+  border-radius: 9px;
+  background: var(--paper);
+  color: var(--ink);
+  font: 600 10px/16px var(--font-sans);
+}

@@ -1,0 +1,17 @@
+import test_tabs { BrowserTab, css, open_tab }
+
+with test_tabs
+
+// Where the line of the flight with this label starts and ends.
+fn line_of(tab: BrowserTab, label: Str) -> List<Text> {
+  line = css(".crossing:has([aria-label='{label}']) .trail")
+  ["x1", "y1", "x2", "y2"].map(name => tab.attribute(line, name) else "")
+}
+
+// Tick t is 22 × (t + 1) pixels down.
+test "each line runs from when its flight left to when it ended" {
+  tab = open_tab("/")
+  expect line_of(tab, "Go-back-N: Packet 1 at tick 1") == ["0%", "44", "100%", "132"]
+  expect line_of(tab, "Go-back-N: ACK 0 at tick 4") == ["100%", "110", "0%", "198"]
+  expect line_of(tab, "Go-back-N: Packet 2 at tick 2, lost") == ["0%", "66", "50%", "110"]
+}
