@@ -1,8 +1,9 @@
-import ./rules/settings { Method }
-import ./views/ladder { Ladder }
+import widgets/tooltips
+import ./views/stage { Stage }
 
 view Page() {
-  <main class="lanes">
-    for method in Method.all { <Ladder method={method}/> }
-  </main>
+  <div class="app">
+    <Stage/>
+    <tooltips.Tooltips/>
+  </div>
 }

@@ -38,6 +38,37 @@
 .ack .trail { stroke-width: 1.2; }
 .delayed .trail { stroke-dasharray: 6 4; }
 
+/* What has been rewound stays as a faint trace. */
+.trace { stroke: var(--ink); opacity: 0.22; }
+.rewound .tag { opacity: 0.35; }
+
+.head {
+  position: absolute;
+  z-index: 1;
+  display: grid;
+  place-content: center;
+  width: 8px;
+  height: 8px;
+  translate: -50% -50%;
+  border-radius: 50%;
+  background: var(--ink);
+  color: var(--ink);
+}
+
+.head.moving { box-shadow: 0 0 0 4px color-mix(in srgb, var(--ink) 22%, transparent); }
+
+.packet .head.moving {
+  width: 20px;
+  height: 20px;
+  border: 2px solid var(--ink);
+  border-radius: 6px;
+  background: var(--paper);
+  font: 700 12px/1 var(--mono);
+}
+
+.lost .head:not(.moving) { background: none; font-size: 22px; }
+.lost .head :global(svg) { max-width: none; stroke-width: 3.5; }
+
 .tag {
   position: absolute;
   z-index: 2;

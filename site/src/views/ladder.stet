@@ -1,44 +1,68 @@
 // One method's ladder diagram.
+import icons { Icon }
 import ../display/geometry { Rung, point_on, y_of }
 import ../display/words
 import ../lab
+import ../playback
 import ../rules/settings { Method }
 
 pub view Ladder(method: Method) {
   live run = lab.comparison.run(method)
   live rungs = geometry.lay_out(@run.flights)
-  live last_tick = lab.comparison.last_tick()
+  live grown_to = playback.furthest.floor()
 
   <section
     class="ladder {method.name}"
     aria-label="{method.title} ladder"
-    style.height="{y_of(F64(@last_tick + 2))}px"
+    style.height="{y_of(F64(playback.last_tick + 2))}px"
   >
     <div class="ruler" aria-hidden="true">
-      for tick in 0..=@last_tick by 2 { <span style.top="{y_of(F64(tick))}px">{tick}</span> }
+      for tick in 0..=playback.last_tick by 2 {
+        <span style.top="{y_of(F64(tick))}px">{tick}</span>
+      }
     </div>
     <div class="gap">
-      for rung in @rungs key rung.flight.trip { <Crossing method={method} rung={rung}/> }
+      for rung in @rungs key rung.flight.trip {
+        if F64(rung.flight.departs) <= @grown_to { <Crossing method={method} rung={rung}/> }
+      }
     </div>
   </section>
 }
 
 view Crossing(method: Method, rung: Rung) {
   live flight = rung.flight
-  live crossed = geometry.reach(@flight)
+  live crossed = geometry.progress(@flight, playback.time)
+  live seen = geometry.progress(@flight, playback.furthest)
   live start = point_on(@flight, 0.0)
   live head = point_on(@flight, @crossed)
-  live label = rung.label_point(@crossed)
+  live trace_end = point_on(@flight, @seen)
+  live label = rung.label_point(@seen)
+  live is_rewound = playback.tick < @flight.departs
+  live has_ended = playback.tick >= @flight.ends()
 
   <div
     class="crossing {@flight.trip.leg.name}"
     class.resend={@flight.is_resend()}
     class.lost={@flight.is_lost()}
     class.delayed={@flight.mishap is some(:delayed(_))}
+    class.rewound={@is_rewound}
   >
     <svg aria-hidden="true">
+      <line class="trace" x1="{@start.x}%" y1={@start.y} x2="{@trace_end.x}%" y2={@trace_end.y}/>
       <line class="trail" x1="{@start.x}%" y1={@start.y} x2="{@head.x}%" y2={@head.y}/>
     </svg>
+    if not @is_rewound {
+      <span
+        class="head"
+        class.moving={not @has_ended}
+        aria-hidden="true"
+        style.left="{@head.x}%"
+        style.top="{@head.y}px"
+      >
+        if @has_ended and @flight.is_lost() { <Icon name={icons.x}/> }
+        if not @has_ended and @flight.cargo is :letter(letter) { {words.visible(letter)} }
+      </span>
+    }
     <button
       class="plain tag"
       aria-label="{method.title}: {words.flight_description(@flight)}"

@@ -11,7 +11,20 @@ fn line_of(tab: BrowserTab, label: Str) -> List<Text> {
 // Tick t is 22 × (t + 1) pixels down.
 test "each line runs from when its flight left to when it ended" {
   tab = open_tab("/")
+  tab.click("Skip to the end")
   expect line_of(tab, "Go-back-N: Packet 1 at tick 1") == ["0%", "44", "100%", "132"]
   expect line_of(tab, "Go-back-N: ACK 0 at tick 4") == ["100%", "110", "0%", "198"]
   expect line_of(tab, "Go-back-N: Packet 2 at tick 2, lost") == ["0%", "66", "50%", "110"]
+}
+
+test "the ladder grows with the clock, and what's rewound stays as a trace" {
+  tab = open_tab("/")
+  resend = "Go-back-N: Packet 2 (copy 2) at tick 19"
+  tab.type("Time", "18")
+  expect not tab.is_visible(resend)
+  tab.type("Time", "20")
+  expect line_of(tab, resend) == ["0%", "440", "25%", "462"]
+  tab.type("Time", "18")
+  expect tab.is_visible(css(".rewound [aria-label='{resend}']"))
+  expect line_of(tab, resend) == ["0%", "440", "0%", "440"]
 }

@@ -1,0 +1,64 @@
+// The clock that both ladders share.
+import ./lab
+
+pub table Speed | label: Str | ticks_a_second: F64 {
+  slow          | "Slow"     | 0.75
+  normal        | "Normal"   | 2.0
+  fast          | "Fast"     | 6.0
+}
+
+// This is in ticks, with a fraction so that packets can glide.
+pub var time = 0.0
+
+// The ladder has grown this far. What lies between `time` and here has been rewound.
+pub var furthest = 0.0
+pub var is_playing = false
+pub var speed = Speed.normal
+
+pub live last_tick = lab.comparison.last_tick()
+pub live tick = @time.floor().to_int_clamped(0, @last_tick)
+pub live is_at_end = @tick == @last_tick
+
+fn move_to(moment: F64) {
+  @time = moment.clamp(0.0, F64(@last_tick))
+  @furthest = max(@furthest, @time)
+}
+
+pub fn pause() { @is_playing = false }
+
+pub fn set_speed(chosen: Speed) { @speed = chosen }
+
+pub fn seek(target: Int) {
+  pause()
+  move_to(F64(target))
+}
+
+pub fn step_forward() {
+  seek(lab.comparison.eventful_ticks().first_where(it => it > @tick) else @last_tick)
+}
+
+pub fn step_back() {
+  seek(lab.comparison.eventful_ticks().last_where(it => it < @tick) else 0)
+}
+
+pub fn play_or_pause() {
+  if @is_playing { return pause() }
+  if @is_at_end { move_to(0.0) }
+  @is_playing = true
+}
+
+task advance {
+  run while @is_playing
+
+  var last_frame = await Window.next_frame()
+  while not @is_at_end {
+    now = await Window.next_frame()
+
+    // A hidden tab gets no frames, and shouldn't leap ahead when it's shown again.
+    seconds = min(now - last_frame, 250.0) / 1000.0
+    last_frame = now
+    move_to(@time + seconds * @speed.ticks_a_second)
+  }
+
+  pause()
+}

@@ -1,0 +1,45 @@
+// The two methods side by side, on one clock.
+import page
+import ../display/geometry { y_of }
+import ../playback
+import ../rules/settings { Method }
+import ./ladder { Ladder }
+import ./transport { Transport }
+
+// The present is kept this many pixels from the edges of the ladders' box.
+const follow_margin = 56.0
+
+pub view Stage() {
+  <main class="stage">
+    <Ladders/>
+    <Transport/>
+  </main>
+}
+
+view Ladders() {
+  task follow {
+    restart on playback.time
+
+    await next_draw()
+    scroll_to_present()
+  }
+
+  // Reaching for the ladders stops the clock, so that nothing moves out from under the pointer.
+  <div id="ladders" class="ladders" on.pointerdown={playback.pause()} on.wheel={playback.pause()}>
+    <div id="sheet" class="sheet">
+      <div class="lanes">
+        for method in Method.all { <Ladder method={method}/> }
+      </div>
+      <div class="present" style.translate="0 {y_of(playback.time)}px"></div>
+    </div>
+  </div>
+}
+
+// This scrolls just the ladders' own box. Scrolling into view would move a phone's whole page.
+fn scroll_to_present() {
+  frame = page.rect("#ladders") else return
+  sheet = page.rect("#sheet") else return
+  present = y_of(playback.time)
+  top = min(max(frame.y - sheet.y, present + follow_margin - frame.height), present - follow_margin)
+  Window.scroll("ladders", 0, top.round().to_int() else return)
+}

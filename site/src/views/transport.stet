@@ -1,0 +1,72 @@
+// The controls that play, step and rewind the clock.
+import icons { Icon }
+import ../playback { Speed }
+
+pub view Transport() {
+  <div class="transport" role="group" aria-label="Playback">
+    <div class="buttons">
+      <button
+        class="ghost icon"
+        aria-label="Rewind to the start"
+        data-tip="Rewind to the start"
+        on.click={playback.seek(0)}
+      >
+        <Icon name={icons.skip_back}/>
+      </button>
+      <button
+        class="ghost icon"
+        aria-label="Step back"
+        data-tip="Step back"
+        on.click={playback.step_back()}
+      >
+        <Icon name={icons.chevron_left}/>
+      </button>
+      <PlayButton/>
+      <button
+        class="ghost icon"
+        aria-label="Step forward"
+        data-tip="Step forward"
+        on.click={playback.step_forward()}
+      >
+        <Icon name={icons.chevron_right}/>
+      </button>
+      <button
+        class="ghost icon"
+        aria-label="Skip to the end"
+        data-tip="Skip to the end"
+        on.click={playback.seek(playback.last_tick)}
+      >
+        <Icon name={icons.skip_forward}/>
+      </button>
+    </div>
+    <Timeline/>
+    <span class="clock">"Tick {playback.tick} of {playback.last_tick}"</span>
+    <select aria-label="Speed" value={playback.speed} on.change={playback.set_speed(value)}>
+      for speed in Speed.all { <option value={speed.name}>{speed.label}</option> }
+    </select>
+  </div>
+}
+
+view PlayButton() {
+  <button class="primary play" on.click={playback.play_or_pause()}>
+    if playback.is_playing {
+      <Icon name={icons.pause}/>"Pause"
+    } else if playback.is_at_end {
+      <Icon name={icons.rotate_ccw}/>"Replay"
+    } else {
+      <Icon name={icons.play}/>"Play"
+    }
+  </button>
+}
+
+view Timeline() {
+  <input
+    class="timeline"
+    type="range"
+    aria-label="Time"
+    min="0"
+    max={playback.last_tick}
+    value={playback.tick}
+    on.input={playback.seek(value)}
+  />
+}

@@ -1,0 +1,56 @@
+import test_tabs { BrowserTab, open_tab, wait }
+
+with test_tabs
+
+fn open_at_start() -> BrowserTab {
+  tab = open_tab("/")
+  tab.click("Rewind to the start")
+  tab
+}
+
+test "playing moves the clock at the chosen speed, and pausing stops it" {
+  tab = open_at_start()
+  tab.click("Play")
+  wait(2300ms)
+  tab.click("Pause")
+  wait(5s)
+  expect tab.is_visible("Tick 4 of 44")
+  tab.type("Speed", "Fast")
+  tab.click("Rewind to the start")
+  tab.click("Play")
+  wait(1100ms)
+  expect tab.is_visible("Tick 6 of 44")
+}
+
+test "playing stops at the end, and Replay starts from the top" {
+  tab = open_at_start()
+  tab.type("Time", "42")
+  tab.click("Play")
+  wait(5s)
+  expect tab.is_visible("Tick 44 of 44")
+  tab.click("Replay")
+  wait(800ms)
+  expect tab.is_visible("Tick 1 of 44")
+}
+
+test "a step skips the ticks at which nothing happens, and stops at each end" {
+  tab = open_at_start()
+  tab.click("Step back")
+  expect tab.is_visible("Tick 0 of 44")
+  tab.type("Time", "13")
+  tab.click("Step forward")
+  expect tab.is_visible("Tick 16 of 44")
+  tab.click("Step back")
+  expect tab.is_visible("Tick 13 of 44")
+  tab.click("Skip to the end")
+  tab.click("Step forward")
+  expect tab.is_visible("Tick 44 of 44")
+}
+
+test "a step pauses the clock" {
+  tab = open_at_start()
+  tab.click("Play")
+  tab.click("Step forward")
+  wait(3s)
+  expect tab.is_visible("Tick 1 of 44")
+}
