@@ -25,3 +25,30 @@
 
 .lanes > * { padding-inline: 1rem; }
 .lanes > * + * { border-inline-start: 1px solid var(--border); }
+
+/* A cell is one packet's place in a buffer. */
+.cell {
+  display: inline-grid;
+  place-content: center;
+  border: 1px solid transparent;
+  border-radius: 4px;
+  font-family: var(--mono);
+  line-height: 1;
+}
+
+.cell:is(.unsent, .missing) {
+  border-color: color-mix(in srgb, var(--rail) 28%, transparent);
+  background: var(--paper);
+  color: var(--muted-foreground);
+}
+
+.cell:is(.acknowledged, .delivered) {
+  background: color-mix(in srgb, var(--ack) 18%, var(--paper));
+  color: var(--ack);
+}
+
+.cell.missing { border-style: dashed; }
+.cell.waiting { background: var(--packet); color: var(--paper); }
+.cell.overdue { border-color: var(--resend); background: var(--paper); color: var(--resend); }
+.cell.resent { background: var(--resend); color: var(--paper); }
+.cell.held { background: var(--held); color: var(--paper); }

@@ -3,7 +3,7 @@ import ./rules/link { Mishap, Trip }
 import ./rules/scenario { Scenario }
 
 pub var scenario = Scenario {
-  message: "Hello, world",
+  message: "Packet storm",
   mishaps: Map.of([2], number => (Trip { leg: :packet, number }, Mishap.lost)),
 }
 

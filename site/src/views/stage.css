@@ -24,3 +24,5 @@
   opacity: 0.6;
   pointer-events: none;
 }
+
+.heads { border-bottom: 1px solid var(--border); }

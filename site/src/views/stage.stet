@@ -3,6 +3,7 @@ import page
 import ../display/geometry { y_of }
 import ../playback
 import ../rules/settings { Method }
+import ./ends { Ends }
 import ./ladder { Ladder }
 import ./transport { Transport }
 
@@ -11,6 +12,9 @@ const follow_margin = 56.0
 
 pub view Stage() {
   <main class="stage">
+    <div class="lanes heads">
+      for method in Method.all { <Ends method={method}/> }
+    </div>
     <Ladders/>
     <Transport/>
   </main>

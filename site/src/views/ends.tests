@@ -1,0 +1,58 @@
+import test_tabs { BrowserTab, css, open_tab }
+
+with test_tabs
+
+fn letters_in(tab: BrowserTab, selector: Str) -> Text { tab.texts(css(".ends{selector}")).join("") }
+
+// Packet 2 of "Packet storm" was lost, and packets 3, 4 and 5 have arrived.
+fn open_after_the_loss() -> BrowserTab {
+  tab = open_tab("/")
+  tab.set_reduced_motion(true)
+  tab.type("Time", "14")
+  tab
+}
+
+test "go-back-N's receiver has kept nothing past the gap" {
+  tab = open_after_the_loss()
+  expect letters_in(tab, ".go_back_n .acknowledged") == "Pa"
+  expect letters_in(tab, ".go_back_n .waiting") == "cket"
+  expect letters_in(tab, ".go_back_n .unsent") == "␣storm"
+  expect letters_in(tab, ".go_back_n .receiver .cell") == "Pa"
+  expect tab.texts(css(".go_back_n .tally span")) == ["6 sent", "0 resent"]
+}
+
+test "selective repeat's receiver holds what came early, but hasn't delivered it" {
+  tab = open_after_the_loss()
+  expect letters_in(tab, ".selective_repeat .acknowledged") == "Pak"
+  expect letters_in(tab, ".selective_repeat .resent") == "c"
+  expect letters_in(tab, ".selective_repeat .held") == "ket"
+  expect tab.texts(css(".selective_repeat .tally span")) == ["7 sent", "1 resent"]
+  expect tab.texts(css(".in-use")) == ["4 of 4 out", "3 of 4 out"]
+  expect tab.texts(css(".delivered-text")) == ["“Pa”", "“Pa”"]
+  tab.type("Time", "16")
+  expect tab.texts(css(".delivered-text")) == ["“Pa”", "“Packet”"]
+}
+
+test "go-back-N shows one timer, and selective repeat one for each packet that's out" {
+  tab = open_after_the_loss()
+  expect tab.count(css(".selective_repeat .timer")) == 3
+
+  // It was restarted by ACK 1 at tick 9, so half of its ten ticks are left.
+  expect tab.attribute(css(".go_back_n .timer span"), "style") == "width: 50%;"
+}
+
+// The numbers of the cells whose middles are inside the window's frame.
+fn framed_cells(tab: BrowserTab, strip: Str) -> List<Int> {
+  frame = tab.bounding_box(css("{strip} .window"))
+  List.filled_by(12, number => Int(number)).filter(number => {
+    cell = tab.bounding_box(css("{strip} [data-number='{number}']"))
+    frame.x < cell.x + cell.width / 2.0 < frame.x + frame.width
+  })
+}
+
+test "each window's frame is round the right cells" {
+  tab = open_after_the_loss()
+  expect framed_cells(tab, ".go_back_n .sender") == [2, 3, 4, 5]
+  expect framed_cells(tab, ".go_back_n .receiver") == [2]
+  expect framed_cells(tab, ".selective_repeat .receiver") == [2, 3, 4, 5]
+}
