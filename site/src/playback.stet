@@ -17,6 +17,7 @@ pub var speed = Speed.normal
 
 pub live last_tick = lab.comparison.last_tick()
 pub live tick = @time.floor().to_int_clamped(0, @last_tick)
+pub live furthest_tick = @furthest.floor().to_int_clamped(0, @last_tick)
 pub live is_at_end = @tick == @last_tick
 
 fn move_to(moment: F64) {

@@ -1,6 +1,6 @@
 .ladder {
   display: flex;
-  position: relative;
+  container-type: inline-size;
 }
 
 .ruler {

@@ -5,27 +5,30 @@ import ../display/words
 import ../lab
 import ../playback
 import ../rules/settings { Method }
+import ./margins { ReceiverMargin, SenderMargin }
 
 pub view Ladder(method: Method) {
   live run = lab.comparison.run(method)
   live rungs = geometry.lay_out(@run.flights)
-  live grown_to = playback.furthest.floor()
 
   <section
     class="ladder {method.name}"
     aria-label="{method.title} ladder"
     style.height="{y_of(F64(playback.last_tick + 2))}px"
+    style.--window={lab.scenario.window}
   >
     <div class="ruler" aria-hidden="true">
       for tick in 0..=playback.last_tick by 2 {
         <span style.top="{y_of(F64(tick))}px">{tick}</span>
       }
     </div>
+    <SenderMargin method={method}/>
     <div class="gap">
-      for rung in @rungs key rung.flight.trip {
-        if F64(rung.flight.departs) <= @grown_to { <Crossing method={method} rung={rung}/> }
+      for rung in @rungs if rung.flight.departs <= playback.furthest_tick key rung.flight.trip {
+        <Crossing method={method} rung={rung}/>
       }
     </div>
+    <ReceiverMargin method={method}/>
   </section>
 }
 

@@ -1,0 +1,48 @@
+.margin {
+  --cell-width: clamp(11px, 3.2cqw, 17px);
+  --clearance: 12px;
+
+  position: relative;
+  flex: none;
+  width: calc(max(var(--window) * var(--cell-width), 52px) + var(--clearance));
+}
+
+.snapshot { position: absolute; display: flex; translate: 0 -50%; }
+.sending .snapshot { right: var(--clearance); }
+.receiving .snapshot { left: var(--clearance); }
+.rewound { opacity: 0.25; }
+
+.cell {
+  width: calc(var(--cell-width) - 1px);
+  height: 16px;
+  margin-inline-end: 1px;
+  border-radius: 3px;
+  font-size: calc(var(--cell-width) * 0.64);
+  letter-spacing: -0.06em;
+}
+
+.note { color: var(--muted-foreground); font-size: 11px; font-style: italic; }
+
+.timeout {
+  position: absolute;
+  z-index: 1;
+  right: -4px;
+  width: 6px;
+  border-radius: 3px;
+  background: var(--resend);
+}
+
+.timeout span {
+  position: absolute;
+  top: 100%;
+  left: 50%;
+  display: grid;
+  place-content: center;
+  width: 20px;
+  height: 20px;
+  translate: -50% -50%;
+  border-radius: 50%;
+  background: var(--resend);
+  color: var(--paper);
+  font-size: 13px;
+}

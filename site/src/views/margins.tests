@@ -1,0 +1,26 @@
+import test_tabs { BrowserTab, css, open_tab }
+
+with test_tabs
+
+fn row_at(tab: BrowserTab, side: Str, tick: Int) -> Text {
+  tab.texts(css("{side} [data-tick='{tick}'] span")).join(" ")
+}
+
+test "the margins record each window as it changes" {
+  tab = open_tab("/")
+  tab.click("Skip to the end")
+  expect row_at(tab, ".go_back_n .sending", 8) == "1 2 3 4"
+  expect row_at(tab, ".go_back_n .sending", 11) == ""
+  expect row_at(tab, ".go_back_n .sending", 44) == "done"
+  expect row_at(tab, ".go_back_n .receiving", 5) == "a"
+  expect row_at(tab, ".go_back_n .receiving", 7) == "discarded"
+  expect row_at(tab, ".selective_repeat .receiving", 7) == "2 k 4 5"
+  expect row_at(tab, ".selective_repeat .receiving", 16) == "c k e t"
+}
+
+test "a timeout's bar runs for ten ticks from when its timer was started" {
+  tab = open_tab("/")
+  tab.click("Skip to the end")
+  expect tab.attribute(css(".go_back_n .timeout"), "style") == "top: 220px; height: 220px;"
+  expect tab.attribute(css(".selective_repeat .timeout"), "style") == "top: 66px; height: 220px;"
+}
