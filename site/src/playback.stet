@@ -48,6 +48,13 @@ pub fn play_or_pause() {
   @is_playing = true
 }
 
+// The ladders have changed from this tick on, so they grow again from there.
+pub fn replay_from(start: Int) {
+  @furthest = 0.0
+  move_to(F64(start))
+  @is_playing = not @is_at_end
+}
+
 task advance {
   run while @is_playing
 

@@ -22,21 +22,52 @@
   border-inline: 2px solid var(--rail);
 }
 
-.crossing { --ink: var(--packet); }
+.rail-names {
+  position: sticky;
+  top: 0;
+  z-index: 3;
+  display: flex;
+  justify-content: space-between;
+  pointer-events: none;
+}
+
+.rail-names span {
+  padding-inline: 5px;
+  translate: -50%;
+  border-radius: 0 0 4px 4px;
+  background: var(--rail);
+  color: var(--paper);
+  font: 600 10px/13px var(--font-sans);
+}
+
+.rail-names span + span { translate: 50%; }
+
+.crossing { --ink: var(--packet); cursor: pointer; }
 .crossing.ack { --ink: var(--ack); }
 .crossing.resend { --ink: var(--resend); }
 .crossing.lost { --ink: var(--lost); }
 
-.crossing svg {
+.crossing > svg {
   position: absolute;
   width: 100%;
   height: 1px;
   overflow: visible;
+  pointer-events: none;
 }
 
 .trail { stroke: var(--ink); stroke-width: 2; }
 .ack .trail { stroke-width: 1.2; }
 .delayed .trail { stroke-dasharray: 6 4; }
+
+/* This unseen line is much easier to hit than the one that's drawn. */
+.target { stroke: transparent; stroke-width: 12; pointer-events: stroke; }
+
+.crossing:is(:hover, .picked) .trail { stroke-width: 3.5; }
+
+.crossing:is(:hover, .picked, :has(:focus-visible)) .tag {
+  opacity: 1;
+  box-shadow: 0 0 0 3px color-mix(in srgb, var(--ink) 30%, transparent);
+}
 
 /* What has been rewound stays as a faint trace. */
 .trace { stroke: var(--ink); opacity: 0.22; }

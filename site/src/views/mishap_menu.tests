@@ -1,0 +1,48 @@
+import test_tabs { BrowserTab, css, open_tab, wait }
+
+with test_tabs
+
+fn open_at(tick: Int) -> BrowserTab {
+  tab = open_tab("/")
+  tab.type("Time", "{tick}")
+  tab
+}
+
+test "losing a packet on one ladder loses it on both, and replays from when it first left" {
+  tab = open_at(30)
+  tab.click("Go-back-N: Packet 6 at tick 27")
+  tab.click("Lose it")
+  expect tab.value("Time") == "20"
+  expect tab.is_visible("Selective repeat: Packet 6 at tick 20, lost")
+  expect not tab.is_visible("Go-back-N: Packet 6 at tick 27, lost")
+  wait(4s)
+  expect tab.is_visible("Go-back-N: Packet 6 at tick 27, lost")
+}
+
+test "a delayed ACK strikes the reply to the same packet, whatever number that carries" {
+  tab = open_at(10)
+  tab.click("Selective repeat: ACK 3 at tick 7")
+  tab.click("Delay it by 4 ticks")
+  expect tab.is_visible("Go-back-N: ACK 1 at tick 7, 4 ticks late")
+  expect tab.is_visible("Selective repeat: ACK 3 at tick 7, 4 ticks late")
+}
+
+test "a lost packet can be let through again" {
+  tab = open_at(5)
+  tab.click("Go-back-N: Packet 2 at tick 2, lost")
+  tab.click("Let it through")
+  tab.click("Skip to the end")
+  expect tab.texts(css(".tally span")) == ["12 sent", "0 resent", "12 sent", "0 resent"]
+}
+
+test "a packet can be caught in flight, and Escape leaves it unharmed" {
+  tab = open_at(1)
+  tab.click("Play")
+  wait(600ms)
+  tab.click(css(".go_back_n .head.moving", text: "P"))
+  expect tab.texts(css(".subject")) == ["Packet 0"]
+  wait(3s)
+  tab.press("escape")
+  expect not tab.is_visible("Lose it")
+  expect tab.is_visible("Tick 2 of 44")
+}
