@@ -16,6 +16,13 @@
   --held: light-dark(#7d3fc9, #c8a2ff);
 }
 
+.app {
+  display: grid;
+  grid-template: minmax(0, 1fr) / 19rem minmax(0, 1fr);
+  height: 100dvh;
+  min-height: 34rem;
+}
+
 /* The two methods are side by side in every part of the stage. */
 .lanes {
   display: grid;

@@ -2,6 +2,7 @@
 import ./playback
 import ./rules/link { Mishap, Trip }
 import ./rules/scenario { Scenario }
+import ./rules/settings { Timeout, WindowSize }
 
 pub var scenario = Scenario {
   message: "Packet storm",
@@ -15,3 +16,16 @@ pub fn set_mishap(trip: Trip, mishap: Mishap?) {
   @scenario.set_mishap(trip, mishap)
   if @comparison.first_departure(trip) is some(tick) { playback.replay_from(tick) }
 }
+
+fn start_over(take next: Scenario) {
+  @scenario = next
+  playback.replay_from(0)
+}
+
+pub fn set_message(message: Str) { start_over(Scenario { ..@scenario, message }) }
+
+pub fn set_window(window: WindowSize) { start_over(Scenario { ..@scenario, window }) }
+
+pub fn set_timeout(timeout: Timeout) { start_over(Scenario { ..@scenario, timeout }) }
+
+pub fn clear_mishaps() { start_over(Scenario { ..@scenario, mishaps: Map() }) }

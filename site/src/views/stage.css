@@ -2,8 +2,6 @@
   display: flex;
   flex-direction: column;
   min-width: 0;
-  height: 100dvh;
-  min-height: 34rem;
   background: var(--paper);
 }
 
@@ -25,4 +23,5 @@
   pointer-events: none;
 }
 
+.empty { margin: auto; }
 .heads { border-bottom: 1px solid var(--border); }

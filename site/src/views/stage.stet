@@ -1,6 +1,7 @@
 // The two methods side by side, on one clock.
 import page
 import ../display/geometry { y_of }
+import ../lab
 import ../playback
 import ../rules/settings { Method }
 import ./ends { Ends }
@@ -12,11 +13,17 @@ const follow_margin = 56.0
 
 pub view Stage() {
   <main class="stage">
-    <div class="lanes heads">
-      for method in Method.all { <Ends method={method}/> }
-    </div>
-    <Ladders/>
-    <Transport/>
+    if lab.scenario.message.is_empty() {
+      <p class="empty">
+        "There's nothing to send. Type a message, and each letter becomes a packet."
+      </p>
+    } else {
+      <div class="lanes heads">
+        for method in Method.all { <Ends method={method}/> }
+      </div>
+      <Ladders/>
+      <Transport/>
+    }
   </main>
 }
 

@@ -1,0 +1,53 @@
+// The mishaps that the student has arranged.
+import icons { Icon }
+import ../display/words
+import ../lab
+import ../rules/link { Trip }
+import ../rules/settings { Method }
+
+pub view MishapList() {
+  live mishaps = lab.scenario.mishaps
+    .map((trip, mishap) => (trip, mishap))
+    .sorted_by(((trip, _)) => (trip.number, trip.attempt, Int(trip.leg)))
+
+  <section class="mishaps" tabindex="-1">
+    <header>
+      <h2>"Mishaps"</h2>
+      <button class="ghost small" disabled={@mishaps.is_empty()} on.click={lab.clear_mishaps()}>
+        "Clear"
+      </button>
+    </header>
+    <p class="hint">
+      <Icon name={icons.mouse_pointer_click}/>
+      "Click any packet or ACK on a ladder to lose or delay it."
+    </p>
+    <ul>
+      for (trip, mishap) in @mishaps key trip {
+        <li class.lost={mishap == :lost}>
+          <Icon name={if mishap == :lost { icons.x } else { icons.snail }}/>
+          <div>
+            <span>"{words.trip_name(trip)} is {words.mishap_name(mishap)}"</span>
+            if unused_note(trip) is some(note) { <small>{note}</small> }
+          </div>
+          <button
+            class="ghost icon small"
+            aria-label="Let through: {words.trip_name(trip)}"
+            data-tip="Let it through"
+            on.click={lab.set_mishap(trip, none)}
+          >
+            <Icon name={icons.eraser}/>
+          </button>
+        </li>
+      }
+    </ul>
+  </section>
+}
+
+// A mishap can lie in wait for a copy that a method never sends.
+fn unused_note(trip: Trip) -> Text? {
+  match Method.all.filter(method => lab.comparison.run(method).flight(trip) is none) {
+    [] => none
+    [method] => "{method.title} never sends this."
+    else => "Neither method sends this."
+  }
+}

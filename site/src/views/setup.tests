@@ -1,0 +1,33 @@
+import test_tabs { css, open_tab }
+
+with test_tabs
+
+test "a new message starts from the top, and arrives whole" {
+  tab = open_tab("/")
+  tab.click("Skip to the end")
+  tab.type("Message", "Ça va 🙂")
+  expect tab.value("Time") == "0"
+  expect tab.is_visible("7 packets, a letter in each")
+  tab.click("Skip to the end")
+  expect tab.texts(css(".delivered-text")) == ["“Ça va 🙂”", "“Ça va 🙂”"]
+}
+
+test "an empty message and a long one are each explained" {
+  tab = open_tab("/")
+  tab.type("Message", "")
+  expect tab.has_text(css(".stage"), "There's nothing to send.")
+  tab.type("Message", "abcdefghijklmnopqrstuvwxyz")
+  expect tab.is_visible("Only 24 letters will be sent")
+  tab.click("Skip to the end")
+  expect tab.texts(css(".go_back_n .delivered-text")) == ["“abcdefghijklmnopqrstuvwx”"]
+}
+
+test "the window and the timeout both change the run" {
+  tab = open_tab("/")
+
+  // That's twelve round trips of 8 ticks, and one timeout.
+  tab.type("Window size", "1")
+  expect tab.is_visible("Tick 0 of 106")
+  tab.type("Timeout", "20")
+  expect tab.is_visible("Tick 0 of 116")
+}
