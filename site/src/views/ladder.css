@@ -49,6 +49,7 @@
 
 .crossing > svg {
   position: absolute;
+  top: 0;
   width: 100%;
   height: 1px;
   overflow: visible;

@@ -28,3 +28,12 @@ test "the ladder grows with the clock, and what's rewound stays as a trace" {
   expect tab.is_visible(css(".rewound [aria-label='{resend}']"))
   expect line_of(tab, resend) == ["0%", "440", "0%", "440"]
 }
+
+test "on screen, a lost packet's line ends at its cross" {
+  tab = open_tab("/")
+  tab.type("Time", "5")
+  line = tab.bounding_box(css(".go_back_n .lost .trail"))
+  cross = tab.bounding_box(css(".go_back_n .lost .head"))
+  expect cross.x < line.x + line.width < cross.x + cross.width
+  expect cross.y < line.y + line.height < cross.y + cross.height
+}

@@ -17,6 +17,7 @@
 
 .present {
   position: absolute;
+  z-index: -1;
   inset: 0 0 auto;
   border-top: 1px dashed var(--rail);
   opacity: 0.6;
