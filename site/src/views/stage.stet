@@ -4,6 +4,7 @@ import ../display/geometry { y_of }
 import ../lab
 import ../playback
 import ../rules/settings { Method }
+import ./commentary { Commentary }
 import ./ends { Ends }
 import ./ladder { Ladder }
 import ./transport { Transport }
@@ -22,6 +23,9 @@ pub view Stage() {
         for method in Method.all { <Ends method={method}/> }
       </div>
       <Ladders/>
+      <div class="lanes">
+        for method in Method.all { <Commentary method={method}/> }
+      </div>
       <Transport/>
     }
   </main>

@@ -1,0 +1,83 @@
+// Says in words what has just happened under one method, and why.
+import ../rules/exchange { AckEffect, Event, Exchange }
+import ../rules/link { Flight }
+import ../rules/receiver { Outcome }
+import ../rules/run { Run }
+import ../rules/settings { Method }
+import ./words
+
+pub type Tone = routine | loss | recovery | finish
+pub data Sentence { text: Text, tone: Tone = :routine }
+pub data Story { tick: Int, sentences: List<Sentence> }
+
+// The story of the latest tick, up to this one, at which anything happened.
+pub fn latest(run: Run, tick: Int) -> Story? {
+  frame = try run.frames.last_where(frame => frame.now <= tick and not frame.events.is_empty())
+  var sentences = frame.events.map(event => describe(event, run.settings.method))
+  if frame.sender.is_done() {
+    sentences.push(Sentence { text: "The whole message is acknowledged.", tone: :finish })
+  } else if has_just_filled_window(frame) {
+    sentences.push(Sentence { text: "The window is now full, so the sender has to wait." })
+  }
+
+  Story { tick: frame.now, sentences }
+}
+
+// Once ACKs are coming back, nearly every packet fills the window, and that isn't worth saying.
+fn has_just_filled_window(frame: Exchange) -> Bool {
+  [:sent(flight)] = frame.events else return false
+  end = frame.sender.base + frame.sender.settings.window
+  not flight.is_resend() and frame.sender.next == end and end < frame.letters.size
+}
+
+fn describe(event: Event, method: Method) -> Sentence {
+  match event {
+    :sent(flight) => describe_send(flight)
+    :lost(flight) => Sentence {
+      text: "{words.flight_name(flight)} is lost, and neither end is told.",
+      tone: :loss,
+    }
+    :received(flight, outcome, reply) => Sentence {
+      text: describe_arrival(flight.trip.number, outcome, reply),
+    }
+    :acknowledged(number, effect) => Sentence { text: describe_ack(number, effect) }
+    :timed_out(numbers) => Sentence { text: describe_timeout(numbers, method), tone: :recovery }
+  }
+}
+
+fn describe_send(flight: Flight) -> Sentence {
+  if flight.is_resend() {
+    Sentence { text: "Packet {flight.trip.number} is resent.", tone: :recovery }
+  } else {
+    Sentence { text: "Packet {flight.trip.number} is sent." }
+  }
+}
+
+fn describe_arrival(number: Int, outcome: Outcome, reply: Size?) -> Text {
+  fate = match outcome {
+    :delivered(1) => "arrives in order and is delivered"
+    :delivered(count) => "fills the gap, so {count} letters are delivered at once"
+    :held => "arrives out of order and is held"
+    :discarded => "arrives out of order and is discarded"
+    :duplicate => "arrives again and is dropped"
+  }
+
+  answer = if reply is some(ack) { "ACK {ack} goes back" } else { "There's nothing to ACK yet" }
+  "Packet {number} {fate}. {answer}."
+}
+
+fn describe_ack(number: Int, effect: AckEffect) -> Text {
+  match effect {
+    :slid(distance) => "ACK {number} slides the window by {distance}."
+    :marked => "ACK {number} stops its packet's timer, but an older packet holds the window back."
+    :ignored => "ACK {number} tells the sender nothing new."
+  }
+}
+
+fn describe_timeout(numbers: [Size], method: Method) -> Text {
+  match (method, numbers) {
+    (:go_back_n, [first, .., last]) =>
+      "Timeout! The sender goes back to resend packets {first} to {last}."
+    else => "Timeout! Packet {numbers[0]} still has no ACK."
+  }
+}

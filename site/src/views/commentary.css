@@ -1,0 +1,16 @@
+/* Its height is fixed, so that the ladders don't jump as the words change. */
+.commentary {
+  position: relative;
+  height: calc(3lh + 0.8rem);
+  margin: 0;
+  padding-block: 0.4rem;
+  overflow-y: auto;
+  border-top: 1px solid var(--border);
+  font-size: 0.875rem;
+  line-height: 1.4;
+}
+
+.when { font: 700 0.8rem var(--mono); }
+.loss { color: var(--lost); font-weight: 600; }
+.recovery { color: var(--resend); font-weight: 600; }
+.finish { color: var(--ack); font-weight: 600; }

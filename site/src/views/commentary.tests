@@ -1,0 +1,33 @@
+import test_tabs { BrowserTab, css, open_tab }
+
+with test_tabs
+
+fn told_at(tab: BrowserTab, method: Method, tick: Int) -> Text {
+  tab.type("Time", "{tick}")
+  tab.texts(css(".commentary.{method.name} span")).join(" ")
+}
+
+test "the commentary follows go-back-N through a loss" {
+  tab = open_tab("/")
+  expect told_at(tab, :go_back_n, 2) == "Packet 2 is sent."
+  expect told_at(tab, :go_back_n, 3)
+    == "Packet 3 is sent. The window is now full, so the sender has to wait."
+  expect told_at(tab, :go_back_n, 4).ends_with("Packet 2 is lost, and neither end is told.")
+  expect told_at(tab, :go_back_n, 7)
+    == "Packet 3 arrives out of order and is discarded. ACK 1 goes back."
+  expect told_at(tab, :go_back_n, 11) == "ACK 1 tells the sender nothing new."
+  expect told_at(tab, :go_back_n, 19)
+    == "Timeout! The sender goes back to resend packets 2 to 5. Packet 2 is resent."
+}
+
+test "the commentary follows selective repeat through a loss" {
+  tab = open_tab("/")
+  expect told_at(tab, :selective_repeat, 7)
+    == "Packet 3 arrives out of order and is held. ACK 3 goes back."
+  expect told_at(tab, :selective_repeat, 11).starts_with("ACK 3 stops its packet's timer")
+  expect told_at(tab, :selective_repeat, 12).contains("Timeout! Packet 2 still has no ACK.")
+  expect told_at(tab, :selective_repeat, 16).contains("so 4 letters are delivered at once")
+  expect told_at(tab, :selective_repeat, 20) == "ACK 2 slides the window by 4. Packet 6 is sent."
+  expect told_at(tab, :selective_repeat, 44).ends_with("The whole message is acknowledged.")
+  expect tab.texts(css(".when")) == ["Tick 44", "Tick 37"]
+}
