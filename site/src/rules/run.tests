@@ -51,6 +51,8 @@ test "every packet leaves just when the textbook says" (
   expect packets.map(flight => (flight.departs, Int(flight.trip.number))) == expected.sends
   expect run.finish_tick() == expected.finish
   expect run.at(run.finish_tick()).delivered_text() == letters(count).join("")
+  expect run.timeout_ticks().size
+    == run.frames.sum(frame => frame.events.count(event => event is :timed_out(_)))
   expect Set.of(run.flights.map(flight => flight.trip)).size == run.flights.size
 }
 

@@ -4,6 +4,7 @@ with test_tabs
 
 fn open_at(tick: Int) -> BrowserTab {
   tab = open_tab("/")
+  tab.set_frame_rate(15)
   tab.type("Time", "{tick}")
   tab
 }
@@ -38,7 +39,7 @@ test "a lost packet can be let through again" {
 test "a packet can be caught in flight, and Escape leaves it unharmed" {
   tab = open_at(1)
   tab.click("Play")
-  wait(600ms)
+  wait(800ms)
   tab.click(css(".go_back_n .head.moving", text: "P"))
   expect tab.texts(css(".subject")) == ["Packet 0"]
   wait(3s)

@@ -7,6 +7,7 @@ import ../rules/settings { Method }
 import ./commentary { Commentary }
 import ./ends { Ends }
 import ./ladder { Ladder }
+import ./report { Report }
 import ./transport { Transport }
 
 // The present is kept this many pixels from the edges of the ladders' box.
@@ -47,6 +48,7 @@ view Ladders() {
       </div>
       <div class="present" style.translate="0 {y_of(playback.time)}px"></div>
     </div>
+    if playback.is_at_end { <Report/> }
   </div>
 }
 
@@ -55,6 +57,12 @@ fn scroll_to_present() {
   frame = page.rect("#ladders") else return
   sheet = page.rect("#sheet") else return
   present = y_of(playback.time)
-  top = min(max(frame.y - sheet.y, present + follow_margin - frame.height), present - follow_margin)
+  scrolled = frame.y - sheet.y
+  top = if playback.is_at_end {
+    sheet.height
+  } else {
+    min(max(scrolled, present + follow_margin - frame.height), present - follow_margin)
+  }
+
   Window.scroll("ladders", 0, top.round().to_int() else return)
 }

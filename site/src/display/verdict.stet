@@ -1,0 +1,71 @@
+// How the two methods compare, once both have finished.
+import fields
+import ../rules/run { Run }
+import ../rules/scenario { Comparison }
+import ./words
+
+pub fn on_resends(comparison: Comparison) -> Text {
+  by_going_back = comparison.go_back_n.final_tally().resent.size
+  by_selecting = comparison.selective_repeat.final_tally().resent.size
+  if by_going_back != by_selecting {
+    "Go-back-N resent {packets(by_going_back)}, and selective repeat resent {packets(by_selecting)}."
+  } else if by_going_back == 0 {
+    "Neither method had to send anything again."
+  } else {
+    "Each method resent {packets(by_going_back)}."
+  }
+}
+
+fn packets(count: Int) -> Text {
+  if count == 0 { "nothing" } else { count.with_noun("packet", "packets") }
+}
+
+pub fn on_time(comparison: Comparison) -> Text {
+  lead = comparison.go_back_n.finish_tick() - comparison.selective_repeat.finish_tick()
+  if lead > 0 {
+    "Selective repeat finished {words.ticks(lead)} sooner."
+  } else if lead < 0 {
+    "Go-back-N finished {words.ticks(-lead)} sooner."
+  } else {
+    "They finished together."
+  }
+}
+
+pub data Measure { name: Text, go_back_n: Text, selective_repeat: Text }
+pub Measure is fields.Fields
+
+pub fn measures(comparison: Comparison) -> List<Measure> {
+  [
+    measure(comparison, "Sent again", run => list_resends(run.final_tally().resent)),
+    measure(
+      comparison,
+      "Resends of a packet that wasn't lost",
+      run => "{run.final_tally().needless}",
+    ),
+    measure(comparison, "Discarded as out of order", run => "{run.final_tally().discarded}"),
+    measure(comparison, "Timeouts", run => "{run.timeout_ticks().size}"),
+    measure(comparison, "Packets sent in all", run => "{run.final_tally().sent}"),
+    measure(comparison, "All acknowledged at", run => "tick {run.finish_tick()}"),
+  ]
+}
+
+fn measure(comparison: Comparison, name: Str, reading: fn(Run) -> Text) -> Measure {
+  Measure {
+    name,
+    go_back_n: reading(comparison.go_back_n),
+    selective_repeat: reading(comparison.selective_repeat),
+  }
+}
+
+fn list_resends(numbers: [Size]) -> Text {
+  var counts = Map<Size, Int>()
+  for number in numbers.sorted() { counts.get_or_insert(number, 0) += 1 }
+  items = counts.map((number, count) => if count > 1 { "{number} (×{count})" } else { "{number}" })
+  match items {
+    [] => "nothing"
+    [only] => "packet {only}"
+    else => "packets {items.join(", ")}"
+  }
+}
+
+expect list_resends([3, 4, 2, 3]) == "packets 2, 3 (×2), 4"

@@ -1,0 +1,12 @@
+.report {
+  display: grid;
+  grid-template-columns: repeat(auto-fit, minmax(min(100%, 27rem), 1fr));
+  gap: 0.75rem 1.5rem;
+  padding: 1rem;
+  border-top: 1px solid var(--border);
+}
+
+hgroup { grid-column: 1 / -1; }
+h2 { margin: 0; font-size: 1.2rem; }
+.report :global(:is(td, th)) { height: auto; padding-block: 0.4rem; font-size: 0.85rem; white-space: normal; }
+.report :global(tbody tr:first-child td + td) { color: var(--resend); font-weight: 700; }

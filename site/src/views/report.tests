@@ -1,0 +1,27 @@
+import test_tabs { BrowserTab, css, open_tab }
+
+with test_tabs
+
+fn verdict_of(tab: BrowserTab) -> List<Text> { tab.texts(css(".report hgroup :is(h2, span)")) }
+
+test "the report comes at the end, and says what each method sent again" {
+  tab = open_tab("/")
+  expect not tab.is_visible(css(".report"))
+  tab.click("Skip to the end")
+  expect verdict_of(tab) == [
+    "Go-back-N resent 4 packets, and selective repeat resent 1 packet.",
+    "Selective repeat finished 7 ticks sooner.",
+  ]
+  expect tab.texts(css(".report th")) == ["Measure", "Go-back-N", "Selective repeat"]
+  expect tab.texts(css(".report td:nth-child(2)"))
+    == ["packets 2, 3, 4, 5", "3", "3", "1", "16", "tick 44"]
+  expect tab.texts(css(".report td:nth-child(3)")) == ["packet 2", "0", "0", "1", "13", "tick 37"]
+}
+
+test "a clean link is a draw" {
+  tab = open_tab("/")
+  tab.click("Clear")
+  tab.click("Skip to the end")
+  expect verdict_of(tab)
+    == ["Neither method had to send anything again.", "They finished together."]
+}
