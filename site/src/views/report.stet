@@ -3,6 +3,7 @@ import extra/data_table
 import ../display/verdict
 import ../lab
 import ../rules/settings { Method }
+import ./window_chart { WindowCharts }
 
 pub view Report() {
   live columns = [data_table.column("name", "Measure", sortable: false)]
@@ -18,5 +19,6 @@ pub view Report() {
       </p>
     </hgroup>
     <data_table.Table table={@table} label="The two methods compared" cards={false}/>
+    <WindowCharts/>
   </section>
 }

@@ -1,0 +1,32 @@
+.charts { display: grid; align-content: space-between; gap: 0.4rem; }
+header { display: flex; flex-wrap: wrap; align-items: baseline; gap: 0 0.75rem; }
+h3 { flex: 1 0 100%; margin: 0; font-size: 0.9rem; }
+small { color: var(--muted-foreground); font-size: 0.75rem; line-height: 1.25; }
+header i { display: inline-block; width: 9px; height: 9px; margin-inline-end: 4px; }
+
+.go_back_n { background: var(--rail); }
+.selective_repeat { background: light-dark(#2a9db8, #4cc9e6); }
+
+.chart {
+  display: grid;
+  grid-template-columns: 3.25rem;
+  grid-auto-flow: column;
+  grid-auto-columns: minmax(0, 1fr);
+  align-items: center;
+}
+
+button {
+  display: grid;
+  grid-template: 76px auto / repeat(2, minmax(0, 20px));
+  place-content: center;
+  align-items: end;
+  gap: 0 1px;
+  padding: 2px 0 0;
+  border-radius: 6px;
+  font: 10px var(--mono);
+  text-align: center;
+}
+
+button:is(:hover, [aria-pressed="true"]) { background: color-mix(in srgb, var(--rail) 11%, transparent); }
+.bar i { display: block; height: calc(1px + var(--share) * 60px); border-radius: 3px 3px 0 0; }
+.size { grid-column: 1 / -1; font: 700 12px/1.6 var(--mono); }

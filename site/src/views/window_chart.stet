@@ -1,0 +1,64 @@
+// What the same mishaps would cost at every window size.
+import ../lab
+import ../rules/scenario { Comparison, Scenario }
+import ../rules/settings { Method, WindowSize, largest_window }
+
+table Cost | title: Str {
+  ticks    | "Ticks to finish"
+  resends  | "Packets resent"
+}
+
+fn Cost.under(self, comparison: Comparison, method: Method) -> Int {
+  match self {
+    :ticks => comparison.run(method).finish_tick()
+    :resends => comparison.run(method).final_tally().resent.size
+  }
+}
+
+data Trial { key window: WindowSize, comparison: Comparison }
+
+pub view WindowCharts() {
+  live trials = List.filled_by(largest_window, index => {
+    Trial {
+      window: index + 1,
+      comparison: Scenario { ..lab.scenario, window: index + 1 }.compare(),
+    }
+  })
+
+  <div class="charts">
+    <header>
+      <h3>"The same mishaps at each window size"</h3>
+      for method in Method.all { <small><i class={method.name}></i>{method.title}</small> }
+    </header>
+    for cost in Cost.all { <Chart cost={cost} trials={@trials}/> }
+  </div>
+}
+
+view Chart(cost: Cost, trials: List<Trial>) {
+  live highest = trials
+      .flat_map(trial => Method.all.map(method => cost.under(trial.comparison, method)))
+      .max()
+    else 0
+
+  <div class="chart {cost.name}" role="group" aria-label={cost.title}>
+    <small>{cost.title}</small>
+    for trial in trials {
+      readings = Method.all.map(method => "{method.title} {cost.under(trial.comparison, method)}")
+      <button
+        class="plain"
+        aria-label="{cost.title} with window {trial.window}: {readings.join(", ")}"
+        aria-pressed={trial.window == lab.scenario.window}
+        on.click={lab.set_window(trial.window)}
+      >
+        for method in Method.all {
+          amount = cost.under(trial.comparison, method)
+          <span class="bar">
+            {amount}
+            <i class={method.name} style.--share={F64(amount) / F64(max(@highest, 1))}></i>
+          </span>
+        }
+        <span class="size">{trial.window}</span>
+      </button>
+    }
+  </div>
+}

@@ -1,0 +1,20 @@
+import test_tabs { css, open_tab }
+
+with test_tabs
+
+test "one loss costs go-back-N a whole window, and selective repeat one packet" {
+  tab = open_tab("/")
+  tab.click("Skip to the end")
+  expect tab.texts(css(".resends .bar:has(.go_back_n)")).join(" ") == "1 2 3 4 5 6 7 8"
+  expect tab.texts(css(".resends .bar:has(.selective_repeat)")).join(" ") == "1 1 1 1 1 1 1 1"
+  expect tab.attribute(css(".resends [aria-pressed=true] .go_back_n"), "style") == "--share: 0.5;"
+  expect tab.texts(css(".ticks [aria-pressed=true] .bar")) == ["44", "37"]
+}
+
+test "clicking a window size replays with it" {
+  tab = open_tab("/")
+  tab.click("Skip to the end")
+  tab.click("Ticks to finish with window 1: Go-back-N 106, Selective repeat 106")
+  expect tab.value("Window size") == "1"
+  expect tab.is_visible("Tick 0 of 106")
+}
