@@ -1,13 +1,11 @@
 // The scenario that's on the page, and the ways to change it.
 import ./playback
+import ./rules/lessons { Lesson }
 import ./rules/link { Mishap, Trip }
 import ./rules/scenario { Scenario }
 import ./rules/settings { Timeout, WindowSize }
 
-pub var scenario = Scenario {
-  message: "Packet storm",
-  mishaps: Map.of([2], number => (Trip { leg: :packet, number }, Mishap.lost)),
-}
+pub var scenario = Lesson.lost_packet.scenario()
 
 pub live comparison = @scenario.compare()
 
@@ -17,7 +15,7 @@ pub fn set_mishap(trip: Trip, mishap: Mishap?) {
   if @comparison.first_departure(trip) is some(tick) { playback.replay_from(tick) }
 }
 
-fn start_over(take next: Scenario) {
+pub fn start_over(take next: Scenario) {
   @scenario = next
   playback.replay_from(0)
 }

@@ -1,4 +1,5 @@
 // The page's title, and everything that sets up a scenario.
+import ./lesson_picker { LessonPicker }
 import ./mishap_list { MishapList }
 import ./setup { Setup }
 
@@ -9,6 +10,7 @@ pub view Sidebar() {
       <p>"Break the link, and watch two sliding window methods recover."</p>
     </hgroup>
     <Setup/>
+    <LessonPicker/>
     <MishapList/>
   </aside>
 }

@@ -4,6 +4,7 @@ with test_tabs
 
 fn open_at_start() -> BrowserTab {
   tab = open_tab("/")
+  tab.set_frame_rate(20)
   tab.click("Rewind to the start")
   tab
 }
