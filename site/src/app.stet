@@ -1,3 +1,4 @@
+import widgets/toasts
 import widgets/tooltips
 import ./views/sidebar { Sidebar }
 import ./views/stage { Stage }
@@ -6,6 +7,7 @@ view Page() {
   <div class="app">
     <Sidebar/>
     <Stage/>
+    <toasts.ToastList/>
     <tooltips.Tooltips/>
   </div>
 }

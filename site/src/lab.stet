@@ -1,29 +1,32 @@
-// The scenario that's on the page, and the ways to change it.
-import ./playback
+// The scenario that's on the page. The address follows it, so a link shares it, a reload keeps it
+// and Back undoes a change.
+import router
+import ./rules/address
 import ./rules/lessons { Lesson }
-import ./rules/link { Mishap, Trip }
 import ./rules/scenario { Scenario }
-import ./rules/settings { Timeout, WindowSize }
 
-pub var scenario = Lesson.lost_packet.scenario()
+pub var scenario = scenario_in_address()
 
 pub live comparison = @scenario.compare()
 
-// Nothing before the trip can change, so the replay begins when it sets out.
-pub fn set_mishap(trip: Trip, mishap: Mishap?) {
-  @scenario.set_mishap(trip, mishap)
-  if @comparison.first_departure(trip) is some(tick) { playback.replay_from(tick) }
+fn scenario_in_address() -> Scenario {
+  message = router.query("message") else return Lesson.lost_packet.scenario()
+  address.read_scenario(
+    message,
+    router.query("window") else "",
+    router.query("timeout") else "",
+    router.query("mishaps") else "",
+  )
 }
 
-pub fn start_over(take next: Scenario) {
+pub fn read_address() { @scenario = scenario_in_address() }
+
+// Changes in a row to the same field make one step for Back.
+pub fn set(next: Scenario, field: Str = "") {
   @scenario = next
-  playback.replay_from(0)
+  mishaps = address.write_mishaps(next.mishaps)
+  router.step(
+    "?message={next.message}&window={next.window}&timeout={next.timeout}&mishaps={mishaps}",
+    name: field,
+  )
 }
-
-pub fn set_message(message: Str) { start_over(Scenario { ..@scenario, message }) }
-
-pub fn set_window(window: WindowSize) { start_over(Scenario { ..@scenario, window }) }
-
-pub fn set_timeout(timeout: Timeout) { start_over(Scenario { ..@scenario, timeout }) }
-
-pub fn clear_mishaps() { start_over(Scenario { ..@scenario, mishaps: Map() }) }

@@ -1,5 +1,6 @@
 // The clock that both ladders share.
 import ./lab
+import ./rules/settings { Method }
 
 pub table Speed | label: Str | ticks_a_second: F64 {
   slow          | "Slow"     | 0.75
@@ -8,10 +9,10 @@ pub table Speed | label: Str | ticks_a_second: F64 {
 }
 
 // This is in ticks, with a fraction so that packets can glide.
-pub var time = 0.0
+pub var time = F64(opening_tick())
 
 // The ladder has grown this far. What lies between `time` and here has been rewound.
-pub var furthest = 0.0
+pub var furthest = F64(opening_tick())
 pub var is_playing = false
 pub var speed = Speed.normal
 
@@ -19,6 +20,14 @@ pub live last_tick = lab.comparison.last_tick()
 pub live tick = @time.floor().to_int_clamped(0, @last_tick)
 pub live furthest_tick = @furthest.floor().to_int_clamped(0, @last_tick)
 pub live is_at_end = @tick == @last_tick
+
+// A scenario opens just after both methods have begun to resend, when there's most to compare.
+fn opening_tick() -> Int {
+  first_timeouts =
+    Method.all.filter_map(method => lab.comparison.run(method).timeout_ticks().first())
+  latest = first_timeouts.max() else return 0
+  min(latest + 2, lab.comparison.last_tick())
+}
 
 fn move_to(moment: F64) {
   @time = moment.clamp(0.0, F64(@last_tick))
@@ -53,6 +62,11 @@ pub fn replay_from(start: Int) {
   @furthest = 0.0
   move_to(F64(start))
   @is_playing = not @is_at_end
+}
+
+pub fn show_opening() {
+  @furthest = 0.0
+  seek(opening_tick())
 }
 
 task advance {

@@ -7,6 +7,9 @@ import ./settings { Method, Settings, Timeout, WindowSize }
 // Any more wouldn't fit across a buffer.
 pub const most_letters = 24
 
+// Every loss lengthens a run, so without a limit a shared link could hang the page.
+pub const most_mishaps = 60
+
 pub data Scenario {
   message: Text,
   window: WindowSize = 4,
@@ -26,16 +29,20 @@ pub fn Scenario.letters(self) -> List<Text> {
 
 pub fn Scenario.is_cut_short(self) -> Bool { unicode.grapheme_count(@message) > most_letters }
 
-// With no mishap, the trip goes through unharmed.
-pub fn Scenario.set_mishap(edit self, trip: Trip, mishap: Mishap?) {
+// With no mishap, the trip goes through unharmed. Returns false if there's no room for another.
+pub fn Scenario.set_mishap(edit self, trip: Trip, mishap: Mishap?) -> Bool {
+  claim result == (mishap is none or (old @mishaps).has(trip) or old @mishaps.size < most_mishaps)
   claim every other: Trip {
-    @mishaps.get(other) == if other == trip { mishap } else { (old @mishaps).get(other) }
+    @mishaps.get(other) == if result and other == trip { mishap } else { (old @mishaps).get(other) }
   }
 
   match mishap {
+    some(_) if @mishaps.size >= most_mishaps and not @mishaps.has(trip) => return false
     some(chosen) => @mishaps[trip] = chosen
     none => _ = @mishaps.swap_remove(trip)
   }
+
+  true
 }
 
 pub fn Scenario.run(self, method: Method) -> Run {

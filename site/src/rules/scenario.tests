@@ -17,7 +17,7 @@ test "the letters spell the message" (message: Text) {
 
 test "the clock covers both methods" {
   var scenario = Scenario { message: "ab" }
-  scenario.set_mishap(Trip { leg: :packet, number: 1 }, :lost)
+  expect scenario.set_mishap(Trip { leg: :packet, number: 1 }, :lost)
   comparison = scenario.compare()
   expect comparison.eventful_ticks() == [0, 1, 3, 4, 8, 11, 15, 18, 19, 22, 26]
   expect comparison.first_departure(Trip { leg: :packet, number: 1, attempt: 2 }) == 11

@@ -19,6 +19,7 @@ test "each line runs from when its flight left to when it ended" {
 
 test "the ladder grows with the clock, and what's rewound stays as a trace" {
   tab = open_tab("/")
+  tab.click("Lost packet")
   resend = "Go-back-N: Packet 2 (copy 2) at tick 19"
   tab.type("Time", "18")
   expect not tab.is_visible(resend)

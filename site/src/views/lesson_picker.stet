@@ -1,3 +1,4 @@
+import ../changes
 import ../lab
 import ../rules/lessons { Lesson }
 
@@ -12,7 +13,7 @@ pub view LessonPicker() {
         <button
           class="small"
           aria-pressed={@current == lesson}
-          on.click={lab.start_over(lesson.scenario())}
+          on.click={changes.start_over(lesson.scenario())}
         >
           {lesson.title}
         </button>

@@ -1,5 +1,6 @@
 // The mishaps that the student has arranged.
 import icons { Icon }
+import ../changes
 import ../display/words
 import ../lab
 import ../rules/link { Trip }
@@ -13,7 +14,7 @@ pub view MishapList() {
   <section class="mishaps" tabindex="-1">
     <header>
       <h2>"Mishaps"</h2>
-      <button class="ghost small" disabled={@mishaps.is_empty()} on.click={lab.clear_mishaps()}>
+      <button class="ghost small" disabled={@mishaps.is_empty()} on.click={changes.clear_mishaps()}>
         "Clear"
       </button>
     </header>
@@ -33,7 +34,7 @@ pub view MishapList() {
             class="ghost icon small"
             aria-label="Let through: {words.trip_name(trip)}"
             data-tip="Let it through"
-            on.click={lab.set_mishap(trip, none)}
+            on.click={changes.set_mishap(trip, none)}
           >
             <Icon name={icons.eraser}/>
           </button>

@@ -2,8 +2,8 @@
 import icons { Icon }
 import widgets/floating { Anchor }
 import widgets/menus
+import ../changes
 import ../display/words
-import ../lab
 import ../rules/link { Delay, Flight, Mishap }
 
 const delays: List<Delay> = [2, 4, 8]
@@ -25,7 +25,10 @@ pub view MishapMenu(flight: Flight, anchor: Anchor, on.close) {
 }
 
 view Choice(flight: Flight, mishap: Mishap?, children: view()) {
-  <menus.RadioItem checked={flight.mishap == mishap} on.click={lab.set_mishap(flight.trip, mishap)}>
+  <menus.RadioItem
+    checked={flight.mishap == mishap}
+    on.click={changes.set_mishap(flight.trip, mishap)}
+  >
     children()
   </menus.RadioItem>
 }

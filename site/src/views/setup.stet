@@ -1,4 +1,5 @@
 // The fields for the message, the window and the timeout.
+import ../changes
 import ../display/words
 import ../lab
 import ../rules/link { round_trip_ticks }
@@ -21,7 +22,7 @@ pub view Setup() {
         autocomplete="off"
         maxlength="200"
         value={lab.scenario.message}
-        on.input={lab.set_message(value)}
+        on.input={changes.set_message(value)}
       />
     </div>
     <div>
@@ -33,7 +34,7 @@ pub view Setup() {
         min="1"
         max={largest_window}
         value={lab.scenario.window}
-        on.input={lab.set_window(value)}
+        on.input={changes.set_window(value)}
       />
     </div>
     <div>
@@ -47,7 +48,7 @@ pub view Setup() {
         min={shortest_timeout}
         max={longest_timeout}
         value={lab.scenario.timeout}
-        on.input={lab.set_timeout(value)}
+        on.input={changes.set_timeout(value)}
       />
     </div>
   </section>

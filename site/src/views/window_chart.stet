@@ -1,4 +1,5 @@
 // What the same mishaps would cost at every window size.
+import ../changes
 import ../lab
 import ../rules/scenario { Comparison, Scenario }
 import ../rules/settings { Method, WindowSize, largest_window }
@@ -48,7 +49,7 @@ view Chart(cost: Cost, trials: List<Trial>) {
         class="plain"
         aria-label="{cost.title} with window {trial.window}: {readings.join(", ")}"
         aria-pressed={trial.window == lab.scenario.window}
-        on.click={lab.set_window(trial.window)}
+        on.click={changes.set_window(trial.window)}
       >
         for method in Method.all {
           amount = cost.under(trial.comparison, method)

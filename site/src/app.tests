@@ -1,0 +1,47 @@
+import test_tabs { css, open_tab, wait }
+
+with test_tabs
+
+test "the page opens paused, with both methods recovering from a loss" {
+  tab = open_tab("/")
+  wait(2s)
+  expect tab.is_visible("Tick 21 of 44")
+  expect tab.texts(css(".delivered-text")) == ["“Pa”", "“Packet”"]
+}
+
+test "the address carries the whole scenario to another browser" {
+  tab = open_tab("/")
+  tab.type("Message", "a&b=c #+é%")
+  tab.type("Window size", "3")
+  tab.type("Timeout", "12")
+  tab.type("Time", "5")
+  tab.click("Go-back-N: ACK 0 at tick 4")
+  tab.click("Delay it by 8 ticks")
+  tab.click("Pause")
+  wait(1s)
+  friend = open_tab(tab.address(), browser: "friend")
+  expect ["Message", "Window size", "Timeout"].map(field => friend.value(field))
+    == ["a&b=c #+é%", "3", "12"]
+  expect friend.texts(css(".mishaps li span"))
+    == ["Reply to packet 0 is 8 ticks late", "Packet 2 is lost"]
+}
+
+test "Back brings back a scenario that a classic case replaced" {
+  tab = open_tab("/?message=Hi")
+  tab.click("Wide window")
+  tab.click("Skip to the end")
+  tab.back()
+  expect tab.value("Message") == "Hi"
+  expect tab.is_visible("Tick 0 of 9")
+  tab.forward()
+  expect tab.value("Window size") == "8"
+}
+
+test "one mishap too many is refused, with a reason" {
+  losses = List.filled_by(60, n => "packet-9-{n + 1}-lost").join(".")
+  tab = open_tab("/?message=Hi&mishaps={losses}")
+  tab.click("Go-back-N: Packet 0 at tick 0")
+  tab.click("Lose it")
+  expect tab.is_visible("The link can take 60 mishaps. Let one through first.")
+  expect tab.is_visible("Tick 0 of 9")
+}

@@ -1,0 +1,47 @@
+// The student's changes to the scenario. Each one also moves the clock to where the replay begins.
+import router
+import widgets/toasts
+import ./lab
+import ./playback
+import ./rules/link { Mishap, Trip }
+import ./rules/scenario { Scenario, most_mishaps }
+import ./rules/settings { Timeout, WindowSize }
+
+// Nothing before the trip can change, so the replay begins when it sets out.
+pub fn set_mishap(trip: Trip, mishap: Mishap?) {
+  var next = copy lab.scenario
+  if not next.set_mishap(trip, mishap) {
+    return toasts.show("The link can take {most_mishaps} mishaps. Let one through first.")
+  }
+
+  lab.set(next)
+  if lab.comparison.first_departure(trip) is some(tick) { playback.replay_from(tick) }
+}
+
+pub fn start_over(next: Scenario, field: Str = "") {
+  lab.set(next, field: field)
+  playback.replay_from(0)
+}
+
+pub fn set_message(message: Str) {
+  start_over(Scenario { ..lab.scenario, message }, field: "message")
+}
+
+pub fn set_window(window: WindowSize) {
+  start_over(Scenario { ..lab.scenario, window }, field: "window")
+}
+
+pub fn set_timeout(timeout: Timeout) {
+  start_over(Scenario { ..lab.scenario, timeout }, field: "timeout")
+}
+
+pub fn clear_mishaps() { start_over(Scenario { ..lab.scenario, mishaps: Map() }) }
+
+task follow_back_and_forward {
+  restart on router.url
+
+  if router.arrival == :back_forward {
+    lab.read_address()
+    playback.show_opening()
+  }
+}

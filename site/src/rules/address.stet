@@ -1,0 +1,40 @@
+// A scenario as it's kept in the page's address.
+import ./link { Delay, Leg, Mishap, Mishaps, Trip }
+import ./scenario { Scenario }
+import ./settings { Timeout, WindowSize }
+
+// This gives a list such as "packet-2-1-lost.ack-3-1-4", where the 4 is a delay.
+pub fn write_mishaps(mishaps: Mishaps) -> Text { mishaps.map(write_mishap).join(".") }
+
+fn write_mishap(trip: Trip, mishap: Mishap) -> Text {
+  fate = match mishap {
+    :lost => "lost"
+    :delayed(ticks) => "{ticks}"
+  }
+
+  "{trip.leg.name}-{trip.number}-{trip.attempt}-{fate}"
+}
+
+fn read_mishap(text: Str) -> (Trip, Mishap)? {
+  [leg, number, attempt, fate] = text.split('-').list() else return none
+  trip = Trip {
+    leg: try Leg.from_name(leg),
+    number: try Size.of(try number.to_int()),
+    attempt: try attempt.to_int(),
+  }
+
+  if trip.attempt < 1 { return none }
+  (trip, if fate == "lost" { :lost } else { :delayed(try Delay.of(try fate.to_int())) })
+}
+
+// A link may have been edited or cut short, so any part that can't be read is left out.
+pub fn read_scenario(message: Str, window: Str, timeout: Str, mishaps: Str) -> Scenario {
+  var scenario = Scenario { message }
+  if window.to_int() is some(n) and WindowSize.of(n) is some(size) { scenario.window = size }
+  if timeout.to_int() is some(n) and Timeout.of(n) is some(ticks) { scenario.timeout = ticks }
+  for part in mishaps.split('.') {
+    if read_mishap(part) is some((trip, mishap)) { _ = scenario.set_mishap(trip, mishap) }
+  }
+
+  scenario
+}

@@ -1,0 +1,19 @@
+test "mishaps read back as they were written" (strikes: [(Leg, u8, u8, Mishap); 3]) {
+  mishaps = Map.of(
+    strikes,
+    ((leg, number, resends, mishap)) => (Trip { leg, number, attempt: Int(resends) + 1 }, mishap),
+  )
+  expect read_scenario("", "", "", write_mishaps(mishaps)).mishaps == mishaps
+}
+
+test "the parts of a damaged link that make sense are kept" {
+  damaged = "packet-1-1-0.ack-2-0-lost.frog-1-1-lost.packet-1-1-99.ack-3-2-8.packet-4"
+  scenario = read_scenario("hi", "0", "soon", damaged)
+  expect (scenario.window, scenario.timeout) == (4, 10)
+  expect write_mishaps(scenario.mishaps) == "ack-3-2-8"
+}
+
+test "a link can't ask for an endless run" {
+  losses = List.filled_by(5000, n => "packet-0-{n + 1}-lost").join(".")
+  expect read_scenario("hi", "", "", losses).mishaps.size == 60
+}
