@@ -7,7 +7,8 @@ import ../rules/scenario { most_letters }
 import ../rules/settings { largest_window, longest_timeout, shortest_timeout }
 
 pub view Setup() {
-  <section class="setup" aria-label="Setup">
+  // The sliders need the arrow keys, which would otherwise step the clock.
+  <section class="setup" aria-label="Setup" on.keydown={event.stop_propagation()}>
     <div>
       <label for="message">"Message"</label>
       if lab.scenario.is_cut_short() {

@@ -14,3 +14,6 @@ del { background: none; color: var(--lost); text-decoration-thickness: 2px; }
 ins { background: none; color: var(--resend); text-decoration: none; }
 hgroup p { font-size: 0.85rem; line-height: 1.35; }
 .sidebar :global(h2) { margin: 0; font-size: 0.85rem; letter-spacing: 0; }
+
+footer { display: flex; gap: 4px; margin-top: auto; }
+footer button { flex: 1; }

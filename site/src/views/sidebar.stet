@@ -1,9 +1,14 @@
 // The page's title, and everything that sets up a scenario.
+import icons { Icon }
+import ../playback
+import ./help { Help }
 import ./lesson_picker { LessonPicker }
 import ./mishap_list { MishapList }
 import ./setup { Setup }
 
 pub view Sidebar() {
+  var shows_help = false
+
   <aside class="sidebar">
     <hgroup>
       <h1>"Packets " <del>"Lost"</del> " and " <ins>"Resent"</ins></h1>
@@ -12,5 +17,17 @@ pub view Sidebar() {
     <Setup/>
     <LessonPicker/>
     <MishapList/>
+    <footer>
+      <button
+        class="small"
+        on.click={
+          playback.pause()
+          @shows_help = true
+        }
+      >
+        <Icon name={icons.book_open}/>"How it works"
+      </button>
+    </footer>
   </aside>
+  if @shows_help { <Help on.close={@shows_help = false}/> }
 }

@@ -1,0 +1,71 @@
+// The key to the drawing, and the exact rules that the two methods follow here.
+import widgets/dialog
+import widgets/shortcuts
+import ../display/buffer { CellState }
+import ../keys
+import ../rules/link { crossing_ticks }
+
+pub view Help(on.close) {
+  <dialog.Dialog class="help" aria-label="How it works" on.close={on.close()}>
+    <header>
+      <h2>"How it works"</h2>
+      <button on.click={on.close()}>"Close"</button>
+    </header>
+    <div class="topics">
+      <Methods/>
+      <Drawing/>
+      <section>
+        <h3>"The link"</h3>
+        <p>
+          "The sender can send one packet a tick, and a crossing takes {crossing_ticks} ticks. "
+          "An ACK that comes just as a timer runs out is in time. Packet numbers are never reused."
+        </p>
+        <p>
+          "A mishap strikes the same copy of the same packet under both methods. "
+          "If you pick an ACK, it strikes the reply to that same copy, whatever number it carries. "
+          "Your browser's Back button undoes a change."
+        </p>
+        <shortcuts.Sheet commands={keys.commands}/>
+      </section>
+    </div>
+  </dialog.Dialog>
+}
+
+view Methods() {
+  <section>
+    <h3>"Go-back-N"</h3>
+    <p>
+      "The receiver takes only the next packet in order. “ACK 5” means that it has everything up to "
+      "packet 5. The sender has one timer, which starts again whenever the window slides. "
+      "When it runs out, every unacknowledged packet is resent."
+    </p>
+  </section>
+  <section>
+    <h3>"Selective repeat"</h3>
+    <p>
+      "The receiver holds early packets until the gap before them is filled. “ACK 5” means only "
+      "that it has packet 5. Each packet has its own timer. "
+      "When one runs out, just that packet is resent."
+    </p>
+  </section>
+}
+
+view Drawing() {
+  <section>
+    <h3>"Reading a ladder"</h3>
+    <p>
+      "Time runs downward. Packets cross from left to right, and acknowledgments (ACKs) come back. "
+      "A cross is a loss, and a dashed line is a delay. "
+      "An orange bar on the sender's rail is a timer that ran out."
+    </p>
+    <p>
+      "Beside each rail is that end's window, whenever it changes. Above are the whole buffers as "
+      "they are now, with a frame round each window and a shrinking bar for each running timer."
+    </p>
+    <ul class="key">
+      for state in CellState.all {
+        <li><span class="cell {state.name}" aria-hidden="true">"3"</span>{state.meaning}</li>
+      }
+    </ul>
+  </section>
+}
