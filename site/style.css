@@ -59,3 +59,6 @@
 .cell.overdue { border-color: var(--resend); background: var(--paper); color: var(--resend); }
 .cell.resent { background: var(--resend); color: var(--paper); }
 .cell.held { background: var(--held); color: var(--paper); }
+
+/* Toasts stay clear of the playback controls. */
+.toasts { --toasts-inset: auto 1rem 4.5rem auto; }

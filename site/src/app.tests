@@ -45,3 +45,13 @@ test "one mishap too many is refused, with a reason" {
   expect tab.is_visible("The link can take 60 mishaps. Let one through first.")
   expect tab.is_visible("Tick 0 of 9")
 }
+
+test "Copy link copies the scenario as it is now" {
+  tab = open_tab("/")
+  tab.click("Stop and wait")
+  tab.click("Copy link")
+  expect tab.is_visible("Copied a link to this scenario.")
+  expect (tab.copied() else "").ends_with(
+    "/?message=Over&window=1&timeout=10&mishaps=packet-1-1-lost"
+  )
+}
