@@ -7,6 +7,9 @@ import ./rules/link { Mishap, Trip }
 import ./rules/scenario { Scenario, most_mishaps }
 import ./rules/settings { Timeout, WindowSize }
 
+// A loss is twice as likely as a delay.
+const random_mishaps: List<Mishap> = [:lost, :lost, :delayed(4)]
+
 // Nothing before the trip can change, so the replay begins when it sets out.
 pub fn set_mishap(trip: Trip, mishap: Mishap?) {
   var next = copy lab.scenario
@@ -16,6 +19,15 @@ pub fn set_mishap(trip: Trip, mishap: Mishap?) {
 
   lab.set(next)
   if lab.comparison.first_departure(trip) is some(tick) { playback.replay_from(tick) }
+}
+
+pub fn add_random_mishap() {
+  trips = lab.comparison.unharmed_trips()
+  if trips.is_empty() {
+    return toasts.show("All that both methods send has had a mishap already.")
+  }
+
+  set_mishap(trips[Random.below(trips.size)], random_mishaps[Random.below(random_mishaps.size)])
 }
 
 pub fn start_over(next: Scenario, field: Str = "") {

@@ -78,3 +78,10 @@ pub fn Comparison.eventful_ticks(self) -> List<Int> {
 pub fn Comparison.first_departure(self, trip: Trip) -> Int? {
   Method.all.filter_map(method => @run(method).flight(trip)?.departs).min()
 }
+
+// The trips that both methods make, and that nothing has happened to yet.
+pub fn Comparison.unharmed_trips(self) -> List<Trip> {
+  @go_back_n.flights
+    .filter(flight => flight.mishap is none and @selective_repeat.flight(flight.trip) is not none)
+    .map(flight => flight.trip)
+}

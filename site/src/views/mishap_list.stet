@@ -14,6 +14,13 @@ pub view MishapList() {
   <section class="mishaps" tabindex="-1">
     <header>
       <h2>"Mishaps"</h2>
+      <button
+        class="ghost small"
+        disabled={lab.scenario.message.is_empty()}
+        on.click={changes.add_random_mishap()}
+      >
+        <Icon name={icons.dices}/>"Surprise me"
+      </button>
       <button class="ghost small" disabled={@mishaps.is_empty()} on.click={changes.clear_mishaps()}>
         "Clear"
       </button>

@@ -22,3 +22,13 @@ test "Clear mends the link" {
   expect tab.is_disabled("Clear")
   expect tab.is_visible("Tick 0 of 27")
 }
+
+test "each surprise adds one new mishap" {
+  tab = open_tab("/?message=Hello")
+  tab.click("Surprise me")
+  expect tab.count(css(".mishaps small")) == 0
+  for _ in 0..4 { tab.click("Surprise me") }
+  expect tab.count(css(".mishaps li")) == 5
+  tab.click("Skip to the end")
+  expect tab.texts(css(".delivered-text")) == ["“Hello”", "“Hello”"]
+}
