@@ -5,7 +5,7 @@ with test_tabs
 test "the page opens paused, with both methods recovering from a loss" {
   tab = open_tab("/")
   wait(2s)
-  expect tab.is_visible("Tick 21 of 44")
+  expect tab.is_visible("Tick 19 of 44")
   expect tab.texts(css(".delivered-text")) == ["“Pa”", "“Packet”"]
 }
 

@@ -4,7 +4,7 @@ with test_tabs
 
 test "the keys move the clock" {
   tab = open_tab("/")
-  for (name, tick) in [("right", "22"), ("left", "21"), ("end", "44"), ("home", "0")] {
+  for (name, tick) in [("right", "20"), ("left", "19"), ("end", "44"), ("home", "0")] {
     tab.press(name)
     expect tab.value("Time") == tick
   }
@@ -21,7 +21,7 @@ test "a slider, a menu and the help each keep their own keys" {
   expect tab.has_text(css("dialog"), "Play or pause")
   tab.press("end")
   tab.click("Close")
-  expect tab.value("Time") == "21" and tab.is_visible("Play")
+  expect tab.value("Time") == "19" and tab.is_visible("Play")
   tab.press_in("Window size", "right")
   expect tab.value("Window size") == "5"
 }

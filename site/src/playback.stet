@@ -21,12 +21,9 @@ pub live tick = @time.floor().to_int_clamped(0, @last_tick)
 pub live furthest_tick = @furthest.floor().to_int_clamped(0, @last_tick)
 pub live is_at_end = @tick == @last_tick
 
-// A scenario opens just after both methods have begun to resend, when there's most to compare.
+// A scenario opens once both methods have begun to resend, when there's most to compare.
 fn opening_tick() -> Int {
-  first_timeouts =
-    Method.all.filter_map(method => lab.comparison.run(method).timeout_ticks().first())
-  latest = first_timeouts.max() else return 0
-  min(latest + 2, lab.comparison.last_tick())
+  Method.all.filter_map(method => lab.comparison.run(method).timeout_ticks().first()).max() else 0
 }
 
 fn move_to(moment: F64) {

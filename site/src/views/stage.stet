@@ -11,7 +11,7 @@ import ./report { Report }
 import ./transport { Transport }
 
 // The present is kept this many pixels from the edges of the ladders' box.
-const follow_margin = 56.0
+const follow_margin = 36.0
 
 pub view Stage() {
   <main class="stage">

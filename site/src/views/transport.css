@@ -10,7 +10,6 @@
 
 .buttons { display: flex; gap: 2px; }
 .play { width: 6.25rem; }
-.timeline { flex: 1 1 8rem; width: auto; }
 select { width: auto; }
 
 .clock {
@@ -18,3 +17,12 @@ select { width: auto; }
   font: 0.8rem var(--mono);
   text-align: end;
 }
+
+.timeline { position: relative; display: grid; flex: 1 1 8rem; }
+
+/* Go-back-N's are above the track, and selective repeat's below. The inset is half a thumb. */
+.landmarks { position: absolute; inset: calc(50% - 14px) 9px auto; }
+.landmarks.selective_repeat { top: calc(50% + 8px); }
+.landmarks i { position: absolute; width: 6px; height: 6px; translate: -50%; }
+.loss { rotate: 45deg; background: var(--lost); }
+.alarm { border-radius: 50%; background: var(--resend); }

@@ -1,6 +1,9 @@
 // The controls that play, step and rewind the clock.
 import icons { Icon }
+import ../display/words
+import ../lab
 import ../playback { Speed }
+import ../rules/settings { Method }
 
 pub view Transport() {
   <div class="transport" role="group" aria-label="Playback">
@@ -60,13 +63,39 @@ view PlayButton() {
 }
 
 view Timeline() {
-  <input
-    class="timeline"
-    type="range"
-    aria-label="Time"
-    min="0"
-    max={playback.last_tick}
-    value={playback.tick}
-    on.input={playback.seek(value)}
-  />
+  <div class="timeline">
+    for method in Method.all { <Landmarks method={method}/> }
+    <input
+      type="range"
+      aria-label="Time"
+      min="0"
+      max={playback.last_tick}
+      value={playback.tick}
+      on.input={playback.seek(value)}
+    />
+  </div>
 }
+
+// One method's losses and timeouts, which are the moments worth rewinding to.
+view Landmarks(method: Method) {
+  live run = lab.comparison.run(method)
+
+  <div class="landmarks {method.name}" aria-hidden="true">
+    for flight in @run.flights if flight.is_lost() key flight.trip {
+      <i
+        class="loss"
+        style.left="{percent_of(flight.ends())}%"
+        data-tip="{method.title}: {words.flight_name(flight)} is lost"
+      ></i>
+    }
+    for tick in @run.timeout_ticks() {
+      <i
+        class="alarm"
+        style.left="{percent_of(tick)}%"
+        data-tip="{method.title}: timeout at tick {tick}"
+      ></i>
+    }
+  </div>
+}
+
+fn percent_of(tick: Int) -> F64 { 100.0 * F64(tick) / F64(playback.last_tick) }

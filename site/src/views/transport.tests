@@ -1,4 +1,4 @@
-import test_tabs { BrowserTab, open_tab, wait }
+import test_tabs { BrowserTab, css, open_tab, wait }
 
 with test_tabs
 
@@ -54,4 +54,11 @@ test "a step pauses the clock" {
   tab.click("Step forward")
   wait(3s)
   expect tab.is_visible("Tick 1 of 44")
+}
+
+test "the timeline marks each loss and timeout" {
+  // The packet is lost at tick 2, resent at 12 and acknowledged at 20.
+  tab = open_tab("/?message=a&timeout=12&mishaps=packet-0-1-lost")
+  expect tab.attribute(css(".landmarks.go_back_n .loss"), "style") == "left: 10%;"
+  expect tab.attribute(css(".landmarks.selective_repeat .alarm"), "style") == "left: 60%;"
 }
