@@ -18,10 +18,12 @@
 
 .app {
   display: grid;
-  grid-template: minmax(0, 1fr) / 19rem minmax(0, 1fr);
+  grid-template: auto minmax(0, 1fr) / minmax(0, 1fr);
   height: 100dvh;
   min-height: 34rem;
 }
+
+.app.with-sidebar { grid-template: minmax(0, 1fr) / 19rem minmax(0, 1fr); }
 
 /* The two methods are side by side in every part of the stage. */
 .lanes {
@@ -30,7 +32,7 @@
   grid-auto-columns: minmax(0, 1fr);
 }
 
-.lanes > * { padding-inline: 1rem; }
+.lanes > * { padding-inline: clamp(0.6rem, 1.2vw, 1rem); }
 .lanes > * + * { border-inline-start: 1px solid var(--border); }
 
 /* A cell is one packet's place in a buffer. */

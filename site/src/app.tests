@@ -1,4 +1,4 @@
-import test_tabs { css, open_tab, wait }
+import test_tabs { css, open_tab, role, wait }
 
 with test_tabs
 
@@ -54,4 +54,22 @@ test "Copy link copies the scenario as it is now" {
   expect (tab.copied() else "").ends_with(
     "/?message=Over&window=1&timeout=10&mishaps=packet-1-1-lost"
   )
+}
+
+test "a phone shows one method at a time, and keeps the controls in a sheet" {
+  tab = open_tab("/")
+  tab.resize(360, 740)
+  expect tab.texts(css(".delivered-text")) == ["“Pa”"]
+  tab.press_in(role(:tab, "Go-back-N"), "right")
+  expect tab.texts(css(".delivered-text")) == ["“Packet”"]
+  expect tab.value("Time") == "19"
+  tab.click("Set up")
+  tab.click("Wide window")
+  wait(1s)
+  tab.click("Done")
+  expect tab.value("Time") == "0"
+  tab.click("Skip to the end")
+  expect tab.texts(css(".delivered-text")) == ["“Full speed ahead”"]
+  expect not tab.overflows_horizontally(css("html"))
+  expect not tab.overflows_horizontally(css("#ladders"))
 }

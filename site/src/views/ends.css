@@ -57,3 +57,9 @@ dd { margin: 0; }
 
 .timer { position: absolute; top: calc(100% + 5px); padding-inline: 2px; }
 .timer span { display: block; height: 3px; border-radius: 2px; background: var(--resend); }
+
+/* On a short screen, the ladders need the room more. */
+@media (height < 700px) {
+  .ends { padding-block: 0.3rem 0.2rem; }
+  .rule { display: none; }
+}

@@ -1,5 +1,5 @@
 .margin {
-  --cell-width: clamp(11px, 3.2cqw, 17px);
+  --cell-width: min(17px, 23cqw / var(--window));
   --clearance: 12px;
 
   position: relative;
@@ -23,17 +23,20 @@
 
 .note { color: var(--muted-foreground); font-size: 11px; font-style: italic; }
 
-.timeout {
+.timeout { position: absolute; right: -4px; width: 6px; }
+
+.timeout::before {
+  content: "";
   position: absolute;
   z-index: 1;
-  right: -4px;
-  width: 6px;
+  inset: 0;
   border-radius: 3px;
   background: var(--resend);
 }
 
 .timeout span {
   position: absolute;
+  z-index: 2;
   top: 100%;
   left: 50%;
   display: grid;

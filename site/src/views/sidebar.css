@@ -9,11 +9,26 @@
   scrollbar-width: thin;
 }
 
+.top-bar {
+  display: flex;
+  align-items: center;
+  justify-content: space-between;
+  padding: 0.4rem 0.75rem;
+  border-bottom: 1px solid var(--border);
+  background: var(--panel);
+}
+
+.top-bar h1 { font-size: 1.1rem; }
+.top-bar hgroup { gap: 0; }
+.top-bar p { margin: 0; }
+
 h1 { margin: 0; font-size: 1.35rem; letter-spacing: -0.02em; }
 del { background: none; color: var(--lost); text-decoration-thickness: 2px; }
 ins { background: none; color: var(--resend); text-decoration: none; }
 hgroup p { font-size: 0.85rem; line-height: 1.35; }
-.sidebar :global(h2) { margin: 0; font-size: 0.85rem; letter-spacing: 0; }
 
-footer { display: flex; gap: 4px; margin-top: auto; }
-footer button { flex: 1; }
+.controls { display: flex; flex: 1; flex-direction: column; gap: 0.8rem; }
+.controls :global(h2) { margin: 0; font-size: 0.85rem; letter-spacing: 0; }
+.extras { display: flex; gap: 4px; margin-top: auto; }
+.extras button { flex: 1; }
+.done { width: 100%; }

@@ -1,9 +1,15 @@
-.stage {
+.stage, .one-method {
   display: flex;
   flex-direction: column;
-  min-width: 0;
+  flex: 1;
+  min-height: 0;
+  margin: 0;
+  padding: 0;
   background: var(--paper);
 }
+
+.stage :global([role="tablist"]) { flex: none; }
+.stage :global([role="tab"]) { flex: 1; justify-content: center; }
 
 .ladders {
   flex: 1;

@@ -1,9 +1,11 @@
-// The two methods side by side, on one clock.
+// The two methods side by side, on one clock. A phone shows one at a time.
 import page
+import widgets/tabs
 import ../display/geometry { y_of }
 import ../lab
 import ../playback
 import ../rules/settings { Method }
+import ../screen
 import ./commentary { Commentary }
 import ./ends { Ends }
 import ./ladder { Ladder }
@@ -14,25 +16,42 @@ import ./transport { Transport }
 const follow_margin = 36.0
 
 pub view Stage() {
+  var chosen = Method.go_back_n
+
   <main class="stage">
     if lab.scenario.message.is_empty() {
       <p class="empty">
         "There's nothing to send. Type a message, and each letter becomes a packet."
       </p>
+    } else if screen.fits_both_methods {
+      <Lanes methods={Method.all}/>
     } else {
-      <div class="lanes heads">
-        for method in Method.all { <Ends method={method}/> }
-      </div>
-      <Ladders/>
-      <div class="lanes">
-        for method in Method.all { <Commentary method={method}/> }
-      </div>
-      <Transport/>
+      <tabs.Tabs
+        id="methods"
+        aria-label="Method"
+        items={Method.all}
+        selected={@chosen}
+        on.select={@chosen = value}
+      >
+        view label(method) { {method.title} }
+      </tabs.Tabs>
+      <tabs.Panel id="methods" class="one-method"><Lanes methods={[@chosen]}/></tabs.Panel>
     }
   </main>
 }
 
-view Ladders() {
+view Lanes(methods: [Method]) {
+  <div class="lanes heads">
+    for method in methods { <Ends method={method}/> }
+  </div>
+  <Ladders methods={methods}/>
+  <div class="lanes">
+    for method in methods { <Commentary method={method}/> }
+  </div>
+  <Transport/>
+}
+
+view Ladders(methods: [Method]) {
   task follow {
     restart on playback.time
 
@@ -44,7 +63,7 @@ view Ladders() {
   <div id="ladders" class="ladders" on.pointerdown={playback.pause()} on.wheel={playback.pause()}>
     <div id="sheet" class="sheet">
       <div class="lanes">
-        for method in Method.all { <Ladder method={method}/> }
+        for method in methods { <Ladder method={method}/> }
       </div>
       <div class="present" style.translate="0 {y_of(playback.time)}px"></div>
     </div>

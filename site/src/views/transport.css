@@ -26,3 +26,10 @@ select { width: auto; }
 .landmarks i { position: absolute; width: 6px; height: 6px; translate: -50%; }
 .loss { rotate: 45deg; background: var(--lost); }
 .alarm { border-radius: 50%; background: var(--resend); }
+
+@media (width < 740px) {
+  .transport { display: grid; grid-template-columns: 1fr auto; gap: 0.5rem; padding: 0.5rem; }
+  .timeline, .clock { order: -1; }
+  .buttons .icon { width: 2rem; min-width: 0; }
+  .clock { min-width: 0; font-size: 0.72rem; }
+}
