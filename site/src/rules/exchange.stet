@@ -64,9 +64,9 @@ pub fn Exchange.tick(edit self, mishaps: Mishaps) {
   claim @now == old @now + 1
 
   // A packet is resent only if its timeout rule calls for it now, or did and it's still overdue.
-  claim every event in @events {
-    if event is :sent(flight) and flight.is_resend() {
-      (old @sender).owes_resend(flight.trip.number, @now)
+  claim every flight in @in_flight {
+    if flight.cargo is :letter(_) and flight.trip.number < old @sender.next {
+      (old @in_flight).has(flight) or (old @sender).owes_resend(flight.trip.number, @now)
     }
   }
 
@@ -87,17 +87,13 @@ pub fn Exchange.delivered_text(self) -> Text {
   claim @letters.join("").starts_with(result)
   claim if @sender.is_done() { result == @letters.join("") }
 
-  prove not @receiver.has(@receiver.delivered.size)
-  prove @sender.slots.get(@receiver.delivered.size)?.status != :acknowledged
-  prove @sender.base <= @receiver.delivered.size
+  proof sender_stays_close(self)
   prove @letters == @receiver.delivered + @letters[@receiver.delivered.size..]
   @receiver.delivered.join("")
 }
 
 // Flights that end at the same tick are taken in the order in which they left.
 fn Exchange.land_flights(edit self, mishaps: Mishaps) {
-  proved require @events.is_empty()
-
   now = @now
   while @in_flight.find_where(flight => flight.ends() <= now) is some(index) {
     invariant @now == now and @letters == old @letters and @sender.settings == old @sender.settings
@@ -107,7 +103,7 @@ fn Exchange.land_flights(edit self, mishaps: Mishaps) {
       slot.status == :acknowledged or slot == (old @sender.slots)[n]
     }
 
-    invariant every event in @events { event is not :sent(_) }
+    invariant every flight in @in_flight { flight.cargo is :ack(_) or (old @in_flight).has(flight) }
 
     flight = @in_flight.remove(index)
     match flight.cargo {
@@ -159,4 +155,17 @@ fn Exchange.transmit(edit self, mishaps: Mishaps) {
   flight = link.launch(trip, :letter(@letters[number]), @now, mishaps)
   @events.push(:sent(flight))
   @in_flight.push(flight)
+}
+
+// This is the window rule as the receiver sees it: no packet is ever more than a window ahead of
+// what has been delivered.
+pub proof fn sender_stays_close(exchange: Exchange) {
+  spec delivered = exchange.receiver.delivered.size
+  claim exchange.sender.base <= delivered
+  claim every flight in exchange.in_flight {
+    flight.cargo is :ack(_) or flight.trip.number < delivered + exchange.sender.settings.window
+  }
+
+  prove not exchange.receiver.has(delivered)
+  prove exchange.sender.slots.get(delivered)?.status != :acknowledged
 }

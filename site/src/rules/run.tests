@@ -53,6 +53,12 @@ test "every packet leaves just when the textbook says" (
   expect run.at(run.finish_tick()).delivered_text() == letters(count).join("")
   expect run.timeout_ticks().size
     == run.frames.sum(frame => frame.events.count(event => event is :timed_out(_)))
+
+  // The report and the commentary take each of selective repeat's timeouts to be for one packet.
+  if method == :selective_repeat {
+    expect not run.frames.any(frame => frame.events.any(event => event is :timed_out([_, _, ..])))
+  }
+
   expect Set.of(run.flights.map(flight => flight.trip)).size == run.flights.size
 }
 
