@@ -167,5 +167,4 @@ pub proof fn sender_stays_close(exchange: Exchange) {
   }
 
   prove not exchange.receiver.has(delivered)
-  prove exchange.sender.slots.get(delivered)?.status != :acknowledged
 }

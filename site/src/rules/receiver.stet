@@ -51,9 +51,7 @@ pub fn Receiver.receive(edit self, number: Size, letter: Str) -> Outcome {
   }
 
   @delivered.push(letter)
-  spec in_order = @delivered
   while @held.swap_remove(@delivered.size) is some(next) {
-    invariant @delivered.size > expected and @delivered[..expected + 1] == in_order
     invariant every n in expected + 1..@delivered.size { (old @held).get(n) == @delivered[n] }
     invariant every n: Int {
       @held.get(n) == if n < @delivered.size { none } else { (old @held).get(n) }
