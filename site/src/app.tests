@@ -73,3 +73,10 @@ test "a phone shows one method at a time, and keeps the controls in a sheet" {
   expect not tab.overflows_horizontally(css("html"))
   expect not tab.overflows_horizontally(css("#ladders"))
 }
+
+test "random use never breaks the page" {
+  set_time_limit(2m)
+  tab = open_tab("/?message=Hello&mishaps=packet-1-1-lost")
+  tab.set_frame_rate(4)
+  tab.run_random_steps(60)
+}
