@@ -56,3 +56,16 @@ test "each window's frame is round the right cells" {
   expect framed_cells(tab, ".go_back_n .receiver") == [2]
   expect framed_cells(tab, ".selective_repeat .receiver") == [2, 3, 4, 5]
 }
+
+test "after go-back-N's timeout, its packets wait their turn to be resent" {
+  tab = open_tab("/")
+  tab.type("Time", "20")
+  expect letters_in(tab, ".go_back_n .resent") == "ck"
+  expect letters_in(tab, ".go_back_n .overdue") == "et"
+}
+
+test "a timer is drawn under its own packet" {
+  tab = open_tab("/?message=abcd")
+  tab.type("Time", "9")
+  expect tab.attribute(css(".go_back_n .timer"), "style") == "left: 50%; width: 25%;"
+}

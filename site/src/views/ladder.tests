@@ -38,3 +38,13 @@ test "on screen, a lost packet's line ends at its cross" {
   expect cross.x < line.x + line.width < cross.x + cross.width
   expect cross.y < line.y + line.height < cross.y + cross.height
 }
+
+test "a delayed packet's line ends later, and each tag says what its flight carries" {
+  tab = open_tab("/?message=abc&mishaps=packet-1-1-2")
+  tab.click("Skip to the end")
+  expect line_of(tab, "Go-back-N: Packet 1 at tick 1, 2 ticks late") == ["0%", "44", "100%", "176"]
+  expect tab.texts(css(".go_back_n .tag")).join(", ")
+    == "0 a, 1 b, 2 c, ACK 0, ACK 0, ACK 1, 2 c, ACK 2"
+  expect tab.texts(css(".selective_repeat .tag")).join(", ") == "0 a, 1 b, 2 c, ACK 0, ACK 2, ACK 1"
+  expect tab.texts(css(".resend .tag")) == ["2 c"]
+}

@@ -25,3 +25,11 @@ test "a clean link is a draw" {
   expect verdict_of(tab)
     == ["Neither method had to send anything again.", "They finished together."]
 }
+
+test "a method has finished at its last new ACK, even if a spare copy is still crossing" {
+  tab = open_tab("/?message=a&timeout=5")
+  tab.click("Skip to the end")
+  expect tab.is_visible("Tick 13 of 13")
+  expect verdict_of(tab) == ["Each method resent 1 packet.", "They finished together."]
+  expect tab.texts(css(".report td:nth-child(2)")) == ["packet 0", "1", "0", "1", "2", "tick 8"]
+}
