@@ -33,3 +33,17 @@ test "a method has finished at its last new ACK, even if a spare copy is still c
   expect verdict_of(tab) == ["Each method resent 1 packet.", "They finished together."]
   expect tab.texts(css(".report td:nth-child(2)")) == ["packet 0", "1", "0", "1", "2", "tick 8"]
 }
+
+test "every extra copy is reported, and is needless once any earlier copy got through" {
+  // Copy 1 is lost. Copy 2 leaves at tick 10 and arrives, but its ACK is lost. Copy 3 leaves at 20.
+  tab = open_tab("/?message=a&timeout=10&mishaps=packet-0-1-lost.ack-0-2-lost")
+  tab.click("Skip to the end")
+  expect verdict_of(tab) == ["Each method resent 2 packets.", "They finished together."]
+  for column in [2, 3] {
+    expect tab.texts(css(".report td:nth-child({column})"))
+      == ["packet 0 (×2)", "1", "0", "2", "3", "tick 28"]
+  }
+
+  expect tab.texts(css(".tally span")) == ["3 sent", "2 resent", "3 sent", "2 resent"]
+  expect tab.texts(css(".go_back_n .resend .tag")) == ["0 a", "0 a"]
+}
