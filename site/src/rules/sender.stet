@@ -35,6 +35,14 @@ pub fn Sender.new(settings: Settings, packet_count: Size) -> Sender {
 
 pub fn Sender.is_done(self) -> Bool { @base == @slots.size }
 
+// How many packets are out: sent at least once, and not yet acknowledged.
+pub fn Sender.outstanding_count(self) -> Int {
+  claim result == @slots.count(slot => slot.attempts > 0 and slot.status != :acknowledged)
+  claim result <= @settings.window
+
+  @slots.count(slot => slot.is_outstanding())
+}
+
 // When the timer that covers this packet was last started.
 pub fn Sender.timer_start(self, number: Size) -> Int {
   match @settings.method {

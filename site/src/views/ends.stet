@@ -13,7 +13,7 @@ table rule_in_brief(method: Method) -> Str {
 pub view Ends(method: Method) {
   live exchange = lab.comparison.run(method).at(playback.tick)
   live tally = lab.comparison.run(method).tally(playback.tick)
-  live outstanding = @exchange.sender.slots.count(slot => slot.is_outstanding())
+  live outstanding = @exchange.sender.outstanding_count()
 
   <section class="ends {method.name}" aria-label="{method.title} buffers">
     <header>

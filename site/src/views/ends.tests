@@ -64,6 +64,14 @@ test "after go-back-N's timeout, its packets wait their turn to be resent" {
   expect letters_in(tab, ".go_back_n .overdue") == "et"
 }
 
+test "a packet that has timed out still counts as out" {
+  // Go-back-N has resent packet 2, and packets 3, 4 and 5 are waiting their turn.
+  tab = open_tab("/")
+  expect tab.value("Time") == "19"
+  expect letters_in(tab, ".go_back_n .overdue") == "ket"
+  expect tab.texts(css(".in-use")) == ["4 of 4 out", "1 of 4 out"]
+}
+
 test "a timer is drawn under its own packet" {
   tab = open_tab("/?message=abcd")
   tab.type("Time", "9")
