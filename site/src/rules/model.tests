@@ -1,89 +1,122 @@
 // Each method, written out by itself in a textbook's terms. They share no logic with the real ends.
 import ./link { Leg, Mishaps, Trip }
 
-// The tick and the number of every packet that's sent, and the tick of the final ACK.
-pub data Record { sends: List<(Int, Int)> = [], finish: Int = 0 }
+// One line of a ladder. `number` is the one that it carries, and one that's lost never arrives.
+pub data Line { trip: Trip, number: Int, departs: Int, arrives: Int? }
 
-data Arrival { tick: Int, leg: Leg, number: Int, attempt: Int }
+// What the two ends have at the end of a tick.
+pub data Snapshot { out: Int, delivered: Int }
 
-type Wire { mishaps: Mishaps, arrivals: List<Arrival> = [], sends: List<(Int, Int)> = [] }
+// All that happens until the link falls silent.
+pub data Record {
+  lines: List<Line> = [],
+  // There's one for each tick.
+  snapshots: List<Snapshot> = [],
+  timeouts: List<Int> = [],
+  resent: List<Size> = [],
+  needless: Int = 0,
+  discarded: Int = 0,
+  // The tick of the last ACK that the sender needed.
+  finish: Int = 0,
+}
 
-fn Wire.put(edit self, now: Int, trip: Trip, number: Int) {
-  extra = match @mishaps.get(trip) {
-    none => 0
-    some(:lost) => return
-    some(:delayed(ticks)) => ticks
+fn Record.put(edit self, now: Int, trip: Trip, number: Int, mishaps: Mishaps) {
+  arrives: Int? = match mishaps.get(trip) {
+    none => now + 4
+    some(:lost) => none
+    some(:delayed(ticks)) => now + 4 + ticks
   }
 
-  @arrivals.push(Arrival { tick: now + 4 + extra, leg: trip.leg, number, attempt: trip.attempt })
+  @lines.push(Line { trip, number, departs: now, arrives })
 }
 
-fn Wire.send(edit self, now: Int, number: Int) {
-  @sends.push((now, number))
-  @put(now, Trip { leg: :packet, number, attempt: @sends.count(send => send.1 == number) }, number)
+fn Record.send(edit self, now: Int, number: Int, mishaps: Mishaps) {
+  earlier = @lines.filter(line => line.trip.leg == :packet and line.number == number)
+  if not earlier.is_empty() { @resent.push(number) }
+  if earlier.any(line => line.arrives is not none) { @needless += 1 }
+  @put(now, Trip { leg: :packet, number, attempt: earlier.size + 1 }, number, mishaps)
 }
 
-fn Wire.answer(edit self, packet: Arrival, ack: Int) {
-  @put(packet.tick, Trip { leg: :ack, number: packet.number, attempt: packet.attempt }, ack)
+fn Record.answer(edit self, now: Int, packet: Line, ack: Int, mishaps: Mishaps) {
+  @put(now, Trip { leg: :ack, number: packet.number, attempt: packet.trip.attempt }, ack, mishaps)
 }
 
-fn Wire.due(self, now: Int, leg: Leg) -> List<Arrival> {
-  @arrivals.filter(arrival => arrival.tick == now and arrival.leg == leg)
+fn Record.due(self, now: Int, leg: Leg) -> List<Line> {
+  @lines.filter(line => line.arrives == now and line.trip.leg == leg)
+}
+
+// What's lost is gone two ticks after it left.
+fn Record.is_silent(self, now: Int) -> Bool {
+  @lines.all(line => (line.arrives else (line.departs + 2)) <= now)
 }
 
 pub fn go_back_n(count: Int, window: Int, timeout: Int, mishaps: Mishaps) -> Record {
-  var wire = Wire { mishaps }
-  var base = 0, next = 0, expected = 0, deadline = timeout, now = 0
+  var record = Record {}
+  var base = 0, next = 0, furthest = 0, expected = 0, deadline = timeout, now = 0
   loop {
-    for packet in wire.due(now, :packet) {
+    for packet in record.due(now, :packet) {
+      if packet.number > expected { record.discarded += 1 }
       if packet.number == expected { expected += 1 }
-      if expected > 0 { wire.answer(packet, expected - 1) }
+      if expected > 0 { record.answer(now, packet, expected - 1, mishaps) }
     }
 
-    for ack in wire.due(now, :ack) {
+    for ack in record.due(now, :ack) {
       if ack.number < base { continue }
       base = ack.number + 1
       next = max(next, base)
       deadline = now + timeout
+      record.finish = now
     }
 
-    if base == count { return Record { sends: wire.sends, finish: now } }
-    if now == deadline {
+    if base < count and now == deadline {
+      record.timeouts.push(now)
       next = base
       deadline = now + timeout
     }
 
     if next < min(base + window, count) {
-      wire.send(now, next)
+      record.send(now, next, mishaps)
       next += 1
+      furthest = max(furthest, next)
     }
 
+    record.snapshots.push(Snapshot { out: furthest - base, delivered: expected })
+    if base == count and record.is_silent(now) { return record }
     now += 1
   }
 }
 
 pub fn selective_repeat(count: Int, window: Int, timeout: Int, mishaps: Mishaps) -> Record {
-  var wire = Wire { mishaps }
-  var deadlines = Map<Int, Int>()
-  var next = 0, now = 0
+  var record = Record {}
+  var deadlines = Map<Int, Int>(), received = Set<Int>()
+  var next = 0, expected = 0, now = 0
   loop {
-    for packet in wire.due(now, :packet) { wire.answer(packet, packet.number) }
-    for ack in wire.due(now, :ack) { _ = deadlines.swap_remove(ack.number) }
+    for packet in record.due(now, :packet) {
+      received.add(packet.number)
+      while received.has(expected) { expected += 1 }
+      record.answer(now, packet, packet.number, mishaps)
+    }
+
+    for ack in record.due(now, :ack) {
+      if deadlines.swap_remove(ack.number) is not none { record.finish = now }
+    }
 
     base = deadlines.keys().min() else next
-    if base == count { return Record { sends: wire.sends, finish: now } }
-
     var chosen = deadlines.keys().first_where(number => deadlines.get(number) == now)
-    if chosen is none and next < min(base + window, count) {
+    if chosen is not none {
+      record.timeouts.push(now)
+    } else if next < min(base + window, count) {
       chosen = next
       next += 1
     }
 
     if chosen is some(number) {
-      wire.send(now, number)
+      record.send(now, number, mishaps)
       deadlines[number] = now + timeout
     }
 
+    record.snapshots.push(Snapshot { out: deadlines.size, delivered: expected })
+    if base == count and record.is_silent(now) { return record }
     now += 1
   }
 }

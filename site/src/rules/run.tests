@@ -1,6 +1,8 @@
+import random
 import ./link { Leg, Mishap }
-import ./model
-import ./settings { Method, Timeout, WindowSize }
+import ./model { Line, Record, Snapshot }
+import ./scenario { most_letters, most_mishaps }
+import ./settings { Method }
 
 type Few = Int where 0 <= it <= 11
 type Attempt = Int where 1 <= it <= 3
@@ -33,33 +35,103 @@ test "one loss costs selective repeat one packet" {
   expect run.finish_tick() == 19
 }
 
-test "every packet leaves just when the textbook says" (
-  count: Few,
-  window: WindowSize,
-  timeout: Timeout,
-  method: Method,
-  strikes: List<Strike>,
-) {
-  mishaps = mishaps_of(strikes)
-  run = Run(letters(count), Settings { method, window, timeout }, mishaps)
-  expected = match method {
-    :go_back_n => model.go_back_n(count, window, timeout, mishaps)
-    :selective_repeat => model.selective_repeat(count, window, timeout, mishaps)
+fn textbook(count: Int, settings: Settings, mishaps: Mishaps) -> Record {
+  match settings.method {
+    :go_back_n => model.go_back_n(count, settings.window, settings.timeout, mishaps)
+    :selective_repeat => model.selective_repeat(count, settings.window, settings.timeout, mishaps)
+  }
+}
+
+fn line_of(flight: Flight) -> Line {
+  Line {
+    trip: flight.trip,
+    number: if flight.cargo is :ack(number) { number } else { flight.trip.number },
+    departs: flight.departs,
+    arrives: if flight.is_lost() { none } else { flight.ends() },
+  }
+}
+
+fn snapshot_of(frame: Exchange) -> Snapshot {
+  Snapshot { out: frame.sender.outstanding_count(), delivered: frame.receiver.delivered.size }
+}
+
+fn expect_textbook_run(count: Int, settings: Settings, mishaps: Mishaps) {
+  run = Run(letters(count), settings, mishaps)
+  expected = textbook(count, settings, mishaps)
+  expect run.flights.map(line_of) == expected.lines
+  expect run.frames.map(snapshot_of) == expected.snapshots
+  expect run.timeout_ticks() == expected.timeouts
+  expect run.finish_tick() == expected.finish
+  expect run.final_tally() == Tally {
+    sent: count + expected.resent.size,
+    resent: expected.resent,
+    needless: expected.needless,
+    discarded: expected.discarded,
   }
 
-  packets = run.flights.filter(flight => flight.trip.leg == :packet)
-  expect packets.map(flight => (flight.departs, Int(flight.trip.number))) == expected.sends
-  expect run.finish_tick() == expected.finish
   expect run.at(run.finish_tick()).delivered_text() == letters(count).join("")
   expect run.timeout_ticks().size
     == run.frames.sum(frame => frame.events.count(event => event is :timed_out(_)))
 
   // The report and the commentary take each of selective repeat's timeouts to be for one packet.
-  if method == :selective_repeat {
+  if settings.method == :selective_repeat {
     expect not run.frames.any(frame => frame.events.any(event => event is :timed_out([_, _, ..])))
   }
 
   expect Set.of(run.flights.map(flight => flight.trip)).size == run.flights.size
+}
+
+test "every packet, ACK and figure is just as the textbook says" (
+  count: Few,
+  settings: Settings,
+  strikes: List<Strike>,
+) {
+  expect_textbook_run(count, settings, mishaps_of(strikes))
+}
+
+// A mishap on a trip that's named at random seldom meets a late copy. So this does as a student
+// would, and picks each victim from the ladder as it is by then.
+fn aimed_mishaps(count: Int, settings: Settings, clicks: Int, seed: u64) -> Mishaps {
+  var rng = random.new(seed)
+  var mishaps = Mishaps()
+  for _ in 0..clicks {
+    unharmed = textbook(count, settings, mishaps).lines.filter(line => not mishaps.has(line.trip))
+    if unharmed.is_empty() { break }
+    victim = unharmed[rng.below(unharmed.size)].trip
+    mishaps[victim] = if rng.below(2) == 0 { :lost } else { :delayed(rng.below(8) + 1) }
+  }
+
+  mishaps
+}
+
+type LetterCount = Int where 1 <= it <= most_letters
+type MishapCount = Int where 1 <= it <= most_mishaps
+
+test "the textbook agrees on any message, with mishaps that all strike" (
+  count: LetterCount,
+  settings: Settings,
+  clicks: MishapCount,
+  seed: u64,
+) {
+  expect_textbook_run(count, settings, aimed_mishaps(count, settings, clicks, seed))
+}
+
+fn each_method() -> Method { each(Method.go_back_n, :selective_repeat) }
+
+test "the textbook agrees on the longest message, with the most mishaps" {
+  settings = Settings { method: each_method(), window: each(1..9), timeout: each(5..21) }
+  mishaps = aimed_mishaps(most_letters, settings, most_mishaps, 1)
+  expect mishaps.size == most_mishaps
+  expect_textbook_run(most_letters, settings, mishaps)
+}
+
+test "the textbook agrees when every mishap falls on one packet, or on its replies" {
+  settings = Settings { method: each_method(), window: each(1, 8), timeout: each(5, 20) }
+  leg = each(Leg.packet, :ack)
+  number = each(0, most_letters - 1)
+  var mishaps = Mishaps()
+  for attempt in 1..=most_mishaps { mishaps[Trip { leg, number, attempt }] = :lost }
+  expect_textbook_run(most_letters, settings, mishaps)
 }
 
 test "nothing is resent on a clean link if the timer outlasts a round trip" (settings: Settings) {
