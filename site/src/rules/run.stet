@@ -1,5 +1,5 @@
 // A whole exchange, worked out in advance and kept tick by tick, so that it can be rewound.
-import ./exchange { Event, Exchange }
+import ./exchange { Event, Exchange, sender_stays_close }
 import ./link { Flight, Mishaps, Trip }
 import ./settings { Settings }
 
@@ -13,11 +13,13 @@ pub type Run {
   claim not @frames.is_empty()
 
 pub fn Run.new(letters: List<Text>, settings: Settings, mishaps: Mishaps) -> Run {
+  claim result.settings == settings
   claim every frame in result.frames {
     frame.letters == letters and frame.sender.settings == settings
   }
 
   claim result.frames[result.frames.size - 1].is_over()
+  claim result.frames[result.frames.size - 1].receiver.delivered == letters
 
   var exchange = Exchange(letters, settings, mishaps)
   var frames: List<Exchange> = [exchange]
@@ -28,6 +30,7 @@ pub fn Run.new(letters: List<Text>, settings: Settings, mishaps: Mishaps) -> Run
     frames.push(exchange)
   }
 
+  proof sender_stays_close(exchange)
   flights = frames.flat_map(frame => frame.in_flight.filter(flight => flight.departs == frame.now))
   Run { settings, frames, flights }
 }

@@ -19,9 +19,20 @@ pub data Scenario {
 
 // A letter is what a reader would call one, so an accent or an emoji is never split.
 pub fn Scenario.letters(self) -> List<Text> {
+  // The letters spell the message from its start, and stop early only at the limit.
+  claim @message.starts_with(result.join(""))
+  claim result.size == most_letters or result.join("") == @message
+  claim result.size <= most_letters
+  claim every letter in result { not letter.is_empty() }
+
   var letters = List<Text>()
-  for letter in unicode.graphemes(unicode.first_graphemes(@message, most_letters)) {
+  var rest: Str = @message
+  while letters.size < most_letters and not rest.is_empty() {
+    invariant letters.join("") + rest == @message
+
+    letter = unicode.first_graphemes(rest, 1)
     letters.push(letter)
+    rest = rest[letter.size..]
   }
 
   letters
@@ -45,7 +56,24 @@ pub fn Scenario.set_mishap(edit self, trip: Trip, mishap: Mishap?) -> Bool {
   true
 }
 
+// The run is of this scenario's letters, with its window and its timeout.
+pub spec fn Scenario.is_played_by(self, run: Run, method: Method) -> Bool {
+  run.settings == Settings { method, window: @window, timeout: @timeout }
+    and every frame in run.frames {
+      frame.letters == @letters() and frame.sender.settings == run.settings
+    }
+}
+
 pub fn Scenario.run(self, method: Method) -> Run {
+  claim @is_played_by(result, method)
+
+  // These are the brief's first two rules, in terms of what the student typed and chose.
+  claim every frame in result.frames { @message.starts_with(frame.delivered_text()) }
+  claim every frame in result.frames { frame.sender.outstanding_count() <= @window }
+
+  // A run that delivered nothing would keep those too.
+  claim result.frames[result.frames.size - 1].receiver.delivered == @letters()
+
   Run(@letters(), Settings { method, window: @window, timeout: @timeout }, @mishaps)
 }
 
@@ -53,6 +81,8 @@ pub fn Scenario.run(self, method: Method) -> Run {
 pub data Comparison { go_back_n: Run, selective_repeat: Run }
 
 pub fn Scenario.compare(self) -> Comparison {
+  claim every method: Method { @is_played_by(result.run(method), method) }
+
   Comparison { go_back_n: @run(:go_back_n), selective_repeat: @run(:selective_repeat) }
 }
 

@@ -2,6 +2,17 @@ test "accents and emoji travel whole" {
   expect Scenario { message: "e\u{301} 👩‍🔬" }.letters() == ["e\u{301}", " ", "👩‍🔬"]
 }
 
+// These join with their neighbors in different ways: two of the last make a flag.
+const pieces: List<Text> = ["e", " ", "\r", "\n", "\u{301}", "\u{200d}", "👩", "🔬", "\u{1f1ea}"]
+
+test "a message is split where Unicode says" (picks: List<u8>) {
+  message = picks.map(pick => pieces[pick % pieces.size]).join("")
+  var expected = List<Text>()
+  for letter in unicode.graphemes(message) { expected.push(letter) }
+  expected.truncate(24)
+  expect Scenario { message }.letters() == expected
+}
+
 test "only the first 24 letters are sent" {
   expect not Scenario { message: "é".repeat(24) }.is_cut_short()
   long = Scenario { message: "é".repeat(25) }
