@@ -1,8 +1,9 @@
 // Both ends and the link between them, at one tick of the clock.
 import ./link { Flight, Mishaps, Trip }
 import ./receiver { Outcome, Receiver }
-import ./sender { Sender }
+import ./sender { Sender, Slot }
 import ./settings { Settings }
+import ./step
 
 // What an ACK did: it slid the window, marked a packet further along in it, or brought no news.
 pub type AckEffect = slid(by: Int) | marked | ignored
@@ -36,6 +37,9 @@ pub type Exchange {
   claim @receiver.delivered.size <= @sender.next
   claim every n, letter in @receiver.held { n < @sender.next and letter == @letters[n] }
   claim every flight in @in_flight { is_genuine(flight, @letters, @sender.next, @receiver) }
+  claim every flight in @in_flight {
+    flight.departs <= @now and (flight.trip.leg == :packet) == (flight.cargo is :letter(_))
+  }
 
 // A packet carries its own letter, and an ACK tells the truth, however late either one is.
 spec fn is_genuine(flight: Flight, letters: [Text], sent_count: Int, receiver: Receiver) -> Bool {
@@ -74,6 +78,17 @@ pub fn Exchange.tick(edit self, mishaps: Mishaps) {
     if slot.status == :overdue { (old @sender).owes_resend(n, @now) }
   }
 
+  claim step.link_is_faithful(old self, self)
+  claim step.acks_are_heard(old self, self)
+  claim step.copies_are_counted(old self, self)
+  claim step.timers_restart_by_rule(old self, self)
+  claim step.resends_are_called_for(old self, self)
+
+  // What leaves meets the mishap that was chosen for its trip, and no other.
+  claim every flight in @in_flight {
+    if flight.departs == @now { flight.mishap == mishaps.get(flight.trip) }
+  }
+
   @now += 1
   @events.clear()
   @land_flights(mishaps)
@@ -94,16 +109,46 @@ pub fn Exchange.delivered_text(self) -> Text {
 
 // Flights that end at the same tick are taken in the order in which they left.
 fn Exchange.land_flights(edit self, mishaps: Mishaps) {
+  claim @now == old @now and @letters == old @letters and @sender.settings == old @sender.settings
+  claim @sender.next == old @sender.next and @sender.base >= old @sender.base
+  claim @sender.shared_timer_start
+    == if @sender.base > old @sender.base { @now } else { old @sender.shared_timer_start }
+  claim every n, slot in old @sender.slots {
+    is_heard = any flight in old @in_flight {
+      flight.acknowledges(n, @sender.settings.method, @now)
+    }
+
+    @sender.slots[n] == if is_heard { Slot { ..slot, status: :acknowledged } } else { slot }
+  }
+
+  claim every flight in old @in_flight { flight.ends() <= @now or @in_flight.has(flight) }
+  claim every flight in @in_flight { flight.ends() > @now }
+  claim every flight in @in_flight {
+    (old @in_flight).has(flight) or is_new_ack(flight, @now, mishaps)
+  }
+
   now = @now
   while @in_flight.find_where(flight => flight.ends() <= now) is some(index) {
     invariant @now == now and @letters == old @letters and @sender.settings == old @sender.settings
-    invariant @sender.shared_timer_start == old @sender.shared_timer_start
-      or @sender.shared_timer_start == now
-    invariant every n, slot in @sender.slots {
-      slot.status == :acknowledged or slot == (old @sender.slots)[n]
+    invariant @sender.next == old @sender.next and @sender.base >= old @sender.base
+    invariant @sender.shared_timer_start
+      == if @sender.base > old @sender.base { now } else { old @sender.shared_timer_start }
+    invariant every n, slot in old @sender.slots {
+      @sender.slots[n] == slot
+        or (@sender.slots[n] == Slot { ..slot, status: :acknowledged }
+          and any flight in old @in_flight { flight.acknowledges(n, @sender.settings.method, now) })
     }
 
-    invariant every flight in @in_flight { flight.cargo is :ack(_) or (old @in_flight).has(flight) }
+    invariant every flight in old @in_flight { flight.ends() <= now or @in_flight.has(flight) }
+    invariant every flight in old @in_flight {
+      @in_flight.has(flight) or every n, slot in @sender.slots {
+        if flight.acknowledges(n, @sender.settings.method, now) { slot.status == :acknowledged }
+      }
+    }
+
+    invariant every flight in @in_flight {
+      (old @in_flight).has(flight) or is_new_ack(flight, now, mishaps)
+    }
 
     flight = @in_flight.remove(index)
     match flight.cargo {
@@ -114,8 +159,17 @@ fn Exchange.land_flights(edit self, mishaps: Mishaps) {
   }
 }
 
+spec fn is_new_ack(flight: Flight, now: Int, mishaps: Mishaps) -> Bool {
+  flight.trip.leg == :ack and flight.departs == now and flight.mishap == mishaps.get(flight.trip)
+}
+
 fn Exchange.receive_packet(edit self, flight: Flight, letter: Str, mishaps: Mishaps) {
   proved require flight.trip.number < @sender.next and letter == @letters[flight.trip.number]
+  claim @now == old @now and @letters == old @letters and identical(@sender, old @sender)
+  claim every other in old @in_flight { @in_flight.has(other) }
+  claim every other in @in_flight {
+    (old @in_flight).has(other) or is_new_ack(other, @now, mishaps)
+  }
 
   outcome = @receiver.receive(flight.trip.number, letter)
   reply = @receiver.reply_to(flight.trip.number)
@@ -128,6 +182,7 @@ fn Exchange.receive_packet(edit self, flight: Flight, letter: Str, mishaps: Mish
 fn Exchange.receive_ack(edit self, number: Size) {
   proved require @receiver.has(number)
   proved require if @sender.settings.method == :go_back_n { number < @receiver.delivered.size }
+  claim identical(self, Exchange { ..old self, sender: @sender, events: @events })
 
   is_news = @sender.slots[number].is_outstanding()
   base = @sender.base

@@ -1,4 +1,5 @@
 // The unreliable link. Nothing on it is random: it does only what the student's mishaps say.
+import ./settings { Method }
 
 pub const crossing_ticks = 4
 pub const round_trip_ticks = 2 * crossing_ticks
@@ -17,9 +18,9 @@ pub type Mishaps = Map<Trip, Mishap>
 // A packet carries a letter, and an ACK carries the number that it acknowledges.
 pub type Cargo = letter(Text) | ack(Size)
 
-pub data Flight { trip: Trip, cargo: Cargo, departs: Int, mishap: Mishap? }
+pub data Flight { trip: Trip, cargo: Cargo, departs: Size, mishap: Mishap? }
 
-pub fn launch(trip: Trip, take cargo: Cargo, now: Int, mishaps: Mishaps) -> Flight {
+pub fn launch(trip: Trip, take cargo: Cargo, now: Size, mishaps: Mishaps) -> Flight {
   Flight { trip, cargo, departs: now, mishap: mishaps.get(trip) }
 }
 
@@ -30,10 +31,22 @@ pub fn Flight.is_resend(self) -> Bool { @trip.leg == :packet and @trip.attempt >
 // The tick at which it leaves the link. One that's lost gets halfway.
 pub fn Flight.ends(self) -> Int {
   claim result > @departs
+  claim never panics
 
   match @mishap {
     none => @departs + crossing_ticks
     some(:lost) => @departs + crossing_ticks / 2
     some(:delayed(ticks)) => @departs + crossing_ticks + ticks
   }
+}
+
+pub spec fn Flight.is_copy_of(self, number: Int) -> Bool {
+  @trip.leg == :packet and @trip.number == number
+}
+
+// It's an ACK that covers this packet, and it has reached the sender by now.
+pub spec fn Flight.acknowledges(self, number: Int, method: Method, now: Int) -> Bool {
+  :ack(named) = @cargo else return false
+  is_covered = number == named or (number < named and method == :go_back_n)
+  is_covered and @mishap != some(:lost) and @ends() <= now
 }

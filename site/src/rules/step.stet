@@ -1,0 +1,84 @@
+// What one tick of the clock may do to an exchange. None of this runs: `Exchange.tick` is proved to
+// keep these rules, and so is each pair of neighboring frames in a run.
+import ./exchange { Exchange }
+
+pub spec fn follows(before: Exchange, after: Exchange) -> Bool {
+  clock_moves_on(before, after)
+    and link_is_faithful(before, after)
+    and acks_are_heard(before, after)
+    and copies_are_counted(before, after)
+    and timers_restart_by_rule(before, after)
+    and resends_are_called_for(before, after)
+}
+
+// A copy of this packet went on the link during the exchange's latest tick.
+pub spec fn sends(exchange: Exchange, number: Int) -> Bool {
+  any flight in exchange.in_flight { flight.is_copy_of(number) and flight.departs == exchange.now }
+}
+
+pub spec fn clock_moves_on(before: Exchange, after: Exchange) -> Bool {
+  after.now == before.now + 1
+    and after.letters == before.letters
+    and after.sender.settings == before.sender.settings
+}
+
+// A flight is on the link from the tick at which it departs until the one at which it ends.
+pub spec fn link_is_faithful(before: Exchange, after: Exchange) -> Bool {
+  (every flight in before.in_flight { flight.ends() <= after.now or after.in_flight.has(flight) })
+    and every flight in after.in_flight {
+      flight.ends() > after.now and (flight.departs == after.now or before.in_flight.has(flight))
+    }
+}
+
+// A packet is acknowledged just when an ACK that covers it arrives, and then it stays so.
+pub spec fn acks_are_heard(before: Exchange, after: Exchange) -> Bool {
+  method = after.sender.settings.method
+  every n, slot in after.sender.slots {
+    is_heard = any flight in before.in_flight { flight.acknowledges(n, method, after.now) }
+    (slot.status == :acknowledged)
+      == (is_heard or before.sender.slots.get(n)?.status == :acknowledged)
+  }
+}
+
+// The sender counts each copy of a packet, and the copy bears that count.
+pub spec fn copies_are_counted(before: Exchange, after: Exchange) -> Bool {
+  (every n, slot in before.sender.slots {
+    after.sender.slots.get(n)?.attempts
+      == if sends(after, n) { slot.attempts + 1 } else { slot.attempts }
+  })
+    and every flight in after.in_flight {
+      if flight.trip.leg == :packet and flight.departs == after.now {
+        after.sender.slots.get(flight.trip.number)?.attempts == flight.trip.attempt
+      }
+    }
+}
+
+// A packet's own timer starts just when it's sent. The shared one starts just when the window
+// slides or its oldest packet is sent.
+pub spec fn timers_restart_by_rule(before: Exchange, after: Exchange) -> Bool {
+  is_restarted = after.sender.base != before.sender.base or sends(after, after.sender.base)
+  shared_start = if is_restarted { after.now } else { before.sender.shared_timer_start }
+  after.sender.shared_timer_start == shared_start and every n, slot in before.sender.slots {
+    after.sender.slots.get(n)?.sent_at == if sends(after, n) { after.now } else { slot.sent_at }
+  }
+}
+
+// A packet is resent, or left overdue, just if its timer runs out now or it was overdue already.
+// One copy settles that debt, and so does an ACK.
+pub spec fn resends_are_called_for(before: Exchange, after: Exchange) -> Bool {
+  every n, slot in after.sender.slots {
+    was_overdue = before.sender.slots.get(n)?.status == :overdue
+    is_owed = slot.status != :acknowledged and (was_overdue or times_out(before, after, n))
+    if sends(after, n) {
+      slot.status == :waiting and (is_owed or n == before.sender.next)
+    } else {
+      (slot.status == :overdue) == is_owed
+    }
+  }
+}
+
+// An ACK that slides go-back-N's window at the last moment saves the packets behind it too.
+pub spec fn times_out(before: Exchange, after: Exchange, number: Int) -> Bool {
+  is_saved = after.sender.settings.method == :go_back_n and after.sender.base != before.sender.base
+  before.sender.rule_calls_for(number, after.now) and not is_saved
+}
