@@ -1,5 +1,5 @@
 // Both ends and the link between them, at one tick of the clock.
-import ./link { Flight, Mishaps, Trip }
+import ./link { Flight, Mishaps, Trip, are_in_order }
 import ./receiver { Outcome, Receiver }
 import ./sender { Sender, Slot }
 import ./settings { Settings }
@@ -55,6 +55,9 @@ spec fn is_genuine(flight: Flight, letters: [Text], sent_count: Int, receiver: R
 // The exchange at tick 0, when the first packet has just left.
 pub fn Exchange.new(take letters: List<Text>, settings: Settings, mishaps: Mishaps) -> Exchange {
   claim result.letters == letters and result.sender.settings == settings and result.now == 0
+  claim step.is_start(result) and step.sends_are_told(result)
+  claim every flight in result.in_flight { flight.mishap == mishaps.get(flight.trip) }
+  claim are_in_order(result.in_flight)
 
   sender = Sender(settings, letters.size)
   var exchange = Exchange { letters, sender, receiver: Receiver(settings) }
@@ -83,6 +86,8 @@ pub fn Exchange.tick(edit self, mishaps: Mishaps) {
   claim step.copies_are_counted(old self, self)
   claim step.timers_restart_by_rule(old self, self)
   claim step.resends_are_called_for(old self, self)
+  claim if are_in_order(old @in_flight) { are_in_order(@in_flight) }
+  claim step.sends_are_told(self)
 
   // What leaves meets the mishap that was chosen for its trip, and no other.
   claim every flight in @in_flight {
@@ -127,6 +132,9 @@ fn Exchange.land_flights(edit self, mishaps: Mishaps) {
     (old @in_flight).has(flight) or is_new_ack(flight, @now, mishaps)
   }
 
+  claim if are_in_order(old @in_flight) { are_in_order(@in_flight) }
+  claim every event in @events { event is not :sent(_) or (old @events).has(event) }
+
   now = @now
   while @in_flight.find_where(flight => flight.ends() <= now) is some(index) {
     invariant @now == now and @letters == old @letters and @sender.settings == old @sender.settings
@@ -149,6 +157,9 @@ fn Exchange.land_flights(edit self, mishaps: Mishaps) {
     invariant every flight in @in_flight {
       (old @in_flight).has(flight) or is_new_ack(flight, now, mishaps)
     }
+
+    invariant if are_in_order(old @in_flight) { are_in_order(@in_flight) }
+    invariant every event in @events { event is not :sent(_) or (old @events).has(event) }
 
     flight = @in_flight.remove(index)
     match flight.cargo {

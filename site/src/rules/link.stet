@@ -50,3 +50,15 @@ pub spec fn Flight.acknowledges(self, number: Int, method: Method, now: Int) -> 
   is_covered = number == named or (number < named and method == :go_back_n)
   is_covered and @mishap != some(:lost) and @ends() <= now
 }
+
+// They're in the order in which they left, and no two packets left at the same tick.
+pub spec fn are_in_order(flights: [Flight]) -> Bool {
+  every j, later in flights {
+    every i in 0..j {
+      earlier = flights[i]
+      earlier.departs < later.departs
+        or (earlier.departs == later.departs
+          and (earlier.trip.leg == :ack or later.trip.leg == :ack))
+    }
+  }
+}

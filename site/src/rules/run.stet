@@ -1,7 +1,8 @@
 // A whole exchange, worked out in advance and kept tick by tick, so that it can be rewound.
 import ./exchange { Event, Exchange, sender_stays_close }
-import ./link { Flight, Mishaps, Trip }
+import ./link { Flight, Mishaps, Trip, are_in_order }
 import ./settings { Settings }
+import ./step
 
 pub type Run {
   pub readonly settings: Settings,
@@ -10,7 +11,23 @@ pub type Run {
   // Every packet and ACK is here, in the order in which they left.
   pub readonly flights: List<Flight>,
 }
-  claim not @frames.is_empty()
+  // Each frame is one tick after the last.
+  claim not @frames.is_empty() and step.is_start(@frames[0])
+  claim every tick, frame in @frames { frame.now == tick and frame.sender.settings == @settings }
+  claim every tick in 1..@frames.size { step.follows(@frames[tick - 1], @frames[tick]) }
+  // The flights are exactly what went on the link.
+  claim every flight: Flight { @flights.has(flight) == was_launched(flight, @frames) }
+  claim @flights.size == @frames.sum(launch_count)
+  claim are_in_order(@flights)
+  claim every frame in @frames { step.sends_are_told(frame) }
+
+pub spec fn was_launched(flight: Flight, frames: [Exchange]) -> Bool {
+  flight.departs < frames.size and frames[flight.departs].in_flight.has(flight)
+}
+
+pub spec fn launch_count(frame: Exchange) -> Int {
+  frame.in_flight.count(flight => flight.departs == frame.now)
+}
 
 pub fn Run.new(letters: List<Text>, settings: Settings, mishaps: Mishaps) -> Run {
   claim result.settings == settings
@@ -20,19 +37,38 @@ pub fn Run.new(letters: List<Text>, settings: Settings, mishaps: Mishaps) -> Run
 
   claim result.frames[result.frames.size - 1].is_over()
   claim result.frames[result.frames.size - 1].receiver.delivered == letters
+  claim every flight in result.flights { flight.mishap == mishaps.get(flight.trip) }
 
   var exchange = Exchange(letters, settings, mishaps)
   var frames: List<Exchange> = [exchange]
 
   // Each mishap strikes one trip, so sooner or later the link runs out of them and this ends.
   while not exchange.is_over() {
+    invariant frames.size > 0 and identical(exchange, frames[frames.size - 1])
+    invariant step.is_start(frames[0])
+    invariant every frame in frames { step.sends_are_told(frame) }
+    invariant every tick, frame in frames { frame.now == tick and are_in_order(frame.in_flight) }
+    invariant every tick in 1..frames.size { step.follows(frames[tick - 1], frames[tick]) }
+    invariant every flight: Flight {
+      if was_launched(flight, frames) { flight.mishap == mishaps.get(flight.trip) }
+    }
+
     exchange.tick(mishaps)
     frames.push(exchange)
   }
 
   proof sender_stays_close(exchange)
-  flights = frames.flat_map(frame => frame.in_flight.filter(flight => flight.departs == frame.now))
+  flights = departures(frames)
   Run { settings, frames, flights }
+}
+
+fn departures(frames: [Exchange]) -> List<Flight> {
+  proved require every tick, frame in frames { frame.now == tick and are_in_order(frame.in_flight) }
+  claim every flight: Flight { result.has(flight) == was_launched(flight, frames) }
+  claim result.size == frames.sum(launch_count)
+  claim are_in_order(result)
+
+  frames.flat_map(frame => frame.in_flight.filter(flight => flight.departs == frame.now))
 }
 
 // The tick at which the link falls silent.

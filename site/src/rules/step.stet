@@ -1,6 +1,18 @@
 // What one tick of the clock may do to an exchange. None of this runs: `Exchange.tick` is proved to
 // keep these rules, and so is each pair of neighboring frames in a run.
 import ./exchange { Exchange }
+import ./link { Flight, Trip }
+import ./sender { Slot }
+
+// At tick 0 nothing has happened, except that the first packet has left, if there is one.
+pub spec fn is_start(exchange: Exchange) -> Bool {
+  exchange.now == 0
+    and exchange.sender.shared_timer_start == 0
+    and (every flight in exchange.in_flight { flight.trip == Trip { leg: :packet, number: 0 } })
+    and every n, slot in exchange.sender.slots {
+      slot == if sends(exchange, n) { Slot { status: :waiting, attempts: 1 } } else { Slot {} }
+    }
+}
 
 pub spec fn follows(before: Exchange, after: Exchange) -> Bool {
   clock_moves_on(before, after)
@@ -14,6 +26,16 @@ pub spec fn follows(before: Exchange, after: Exchange) -> Bool {
 // A copy of this packet went on the link during the exchange's latest tick.
 pub spec fn sends(exchange: Exchange, number: Int) -> Bool {
   any flight in exchange.in_flight { flight.is_copy_of(number) and flight.departs == exchange.now }
+}
+
+// The events, from which the commentary is made, tell of just the packet that has left.
+pub spec fn sends_are_told(exchange: Exchange) -> Bool {
+  every flight: Flight {
+    exchange.events.has(:sent(flight))
+      == (flight.trip.leg == :packet
+        and flight.departs == exchange.now
+        and exchange.in_flight.has(flight))
+  }
 }
 
 pub spec fn clock_moves_on(before: Exchange, after: Exchange) -> Bool {
