@@ -4,6 +4,8 @@ import ./link { Flight, are_in_order }
 import ./run { Run }
 import ./step
 
+part proofs/history
+
 // At every tick, the link holds just those of the run's flights that have left and not yet ended.
 pub proof fn flights_match_the_link(run: Run, tick: Int, flight: Flight) {
   require 0 <= tick < run.frames.size
@@ -29,14 +31,70 @@ pub proof fn flights_match_the_sender(run: Run, tick: Int, number: Int) {
     == any flight in run.flights { flight.is_copy_of(number) and flight.departs == tick }
 }
 
-proof fn count_grows_by_one_at_most(flights: [Flight], tick: Int, number: Int) {
-  require are_in_order(flights)
+// An ACK that covers this packet has reached the sender by this tick.
+pub spec fn is_acknowledged(run: Run, number: Int, tick: Int) -> Bool {
+  any flight in run.flights { flight.acknowledges(number, run.settings.method, tick) }
+}
 
-  spec is_sent = any flight in flights { flight.is_copy_of(number) and flight.departs == tick }
-  claim copies_by(flights, tick, number)
-    == copies_by(flights, tick - 1, number) + if is_sent { 1 } else { 0 }
+// The sender's buffer says that a packet is acknowledged just when the ladder does.
+pub proof fn acks_match_the_sender(run: Run, tick: Int, number: Int) {
+  require 0 <= tick < run.frames.size and 0 <= number < run.frames[tick].letters.size
+  claim (run.frames[tick].sender.slots[number].status == :acknowledged)
+    == is_acknowledged(run, number, tick)
 
-  if flights.size > 0 {
-    count_grows_by_one_at_most(flights[..flights.size - 1], tick, number)
+  if tick > 0 {
+    acks_match_the_sender(run, tick - 1, number)
+    prove every flight: Flight {
+      run.frames[tick - 1].in_flight.has(flight)
+        == (run.flights.has(flight) and flight.departs < tick <= flight.ends())
+    } by {
+      flights_match_the_link(run, tick - 1, flight)
+    }
   }
+}
+
+// The window rule: a packet leaves only once all that are a window or more before it have their
+// ACKs.
+pub proof fn sends_only_within_window(run: Run, packet: Flight, number: Int) {
+  require run.flights.has(packet) and packet.trip.leg == :packet
+  require 0 <= number <= packet.trip.number - run.settings.window
+  claim is_acknowledged(run, number, packet.departs)
+
+  acks_match_the_sender(run, packet.departs, number)
+}
+
+// The resend rule: a packet is sent again only if it has no ACK, and its method's timer has run out
+// since the earlier copy left. This doesn't rely on the sender's own record of its timers.
+pub proof fn resends_only_after_timeout(run: Run, earlier: Flight, later: Flight) {
+  require run.flights.has(earlier) and run.flights.has(later) and later.repeats(earlier)
+
+  spec number = later.trip.number
+  claim not is_acknowledged(run, number, later.departs)
+  claim match run.settings.method {
+    :selective_repeat => later.departs >= earlier.departs + run.settings.timeout
+    :go_back_n => any alarm in earlier.departs + 1..=later.departs {
+      any oldest in 0..=number { has_stalled(run, oldest, alarm) }
+    }
+  }
+
+  acks_match_the_sender(run, later.departs, number)
+  copies_are_remembered(run, later.departs - 1, earlier)
+  prove step.sends(run.frames[later.departs], number)
+  spec alarm = last_timeout(run, later.departs, number)
+  if alarm < later.departs { overdue_since_timeout(run, later.departs - 1, earlier) }
+  prove earlier.departs < alarm
+  copies_are_remembered(run, alarm - 1, earlier)
+  if run.settings.method == :go_back_n { timeout_means_stall(run, alarm, number) }
+}
+
+// For a whole timeout up to the alarm, this packet was the oldest with no ACK, and wasn't sent
+// again.
+pub spec fn has_stalled(run: Run, oldest: Int, alarm: Int) -> Bool {
+  start = alarm - run.settings.timeout
+  start >= 0
+    and not is_acknowledged(run, oldest, alarm)
+    and (every number in 0..oldest { is_acknowledged(run, number, start) })
+    and not any flight in run.flights {
+      flight.is_copy_of(oldest) and start < flight.departs < alarm
+    }
 }

@@ -44,6 +44,11 @@ pub spec fn Flight.is_copy_of(self, number: Int) -> Bool {
   @trip.leg == :packet and @trip.number == number
 }
 
+// Both are copies of one packet, and this one left later.
+pub spec fn Flight.repeats(self, earlier: Flight) -> Bool {
+  @trip.leg == :packet and earlier.is_copy_of(@trip.number) and earlier.departs < @departs
+}
+
 // It's an ACK that covers this packet, and it has reached the sender by now.
 pub spec fn Flight.acknowledges(self, number: Int, method: Method, now: Int) -> Bool {
   :ack(named) = @cargo else return false
