@@ -98,3 +98,14 @@ pub spec fn has_stalled(run: Run, oldest: Int, alarm: Int) -> Bool {
       flight.is_copy_of(oldest) and start < flight.departs < alarm
     }
 }
+
+// What's drawn and reported as a resend is just a packet of which an earlier copy has left.
+pub proof fn resends_are_the_repeats(run: Run, flight: Flight) {
+  require run.flights.has(flight)
+  claim flight.is_resend() == any earlier in run.flights { flight.repeats(earlier) }
+
+  if flight.trip.leg == :packet and flight.departs > 0 {
+    prove step.sends(run.frames[flight.departs], flight.trip.number)
+    flights_match_the_sender(run, flight.departs - 1, flight.trip.number)
+  }
+}

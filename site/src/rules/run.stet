@@ -98,11 +98,32 @@ pub fn Run.timeout_ticks(self) -> List<Int> {
 // of that packet wasn't lost.
 pub data Tally { sent: Int = 0, resent: List<Size> = [], needless: Int = 0, discarded: Int = 0 }
 
+pub spec fn is_needless(flight: Flight, flights: [Flight]) -> Bool {
+  any earlier in flights { flight.repeats(earlier) and earlier.mishap != some(:lost) }
+}
+
 // Counts all that has happened up to and including this tick.
 pub fn Run.tally(self, tick: Int) -> Tally {
+  spec packets = @flights.filter(flight => flight.trip.leg == :packet and flight.departs <= tick)
+  claim result.sent == packets.size
+  claim result.resent
+    == packets.filter(flight => flight.is_resend()).map(flight => flight.trip.number)
+  claim result.needless == packets.count(flight => is_needless(flight, @flights))
+  claim result.discarded == @frames.filter(frame => frame.now <= tick).sum(discard_count)
+
   var tally = Tally {}
   var got_through = Set<Size>()
-  for flight in @flights {
+  for at, flight in @flights {
+    invariant tally.needless
+      == @flights[..at]
+        .filter(it => it.trip.leg == :packet and it.departs <= tick)
+        .count(it => is_needless(it, @flights))
+    invariant every n: Size {
+      got_through.has(n) == any earlier in @flights[..at] {
+        earlier.is_copy_of(n) and earlier.departs <= tick and earlier.mishap != some(:lost)
+      }
+    }
+
     if flight.trip.leg == :ack or flight.departs > tick { continue }
     number = flight.trip.number
     tally.sent += 1
@@ -112,11 +133,22 @@ pub fn Run.tally(self, tick: Int) -> Tally {
   }
 
   for frame in @frames {
-    if frame.now > tick { break }
-    tally.discarded += frame.events.count(event => event is :received(_, :discarded, _))
+    if frame.now <= tick { tally.discarded += discard_count(frame) }
   }
 
   tally
 }
 
-pub fn Run.final_tally(self) -> Tally { @tally(@last_tick()) }
+fn discard_count(frame: Exchange) -> Int {
+  frame.events.count(event => event is :received(_, :discarded, _))
+}
+
+pub fn Run.final_tally(self) -> Tally {
+  claim result.sent == @flights.count(flight => flight.trip.leg == :packet)
+  claim result.resent
+    == @flights.filter(flight => flight.is_resend()).map(flight => flight.trip.number)
+  claim result.needless == @flights.count(flight => is_needless(flight, @flights))
+
+  prove every flight in @flights { flight.departs <= @last_tick() }
+  @tally(@last_tick())
+}
