@@ -18,13 +18,14 @@ pub fn sender_rows(run: Run) -> List<Row> {
 }
 
 // A row shows the window from before it slid, so that the letters just delivered are in it.
+// Go-back-N's has room for one, so its row is widened if several packets arrive together.
 pub fn receiver_rows(run: Run) -> List<Row> {
   var rows = List<Row>()
   for tick in 1..run.frames.size {
     before = buffer.of_receiver(run.frames[tick - 1])
     after = buffer.of_receiver(run.frames[tick])
     if after != before {
-      rows.push(Row { tick, cells: after.cells[before.start..before.end] })
+      rows.push(Row { tick, cells: after.cells[before.start..max(before.end, after.start)] })
     } else if run.frames[tick].events.filter_map(refusal).first() is some(note) {
       rows.push(Row { tick, note })
     }

@@ -1,5 +1,6 @@
 // Each method, written out by itself in a textbook's terms. They share no logic with the real ends.
 import ./link { Leg, Mishaps, Trip }
+import ./settings { Settings }
 
 // One line of a ladder. `number` is the one that it carries, and one that's lost never arrives.
 pub data Line { trip: Trip, number: Int, departs: Int, arrives: Int? }
@@ -50,7 +51,14 @@ fn Record.is_silent(self, now: Int) -> Bool {
   @lines.all(line => (line.arrives else (line.departs + 2)) <= now)
 }
 
-pub fn go_back_n(count: Int, window: Int, timeout: Int, mishaps: Mishaps) -> Record {
+pub fn textbook(count: Int, settings: Settings, mishaps: Mishaps) -> Record {
+  match settings.method {
+    :go_back_n => go_back_n(count, settings.window, settings.timeout, mishaps)
+    :selective_repeat => selective_repeat(count, settings.window, settings.timeout, mishaps)
+  }
+}
+
+fn go_back_n(count: Int, window: Int, timeout: Int, mishaps: Mishaps) -> Record {
   var record = Record {}
   var base = 0, next = 0, furthest = 0, expected = 0, deadline = timeout, now = 0
   loop {
@@ -86,7 +94,7 @@ pub fn go_back_n(count: Int, window: Int, timeout: Int, mishaps: Mishaps) -> Rec
   }
 }
 
-pub fn selective_repeat(count: Int, window: Int, timeout: Int, mishaps: Mishaps) -> Record {
+fn selective_repeat(count: Int, window: Int, timeout: Int, mishaps: Mishaps) -> Record {
   var record = Record {}
   var deadlines = Map<Int, Int>(), received = Set<Int>()
   var next = 0, expected = 0, now = 0

@@ -1,6 +1,6 @@
-import random
 import ./link { Leg, Mishap }
-import ./model { Line, Record, Snapshot }
+import ./model { Line, Snapshot, textbook }
+import ./samples { Sample, aimed_mishaps }
 import ./scenario { most_letters, most_mishaps }
 import ./settings { Method }
 
@@ -33,13 +33,6 @@ test "one loss costs selective repeat one packet" {
   expect run.final_tally() == Tally { sent: 5, resent: [1] }
   expect run.timeout_ticks() == [11]
   expect run.finish_tick() == 19
-}
-
-fn textbook(count: Int, settings: Settings, mishaps: Mishaps) -> Record {
-  match settings.method {
-    :go_back_n => model.go_back_n(count, settings.window, settings.timeout, mishaps)
-    :selective_repeat => model.selective_repeat(count, settings.window, settings.timeout, mishaps)
-  }
 }
 
 fn line_of(flight: Flight) -> Line {
@@ -89,31 +82,8 @@ test "every packet, ACK and figure is just as the textbook says" (
   expect_textbook_run(count, settings, mishaps_of(strikes))
 }
 
-// A mishap on a trip that's named at random seldom meets a late copy. So this does as a student
-// would, and picks each victim from the ladder as it is by then.
-fn aimed_mishaps(count: Int, settings: Settings, clicks: Int, seed: u64) -> Mishaps {
-  var rng = random.new(seed)
-  var mishaps = Mishaps()
-  for _ in 0..clicks {
-    unharmed = textbook(count, settings, mishaps).lines.filter(line => not mishaps.has(line.trip))
-    if unharmed.is_empty() { break }
-    victim = unharmed[rng.below(unharmed.size)].trip
-    mishaps[victim] = if rng.below(2) == 0 { :lost } else { :delayed(rng.below(8) + 1) }
-  }
-
-  mishaps
-}
-
-type LetterCount = Int where 1 <= it <= most_letters
-type MishapCount = Int where 1 <= it <= most_mishaps
-
-test "the textbook agrees on any message, with mishaps that all strike" (
-  count: LetterCount,
-  settings: Settings,
-  clicks: MishapCount,
-  seed: u64,
-) {
-  expect_textbook_run(count, settings, aimed_mishaps(count, settings, clicks, seed))
+test "the textbook agrees on any message, with mishaps aimed at its ladder" (sample: Sample) {
+  expect_textbook_run(sample.count, sample.settings, sample.scenario().mishaps)
 }
 
 fn each_method() -> Method { each(Method.go_back_n, :selective_repeat) }

@@ -1,0 +1,20 @@
+import ../rules/address
+import ../rules/samples { Sample }
+
+test "two letters that go-back-N delivers at one tick are both in its row" {
+  // Packet 2 leaves at tick 2 and packet 3 at tick 8, and these delays bring both in at tick 14.
+  scenario = address.read_scenario("abcd", "3", "20", "packet-2-1-8.packet-3-1-2")
+  rows = receiver_rows(scenario.run(:go_back_n))
+  expect rows.map(row => "{row.tick}: {row.cells.map(cell => cell.letter).join("")}")
+    == ["4: a", "5: b", "14: cd"]
+}
+
+test "the letters marked as delivered down the margin spell the message" (sample: Sample) {
+  scenario = sample.scenario()
+  rows = receiver_rows(scenario.run(sample.settings.method))
+  delivered = rows.flat_map(row => row.cells.filter(cell => cell.state == :delivered))
+  expect delivered.map(cell => cell.letter).join("") == scenario.message
+
+  // That's all that the margin has room for.
+  expect rows.all(row => row.cells.size <= scenario.window)
+}

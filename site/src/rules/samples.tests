@@ -1,0 +1,35 @@
+// Scenarios for generated tests, up to the largest that the page allows.
+import random
+import ./link { Mishaps }
+import ./model { textbook }
+import ./scenario { Scenario, most_letters, most_mishaps }
+import ./settings { Settings }
+
+// A mishap on a trip that's named at random seldom meets a late copy. So this does as a student
+// would, and picks each victim from the ladder as it is by then.
+pub fn aimed_mishaps(count: Int, settings: Settings, clicks: Int, seed: u64) -> Mishaps {
+  var rng = random.new(seed)
+  var mishaps = Mishaps()
+  for _ in 0..clicks {
+    unharmed = textbook(count, settings, mishaps).lines.filter(line => not mishaps.has(line.trip))
+    if unharmed.is_empty() { break }
+    victim = unharmed[rng.below(unharmed.size)].trip
+    mishaps[victim] = if rng.below(2) == 0 { :lost } else { :delayed(rng.below(8) + 1) }
+  }
+
+  mishaps
+}
+
+pub type LetterCount = Int where 1 <= it <= most_letters
+pub type MishapCount = Int where 1 <= it <= most_mishaps
+
+pub data Sample { count: LetterCount, settings: Settings, clicks: MishapCount, seed: u64 }
+
+pub fn Sample.scenario(self) -> Scenario {
+  Scenario {
+    message: "abcdefghijklmnopqrstuvwxyz".first_bytes(@count),
+    window: @settings.window,
+    timeout: @settings.timeout,
+    mishaps: aimed_mishaps(@count, @settings, @clicks, @seed),
+  }
+}
