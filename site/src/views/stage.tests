@@ -1,4 +1,9 @@
 import test_tabs { BrowserTab, css, open_tab }
+import ../rules/address
+import ../rules/model { Line, Record, textbook }
+import ../rules/samples { Sample }
+import ../rules/scenario { Scenario }
+import ../rules/settings { Settings }
 
 with test_tabs
 
@@ -16,4 +21,59 @@ test "the ladders scroll to follow the clock, and then to the report" {
   expect is_in_view(tab, ".report h2")
   tab.click("Rewind to the start")
   expect is_in_view(tab, ".present")
+}
+
+// What the buffers' captions should say at this tick, by the textbook.
+fn captions(scenario: Scenario, expected: Record, tick: Int) -> List<Text> {
+  snapshot = expected.snapshots[tick]
+  packets = expected.lines.filter(line => line.trip.leg == :packet and line.departs <= tick)
+  [
+    "{packets.size} sent",
+    "{packets.size - Set.of(packets.map(line => line.number)).size} resent",
+    "{snapshot.out} of {scenario.window} out",
+    "“{scenario.message.first_bytes(snapshot.delivered)}”",
+  ]
+}
+
+fn tag(scenario: Scenario, line: Line) -> Text {
+  match line.trip.leg {
+    :packet => "{line.number} {Char(scenario.message[line.number])}"
+    :ack => "ACK {line.number}"
+  }
+}
+
+// The report's column, below its list of what was sent again.
+fn figures(expected: Record) -> List<Text> {
+  [
+    "{expected.needless}",
+    "{expected.discarded}",
+    "{expected.timeouts.size}",
+    "{expected.lines.count(line => line.trip.leg == :packet)}",
+    "tick {expected.finish}",
+  ]
+}
+
+test "through a storm of mishaps, the page shows what the textbook says at every tick" {
+  set_time_limit(2m)
+  settings = each(
+    Settings { method: :go_back_n, window: 5, timeout: 7 },
+    Settings { method: :selective_repeat, window: 3, timeout: 9 },
+  )
+
+  scenario = Sample { count: 8, settings, clicks: 12, seed: 1 }.scenario()
+  expected = textbook(8, settings, scenario.mishaps)
+  lane = ".{settings.method.name}"
+  tab = open_tab("/?message={scenario.message}&mishaps={address.write_mishaps(scenario.mishaps)}")
+  tab.type("Window size", "{settings.window}")
+  tab.type("Timeout", "{settings.timeout}")
+  for tick in reverse 0..expected.snapshots.size {
+    tab.type("Time", "{tick}")
+    expect tab.texts(css("{lane} :is(.tally span, .in-use, .delivered-text)"))
+      == captions(scenario, expected, tick)
+  }
+
+  tab.click("Skip to the end")
+  expect tab.texts(css("{lane} .tag")) == expected.lines.map(line => tag(scenario, line))
+  expect tab.texts(css(".report td:nth-child({Int(settings.method) + 2})"))[1..]
+    == figures(expected)
 }
