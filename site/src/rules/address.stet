@@ -1,6 +1,6 @@
 // A scenario as it's kept in the page's address.
 import ./link { Delay, Leg, Mishap, Mishaps, Trip }
-import ./scenario { Scenario }
+import ./scenario { Scenario, most_mishaps }
 import ./settings { Timeout, WindowSize }
 
 // This gives a list such as "packet-2-1-lost.ack-3-1-4", where the 4 is a delay.
@@ -29,6 +29,15 @@ fn read_mishap(text: Str) -> (Trip, Mishap)? {
 
 // A link may have been edited or cut short, so any part that can't be read is left out.
 pub fn read_scenario(message: Str, window: Str, timeout: Str, mishaps: Str) -> Scenario {
+  claim result.message == message and result.mishaps.size <= most_mishaps
+  claim every size: WindowSize {
+    if window == "{size}" { result.window == size }
+  }
+
+  claim every ticks: Timeout {
+    if timeout == "{ticks}" { result.timeout == ticks }
+  }
+
   var scenario = Scenario { message }
   if window.to_int() is some(n) and WindowSize.of(n) is some(size) { scenario.window = size }
   if timeout.to_int() is some(n) and Timeout.of(n) is some(ticks) { scenario.timeout = ticks }

@@ -43,6 +43,7 @@ pub fn Scenario.is_cut_short(self) -> Bool { unicode.grapheme_count(@message) > 
 // With no mishap, the trip goes through unharmed. Returns false if there's no room for another.
 pub fn Scenario.set_mishap(edit self, trip: Trip, mishap: Mishap?) -> Bool {
   claim result == (mishap is none or (old @mishaps).has(trip) or old @mishaps.size < most_mishaps)
+  claim identical(self, Scenario { ..old self, mishaps: @mishaps })
   claim every other: Trip {
     @mishaps.get(other) == if result and other == trip { mishap } else { (old @mishaps).get(other) }
   }
@@ -56,9 +57,10 @@ pub fn Scenario.set_mishap(edit self, trip: Trip, mishap: Mishap?) -> Bool {
   true
 }
 
-// The run is of this scenario's letters, with its window and its timeout.
+// The run is of this scenario's letters, with its window, its timeout and its mishaps.
 pub spec fn Scenario.is_played_by(self, run: Run, method: Method) -> Bool {
   run.settings == Settings { method, window: @window, timeout: @timeout }
+    and (every flight in run.flights { flight.mishap == @mishaps.get(flight.trip) })
     and every frame in run.frames {
       frame.letters == @letters() and frame.sender.settings == run.settings
     }

@@ -31,3 +31,17 @@ test "the window and the timeout both change the run" {
   tab.type("Timeout", "20")
   expect tab.is_visible("Tick 0 of 116")
 }
+
+test "each change leaves the other choices as they were" {
+  fields = ["Message", "Window size", "Timeout"]
+  tab = open_tab("/?message=abc&window=2&timeout=15&mishaps=packet-1-1-lost")
+  tab.type("Message", " Hi ")
+  expect fields.map(field => tab.value(field)) == [" Hi ", "2", "15"]
+  tab.type("Window size", "7")
+  expect fields.map(field => tab.value(field)) == [" Hi ", "7", "15"]
+  tab.type("Timeout", "6")
+  expect fields.map(field => tab.value(field)) == [" Hi ", "7", "6"]
+  expect tab.texts(css(".mishaps li span")) == ["Packet 1 is lost"]
+  tab.click("Clear")
+  expect fields.map(field => tab.value(field)) == [" Hi ", "7", "6"]
+}
