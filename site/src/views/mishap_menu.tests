@@ -47,3 +47,15 @@ test "a packet can be caught in flight, and Escape leaves it unharmed" {
   expect not tab.is_visible("Lose it")
   expect tab.is_visible("Tick 2 of 44")
 }
+
+test "a third copy is named, shown as resent, and can be lost like any other" {
+  tab = open_tab("/?message=a&mishaps=ack-0-2-lost.packet-0-1-lost")
+  tab.type("Time", "21")
+  expect tab.texts(css(".ends .resent")) == ["a", "a"]
+  tab.click("Go-back-N: Packet 0 (copy 3) at tick 20")
+  tab.click("Lose it")
+  expect tab.texts(css(".mishaps li span"))
+    == ["Packet 0 is lost", "Reply to packet 0 (copy 2) is lost", "Packet 0 (copy 3) is lost"]
+  tab.click("Skip to the end")
+  expect tab.texts(css(".report td:nth-child(2)"))[0] == "packet 0 (×3)"
+}

@@ -18,3 +18,11 @@ test "clicking a window size replays with it" {
   expect tab.value("Window size") == "1"
   expect tab.is_visible("Tick 0 of 106")
 }
+
+test "the charts use the chosen timeout, count every copy, and stop at the last new ACK" {
+  // Copies leave at ticks 0, 5 and 10. The second one's ACK is back at 13, and the third's at 18.
+  tab = open_tab("/?message=a&timeout=5&mishaps=packet-0-1-lost")
+  tab.click("Skip to the end")
+  expect tab.texts(css(".ticks .bar")) == List.filled(16, "13")
+  expect tab.texts(css(".resends .bar")) == List.filled(16, "2")
+}
