@@ -77,3 +77,14 @@ test "a timer is drawn under its own packet" {
   tab.type("Time", "9")
   expect tab.attribute(css(".go_back_n .timer"), "style") == "left: 50%; width: 25%;"
 }
+
+test "each timer runs down from its own start, over the chosen timeout" {
+  // The packets left at ticks 0, 1 and 2.
+  tab = open_tab("/?message=abc&timeout=20")
+  tab.type("Time", "5")
+  widths = [3, 2, 1].map(place => {
+    tab.attribute(css(".selective_repeat .timer:nth-last-child({place}) span"), "style") else ""
+  })
+
+  expect widths == ["width: 75%;", "width: 80%;", "width: 85%;"]
+}

@@ -24,3 +24,18 @@ test "a timeout's bar runs for ten ticks from when its timer was started" {
   expect tab.attribute(css(".go_back_n .timeout"), "style") == "top: 220px; height: 220px;"
   expect tab.attribute(css(".selective_repeat .timeout"), "style") == "top: 66px; height: 220px;"
 }
+
+test "the page opens at the first timeout, whose bar is as long as the chosen one" {
+  tab = open_tab("/?message=a&timeout=12&mishaps=packet-0-1-lost.packet-0-2-lost")
+  expect tab.is_visible("Tick 12 of 32")
+  expect tab.count(css(".go_back_n .timeout")) == 1
+  expect tab.attribute(css(".go_back_n .timeout"), "style") == "top: 22px; height: 264px;"
+  tab.click("Skip to the end")
+  expect tab.count(css(".go_back_n .timeout")) == 2
+}
+
+test "a timeout gets a row, though the window hasn't moved" {
+  tab = open_tab("/")
+  expect tab.texts(css(".go_back_n .sending [data-tick='19'] .resent")) == ["2"]
+  expect tab.texts(css(".go_back_n .sending [data-tick='19'] .overdue")) == ["3", "4", "5"]
+}
