@@ -31,3 +31,25 @@ test "the commentary follows selective repeat through a loss" {
   expect told_at(tab, :selective_repeat, 44).ends_with("The whole message is acknowledged.")
   expect tab.texts(css(".when")) == ["Tick 44", "Tick 37"]
 }
+
+test "the commentary tells of a spare copy, and of its needless ACK" {
+  tab = open_tab("/?message=a&timeout=5")
+  for method in Method.all {
+    expect told_at(tab, method, 5) == "Timeout! Packet 0 still has no ACK. Packet 0 is resent."
+    expect told_at(tab, method, 9).starts_with("Packet 0 arrives again and is dropped. ACK 0 goes")
+    expect told_at(tab, method, 13).starts_with("ACK 0 tells the sender nothing new.")
+  }
+}
+
+test "go-back-N has nothing to ACK until it has packet 0" {
+  tab = open_tab("/?message=ab&mishaps=packet-0-1-lost")
+  expect told_at(tab, :go_back_n, 5)
+    == "Packet 1 arrives out of order and is discarded. There's nothing to ACK yet."
+}
+
+test "a full window isn't mentioned at a resend, or when there's no more to send" {
+  tab = open_tab("/")
+  expect told_at(tab, :go_back_n, 20) == "Packet 3 is resent."
+  tab.type("Message", "abcd")
+  expect told_at(tab, :go_back_n, 3) == "Packet 3 is sent."
+}
