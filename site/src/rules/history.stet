@@ -82,6 +82,8 @@ pub proof fn resends_only_after_timeout(run: Run, earlier: Flight, later: Flight
   prove step.sends(run.frames[later.departs], number)
   spec alarm = last_timeout(run, later.departs, number)
   if alarm < later.departs { overdue_since_timeout(run, later.departs - 1, earlier) }
+
+  // One timeout can't pay for two copies, so the latest came after the earlier copy left.
   prove earlier.departs < alarm
   copies_are_remembered(run, alarm - 1, earlier)
   if run.settings.method == :go_back_n { timeout_means_stall(run, alarm, number) }

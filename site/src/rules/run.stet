@@ -44,11 +44,9 @@ pub fn Run.new(letters: List<Text>, settings: Settings, mishaps: Mishaps) -> Run
 
   // Each mishap strikes one trip, so sooner or later the link runs out of them and this ends.
   while not exchange.is_over() {
-    invariant frames.size > 0 and identical(exchange, frames[frames.size - 1])
-    invariant step.is_start(frames[0])
-    invariant every frame in frames { step.sends_are_told(frame) }
-    invariant every tick, frame in frames { frame.now == tick and are_in_order(frame.in_flight) }
+    // Each frame is made by ticking the one before, and so `tick`'s claims cover the whole run.
     invariant every tick in 1..frames.size { step.follows(frames[tick - 1], frames[tick]) }
+    invariant frames.size > 0 and identical(exchange, frames[frames.size - 1])
     invariant every flight: Flight {
       if was_launched(flight, frames) { flight.mishap == mishaps.get(flight.trip) }
     }

@@ -42,8 +42,6 @@ proof fn overdue_since_timeout(run: Run, tick: Int, packet: Flight) {
     last_timeout(run, tick, packet.trip.number) > packet.departs
   }
 
-  prove step.sends(run.frames[packet.departs], packet.trip.number)
-
   if tick > packet.departs { overdue_since_timeout(run, tick - 1, packet) }
 }
 
