@@ -39,22 +39,34 @@ The brief leaves these open, so they were decided here.
 
 ## What's proved
 
-These hold for both methods, and for any letters, window, timeout and mishaps.
+These hold for both methods, at every tick, and for any message, window, timeout and mishaps.
 
 | Rule | Where |
 |-|-|
-| The delivered text is always an exact beginning of the letters sent, with nothing doubled or out of order. Once the sender has every ACK, it's all of them. | `Exchange`, `Exchange.delivered_text` |
-| The sender never has more unacknowledged packets than its window, and no packet on the link is more than a window ahead of what's been delivered. | `never_exceeds_window`, `sender_stays_close` |
-| A packet goes on the link again only if it's unacknowledged and its method's timer has run out. | `Exchange.tick`, `Sender.check_timers`, `Sender.send` |
-| The sender never believes that a packet has arrived when it hasn't. | `Exchange` |
+| The delivered text is an exact beginning of the typed message, with nothing doubled or out of order. When a run ends, it's the whole message, or its first 24 letters. | `Scenario.run`, `Scenario.letters` |
+| The sender never has more unacknowledged packets than the chosen window. A packet leaves only once ACKs have come for all those that are a window or more before it. | `Scenario.run`, `sends_only_within_window` |
+| A packet is resent only if no ACK for it has come, and its timer has run out since its last copy left. For selective repeat, a whole timeout has passed since that copy. For go-back-N, a whole timeout went by in which the window didn't slide and its oldest packet wasn't sent. | `resends_only_after_timeout` |
+| A timer starts again just when "The model" says, and an ACK that comes at the last moment is in time. | `Exchange.tick`, `rules/step.stet` |
+| The sender takes a packet as acknowledged just when an ACK for it has come, and never believes that one has arrived when it hasn't. | `acks_match_the_sender`, `Exchange` |
+| Both runs use the chosen window and timeout, and each packet or ACK meets just the mishap that was chosen for it. | `Scenario.compare` |
+| A run starts at tick 0, and each frame is one tick after the last. Its list of flights, which the ladder and the report use, is exactly what went on the link, in order of time. | `Run`, `flights_match_the_link`, `flights_match_the_sender` |
+| The counts of packets sent, resent and needlessly resent are right for that list. Every copy after the first is a resend, and it's needless if any earlier copy wasn't lost. | `Run.tally`, `Run.final_tally`, `resends_are_the_repeats` |
+| A scenario that's read from a link's parts has its message, its window and timeout if they're valid, and at most 60 mishaps. | `read_scenario` |
+
+The proofs start at a `Scenario` and stop at a `Run` and its counts. None says what a control does
+or what a view draws. No rule is left to a check at run time.
 
 ## What's only tested
 
-- That a run always ends, and that each packet leaves at exactly the right tick. Generated scenarios
-  are compared with separate textbook models of both methods, in `rules/model.tests`.
-- Splitting a message into letters, and reading a scenario from an address.
+- That a run always ends, and its exact course: how long a crossing takes, which packet goes next
+  and which ACK answers it. So too the report's discards, timeouts and finishing tick. Every packet,
+  ACK and figure is compared with separate textbook models, in `rules/model.tests`. That covers
+  every window and timeout, up to 24 letters and 60 mishaps, and a packet that's lost 60 times.
+- Where one letter ends and the next begins, writing a link, and reading its mishaps.
+- That each control changes its own part of the scenario, and no other.
 - All that the page shows: the ladders, buffers, commentary, report, charts and each classic case's
   moral. Page tests read these back, and compare them with answers that were worked out by hand.
+  For two runs with many mishaps, they also compare the page with the models at every tick.
 
 ## The code
 
@@ -63,6 +75,7 @@ It's all in site/src.
 | | |
 |-|-|
 | `rules/` | The sender, the receiver, the link and whole runs, with their claims. Start at `exchange.stet`. |
+| `rules/step.stet`, `rules/history.stet` | What one tick may do, and what follows for a whole run. Only proofs use them. |
 | `display/` | Plain functions that turn a run into positions, cells and words. |
 | `lab`, `playback`, `changes` | The scenario, the clock, and the changes that move both. |
 | `views/` | The markup, with each file's styles and page tests beside it. |
