@@ -43,12 +43,12 @@ These hold for both methods, at every tick, and for any message, window, timeout
 
 | Rule | Where |
 |-|-|
-| The delivered text is an exact beginning of the typed message, with nothing doubled or out of order. When a run ends, it's the whole message, or its first 24 letters. | `Scenario.run`, `Scenario.letters` |
-| The sender never has more unacknowledged packets than the chosen window. A packet leaves only once ACKs have come for all those that are a window or more before it. | `Scenario.run`, `sends_only_within_window` |
+| The delivered text is an exact beginning of the typed message, with nothing doubled or out of order. Once the sender has every ACK, and so when a run ends, it's the whole message, or its first 24 letters. | `Scenario.run`, `Scenario.letters`, `Exchange.delivered_text` |
+| The sender never has more unacknowledged packets than the chosen window. A packet leaves only once ACKs have come for all those that are a window or more before it, and none is more than a window ahead of what's been delivered. | `Scenario.run`, `sends_only_within_window`, `sender_stays_close` |
 | A packet is resent only if no ACK for it has come, and its timer has run out since its last copy left. For selective repeat, a whole timeout has passed since that copy. For go-back-N, a whole timeout went by in which the window didn't slide and its oldest packet wasn't sent. | `resends_only_after_timeout` |
 | A timer starts again just when "The model" says, and an ACK that comes at the last moment is in time. | `Exchange.tick`, `rules/step.stet` |
 | The sender takes a packet as acknowledged just when an ACK for it has come, and never believes that one has arrived when it hasn't. | `acks_match_the_sender`, `Exchange` |
-| Both runs use the chosen window and timeout, and each packet or ACK meets just the mishap that was chosen for it. | `Scenario.compare` |
+| Both runs use the chosen window and timeout, and each packet or ACK is given just the mishap that was chosen for it. What a mishap then does to it is only tested. | `Scenario.compare` |
 | A run starts at tick 0, and each frame is one tick after the last. Its list of flights, which the ladder and the report use, is exactly what went on the link, in order of time. | `Run`, `flights_match_the_link`, `flights_match_the_sender` |
 | The counts of packets sent, resent and needlessly resent are right for that list. Every copy after the first is a resend, and it's needless if any earlier copy wasn't lost. | `Run.tally`, `Run.final_tally`, `resends_are_the_repeats` |
 | A scenario that's read from a link's parts has its message, its window and timeout if they're valid, and at most 60 mishaps. | `read_scenario` |
