@@ -39,3 +39,11 @@ test "a timeout gets a row, though the window hasn't moved" {
   expect tab.texts(css(".go_back_n .sending [data-tick='19'] .resent")) == ["2"]
   expect tab.texts(css(".go_back_n .sending [data-tick='19'] .overdue")) == ["3", "4", "5"]
 }
+
+test "a packet that's discarded as another is delivered is still noted" {
+  // At tick 7 the late packet 1 is delivered, and packet 3 is discarded.
+  tab = open_tab("/")
+  tab.click("Late packet")
+  tab.click("Skip to the end")
+  expect row_at(tab, ".go_back_n .receiving", 7) == "f discarded"
+}
