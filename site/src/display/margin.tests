@@ -1,4 +1,5 @@
 import ../rules/address
+import ../rules/model { textbook }
 import ../rules/samples { Sample }
 
 test "two letters that go-back-N delivers at one tick are both in its row" {
@@ -17,4 +18,28 @@ test "the letters marked as delivered down the margin spell the message" (sample
 
   // That's all that the margin has room for.
   expect rows.all(row => row.cells.size <= scenario.window)
+}
+
+// A note is about one packet, unless it begins with a number.
+fn packets_in(note: Str) -> Int {
+  if note.is_empty() { 0 } else { note.cut(' ').0.to_int() else 1 }
+}
+
+test "each packet that arrives is in its tick's row, as kept or as refused" (sample: Sample) {
+  scenario = sample.scenario()
+  expected = textbook(sample.count, sample.settings, scenario.mishaps)
+  packets = expected.lines.filter(line => line.trip.leg == :packet)
+
+  var shown = List<Int>()
+  var kept = Set<Size>()
+  for row in receiver_rows(scenario.run(sample.settings.method)) {
+    kept_before = kept.size
+    for cell in row.cells {
+      if cell.state != :missing { kept.add(cell.number) }
+    }
+
+    shown.grow_by(kept.size - kept_before + packets_in(row.note), row.tick)
+  }
+
+  expect shown == packets.filter_map(line => line.arrives).sorted()
 }
