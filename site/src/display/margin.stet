@@ -24,9 +24,10 @@ pub fn receiver_rows(run: Run) -> List<Row> {
   for tick in 1..run.frames.size {
     before = buffer.of_receiver(run.frames[tick - 1])
     after = buffer.of_receiver(run.frames[tick])
+    note = refusal_note(run.frames[tick].events)
     if after != before {
-      rows.push(Row { tick, cells: after.cells[before.start..max(before.end, after.start)] })
-    } else if run.frames[tick].events.filter_map(refusal).first() is some(note) {
+      rows.push(Row { tick, cells: after.cells[before.start..max(before.end, after.start)], note })
+    } else if not note.is_empty() {
       rows.push(Row { tick, note })
     }
   }
@@ -34,10 +35,16 @@ pub fn receiver_rows(run: Run) -> List<Row> {
   rows
 }
 
-fn refusal(event: Event) -> Text? {
-  match event {
-    :received(_, :discarded, _) => "discarded"
-    :received(_, :duplicate, _) => "duplicate"
-    else => none
+// There's room for just one word, so the commentary has to tell a mixture apart.
+fn refusal_note(events: [Event]) -> Text {
+  discards = events.count(event => event is :received(_, :discarded, _))
+  duplicates = events.count(event => event is :received(_, :duplicate, _))
+  match (discards, duplicates) {
+    (0, 0) => ""
+    (1, 0) => "discarded"
+    (_, 0) => "{discards} discarded"
+    (0, 1) => "duplicate"
+    (0, _) => "{duplicates} duplicates"
+    else => "{discards + duplicates} refused"
   }
 }

@@ -43,3 +43,17 @@ test "each packet that arrives is in its tick's row, as kept or as refused" (sam
 
   expect shown == packets.filter_map(line => line.arrives).sorted()
 }
+
+// Go-back-N's note at this tick, with a window of 4 and a timeout of 5.
+fn note_at(tick: Int, message: Str, mishaps: Str) -> Text? {
+  run = address.read_scenario(message, "4", "5", mishaps).run(:go_back_n)
+  receiver_rows(run).first_where(row => row.tick == tick)?.note
+}
+
+test "packets that are refused together are counted, and named if they're of one kind" {
+  expect note_at(6, "abc", "packet-0-1-lost.packet-1-1-1") == "2 discarded"
+  expect note_at(10, "ab", "packet-0-2-1") == "2 duplicates"
+
+  // The spare copy of packet 0 comes with packet 2, while packet 1 is missing.
+  expect note_at(9, "abc", "packet-1-1-lost.packet-2-1-3") == "2 refused"
+}

@@ -21,7 +21,12 @@
   letter-spacing: -0.06em;
 }
 
-.note { color: var(--muted-foreground); font-size: 11px; font-style: italic; }
+.note { color: var(--muted-foreground); font-size: 11px; font-style: italic; white-space: nowrap; }
+
+/* A full window leaves no room beside it, so a note goes under its cells, which are squeezed. */
+.snapshot:has(.cell + .note) { padding-bottom: 9px; }
+.snapshot:has(.note) .cell { height: 13px; }
+.cell + .note { position: absolute; bottom: 0; left: 0; font-size: 10px; line-height: 9px; }
 
 .timeout { position: absolute; right: -4px; width: 6px; }
 
