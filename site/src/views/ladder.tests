@@ -48,3 +48,27 @@ test "a delayed packet's line ends later, and each tag says what its flight carr
   expect tab.texts(css(".selective_repeat .tag")).join(", ") == "0 a, 1 b, 2 c, ACK 0, ACK 2, ACK 1"
   expect tab.texts(css(".resend .tag")) == ["2 c"]
 }
+
+// Unlike a plain click, this fails if something else lies over the tag's middle.
+fn pick(tab: BrowserTab, tag: Str) -> List<Text> {
+  box = tab.bounding_box(css(tag))
+  tab.point_at(css(tag), box.width / 2.0, box.height / 2.0)
+  tab.click(css(tag))
+  tab.texts(css(".subject small"))
+}
+
+test "either of two ACKs can be picked at the tick when they leave together" {
+  tab = open_tab("/")
+  tab.click("Late packet")
+  tab.type("Time", "7")
+  expect pick(tab, "#flight-selective_repeat-ack-1-1") == ["Reply to packet 1"]
+}
+
+test "the first of four ACKs that are lost together can still be picked" {
+  // Packets 2, 6 and 8 all arrive at tick 14, with the second copy of packet 2.
+  delays = "packet-2-1-8.packet-6-1-4.packet-8-1-2"
+  losses = ["2-1", "6-1", "8-1", "2-2"].map(reply => "ack-{reply}-lost").join(".")
+  tab = open_tab("/?message=abcdefghi&window=8&timeout=8&mishaps={delays}.{losses}")
+  tab.type("Time", "16")
+  expect pick(tab, "#flight-selective_repeat-ack-2-1") == ["Reply to packet 2"]
+}
