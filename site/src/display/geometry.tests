@@ -1,4 +1,5 @@
 import ../rules/link { Mishap, Trip }
+import ../rules/samples { Sample }
 
 fn ack(number: Size, departs: Int, mishap: Mishap? = none) -> Flight {
   Flight { trip: Trip { leg: :ack, number }, cargo: :ack(number), departs, mishap }
@@ -14,4 +15,40 @@ test "a flight moves steadily, and stops where it ends" {
 test "ACKs that leave together have their labels in different places" {
   rungs = lay_out([ack(0, 6), ack(2, 6), ack(3, 7)])
   expect rungs.map(rung => rung.label_share) == [0.1, 0.3, 0.1]
+}
+
+// Where crossing.css puts a tag's middle on a phone, in pixels. The rails are 136 apart there.
+fn on_phone(point: Point) -> (F64, F64) { ((point.x * 1.36).clamp(27.0, 112.0), point.y) }
+
+// A tag is at most 40 pixels by 18, and these spots are a little inside its edge.
+const spots = [-16.0, 0.0, 16.0].flat_map(x => [-7.0, 0.0, 7.0].map(y => (x, y)))
+
+// The flights whose tags can't be clicked at this tick, because later ones are drawn over them.
+fn hidden_at(rungs: [Rung], tick: Int) -> List<Trip> {
+  drawn = rungs.filter(rung => tick - 24 <= rung.flight.departs <= tick)
+  middles = drawn.map(rung => on_phone(rung.label_point(progress(rung.flight, F64(tick)))))
+  var hidden = List<Trip>()
+  for i, (x, y) in middles {
+    is_covered = spots.all(((right, down)) => {
+      middles[i + 1..].any(
+        it => (x + right - it.0).abs() <= 20.0 and (y + down - it.1).abs() <= 9.0
+      )
+    })
+
+    if is_covered { hidden.push(drawn[i].flight.trip) }
+  }
+
+  hidden
+}
+
+test "part of every tag can be clicked, on any ladder" (sample: Sample) {
+  run = sample.scenario().run(sample.settings.method)
+  rungs = lay_out(run.flights)
+  for tick in 0..=run.last_tick() { expect hidden_at(rungs, tick) == [] }
+}
+
+// Nine packets can arrive at one tick, each with a different delay.
+test "part of every tag can be clicked, when the most ACKs leave together" {
+  mishap = each(none, some(Mishap.lost), some(Mishap.delayed(1)))
+  expect hidden_at(lay_out(List.filled_by(9, number => ack(number, 0, mishap))), 12) == []
 }
