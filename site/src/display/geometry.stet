@@ -8,6 +8,9 @@ const top_margin = 22.0
 // These are the shares of its crossing at which a flight's label may sit, best first.
 const label_places = [0.1, 0.3, 0.5, 0.7]
 
+// If those are all taken, it goes at whichever of these is least crowded.
+const spare_places = List.filled_by(17, n => 0.1 + 0.05 * F64(n))
+
 // `x` is a percentage of the gap between the rails, and `y` is in pixels.
 pub data Point { x: F64, y: F64 }
 
@@ -37,32 +40,38 @@ pub fn point_on(flight: Flight, share: F64) -> Point {
 // A flight, and how far along it its label sits.
 pub data Rung { flight: Flight, label_share: F64 }
 
-// The label rides with the flight until it reaches its place.
-pub fn Rung.label_point(self, crossed: F64) -> Point {
-  point_on(@flight, crossed.clamp(label_places[0], @label_share))
+pub fn Rung.label_point(self) -> Point { point_on(@flight, @label_share) }
+
+// How far this point is from the nearest label, in labels. At 1 or more, there's room for another.
+fn clearance(point: Point, labels: [Point]) -> F64 {
+  distances = labels.map(label => {
+    max((point.x - label.x).abs() / 19.0, (point.y - label.y).abs() / (tick_height * 0.9))
+  })
+
+  distances.min() else 1.0
 }
 
-fn labels_overlap(a: Point, b: Point) -> Bool {
-  (a.x - b.x).abs() < 19.0 and (a.y - b.y).abs() < tick_height * 0.9
+fn label_share(flight: Flight, taken: [Point]) -> F64 {
+  // A delayed flight falls steeply, so a label by its rail would take the next flight's place.
+  places = if flight.mishap is some(:delayed(_)) { label_places[1..] } else { label_places[..] }
+  for share in places {
+    if share <= reach(flight) and clearance(point_on(flight, share), taken) >= 1.0 { return share }
+  }
+
+  spares = spare_places.filter(share => share <= reach(flight))
+  spares.max_by(share => clearance(point_on(flight, share), taken))
+    else panic("every flight gets halfway")
 }
 
-// Gives each label the best place that no earlier label has taken, if there's one left.
+// Gives each label the best place that the earlier ones have left.
 pub fn lay_out(flights: [Flight]) -> List<Rung> {
   var rungs = List<Rung>()
   var taken = List<Point>()
   for flight in flights {
     taken.retain(point => point.y > y_of(F64(flight.departs - 1)))
-
-    // A delayed flight falls steeply, so a label by its rail would take the next flight's place.
-    places = if flight.mishap is some(:delayed(_)) { label_places[1..] } else { label_places[..] }
-    free = places.first_where(share => {
-      share <= reach(flight)
-        and not taken.any(point => labels_overlap(point, point_on(flight, share)))
-    })
-
-    label_share = free else places[0]
-    taken.push(point_on(flight, label_share))
-    rungs.push(Rung { flight, label_share })
+    rung = Rung { flight, label_share: label_share(flight, taken) }
+    taken.push(rung.label_point())
+    rungs.push(rung)
   }
 
   rungs

@@ -26,7 +26,7 @@ const spots = [-16.0, 0.0, 16.0].flat_map(x => [-7.0, 0.0, 7.0].map(y => (x, y))
 // The flights whose tags can't be clicked at this tick, because later ones are drawn over them.
 fn hidden_at(rungs: [Rung], tick: Int) -> List<Trip> {
   drawn = rungs.filter(rung => tick - 24 <= rung.flight.departs <= tick)
-  middles = drawn.map(rung => on_phone(rung.label_point(progress(rung.flight, F64(tick)))))
+  middles = drawn.map(rung => on_phone(rung.label_point()))
   var hidden = List<Trip>()
   for i, (x, y) in middles {
     is_covered = spots.all(((right, down)) => {

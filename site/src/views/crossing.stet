@@ -13,8 +13,10 @@ pub view Crossing(method: Method, rung: Rung) {
 
   live flight = rung.flight
   live crossed = geometry.progress(@flight, playback.time)
-  live seen = geometry.progress(@flight, playback.furthest)
   live is_rewound = playback.tick < @flight.departs
+
+  // The tag is in its place from the start, so the faint trace reaches at least that far.
+  live seen = max(geometry.progress(@flight, playback.furthest), rung.label_share)
 
   fn open_menu(anchor: Anchor) {
     playback.pause()
@@ -46,7 +48,7 @@ pub view Crossing(method: Method, rung: Rung) {
     <Tag
       method={method}
       flight={@flight}
-      place={rung.label_point(@seen)}
+      place={rung.label_point()}
       on.pick={open_menu(value)}
     />
   </div>
