@@ -53,3 +53,9 @@ test "a full window isn't mentioned at a resend, or when there's no more to send
   tab.type("Message", "abcd")
   expect told_at(tab, :go_back_n, 3) == "Packet 3 is sent."
 }
+
+test "a message that was cut short isn't said to have arrived whole" {
+  tab = open_tab("/?message=abcdefghijklmnopqrstuvwxyz&window=8")
+  expect told_at(tab, :go_back_n, 31)
+    == "ACK 23 slides the window by 1. The first 24 letters are acknowledged, and no more are sent."
+}
