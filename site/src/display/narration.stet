@@ -10,17 +10,26 @@ pub type Tone = routine | loss | recovery | finish
 pub data Sentence { text: Text, tone: Tone = :routine }
 pub data Story { tick: Int, sentences: List<Sentence> }
 
-// The story of the latest tick, up to this one, at which anything happened.
-pub fn latest(run: Run, tick: Int) -> Story? {
+// The story of the latest tick, up to this one, at which anything happened. `message` is all that
+// was typed, which may be more than the run sends.
+pub fn latest(run: Run, message: Str, tick: Int) -> Story? {
   frame = try run.frames.last_where(frame => frame.now <= tick and not frame.events.is_empty())
   var sentences = frame.events.map(event => describe(event, run.settings.method))
   if frame.sender.is_done() {
-    sentences.push(Sentence { text: "The whole message is acknowledged.", tone: :finish })
+    sentences.push(Sentence { text: describe_finish(frame, message), tone: :finish })
   } else if has_just_filled_window(frame) {
     sentences.push(Sentence { text: "The window is now full, so the sender has to wait." })
   }
 
   Story { tick: frame.now, sentences }
+}
+
+fn describe_finish(frame: Exchange, message: Str) -> Text {
+  if frame.delivered_text() == message {
+    "The whole message is acknowledged."
+  } else {
+    "The first {frame.letters.size} letters are acknowledged, and no more are sent."
+  }
 }
 
 // Once ACKs are coming back, nearly every packet fills the window, and that isn't worth saying.

@@ -5,7 +5,7 @@ import ../playback
 import ../rules/settings { Method }
 
 pub view Commentary(method: Method) {
-  live story = narration.latest(lab.comparison.run(method), playback.tick)
+  live story = narration.latest(lab.comparison.run(method), lab.scenario.message, playback.tick)
 
   // A screen reader couldn't keep up with playback, so it's told only of steps.
   <p
