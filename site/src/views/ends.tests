@@ -88,3 +88,10 @@ test "each timer runs down from its own start, over the chosen timeout" {
 
   expect widths == ["width: 75%;", "width: 80%;", "width: 85%;"]
 }
+
+test "a phone shows the end of a delivered text whose letters are wide" {
+  tab = open_tab("/?message={"😀".repeat(23)}!")
+  tab.resize(360, 740)
+  tab.click("Skip to the end")
+  expect not tab.overflows_horizontally(css(".delivered-text"))
+}
