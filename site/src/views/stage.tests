@@ -77,3 +77,15 @@ test "through a storm of mishaps, the page shows what the textbook says at every
   expect tab.texts(css(".report td:nth-child({Int(settings.method) + 2})"))[1..]
     == figures(expected)
 }
+
+// These are the narrowest screens with one method, with both, and with the sidebar too.
+test "no text of the stage is cut off at its side, whatever the letters" {
+  set_time_limit(2m)
+  tab = open_tab("/?message={each("W", "😀", "語", "a%09").repeat(24)}&window=8")
+  tab.click("Skip to the end")
+  for width in [320, 740, 1120] {
+    tab.resize(width, 740)
+    parts = ["html", "#ladders", ".ends", ".delivered-text", ".commentary", ".report", ".transport"]
+    expect parts.filter(part => tab.overflows_horizontally(css(part))) == []
+  }
+}
