@@ -25,10 +25,10 @@ dd { margin: 0; }
 .sender { padding-block: 16px 9px; }
 
 .delivered-text {
-  overflow: hidden;
   color: var(--ack);
   font: 700 0.9rem/1.5 var(--mono);
-  white-space: pre;
+  white-space: break-spaces;
+  line-break: anywhere;
 }
 
 .strip { position: relative; display: flex; height: 26px; }
