@@ -45,12 +45,7 @@ pub view Crossing(method: Method, rung: Rung) {
         <Head flight={@flight} place={point_on(@flight, @crossed)}/>
       }
     </div>
-    <Tag
-      method={method}
-      flight={@flight}
-      place={rung.label_point()}
-      on.pick={open_menu(value)}
-    />
+    <Tag method={method} flight={@flight} place={rung.label_point()} on.pick={open_menu(value)}/>
   </div>
   if @menu_at is some(anchor) {
     <MishapMenu flight={@flight} anchor={anchor} on.close={@menu_at = none}/>

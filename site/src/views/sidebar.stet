@@ -4,9 +4,7 @@ import icons { Icon }
 import router
 import widgets/dialog
 import widgets/toasts
-import ../lab
 import ../playback
-import ../rules/scenario { Scenario }
 import ./help { Help }
 import ./lesson_picker { LessonPicker }
 import ./mishap_list { MishapList }
@@ -21,13 +19,21 @@ pub view Sidebar() {
 
 // This takes the sidebar's place on a small screen, and keeps the controls in a sheet.
 pub view TopBar() {
-  // While the sheet is open, this is the scenario that it was opened on.
-  var before: Scenario? = none
+  var shows_sheet = false
+  var is_replay_held = false
 
-  // The sheet hides the ladders, so a new scenario starts again when they can be seen.
+  // The sheet hides the ladders, so a replay waits until they can be seen.
+  task hold_replay {
+    run while @shows_sheet and playback.is_playing
+
+    @is_replay_held = true
+    playback.pause()
+  }
+
   fn close_sheet() {
-    if @before != lab.scenario { playback.replay_from(0) }
-    @before = none
+    if @is_replay_held { playback.replay_from(0) }
+    @is_replay_held = false
+    @shows_sheet = false
   }
 
   <header class="top-bar">
@@ -35,13 +41,13 @@ pub view TopBar() {
     <button
       on.click={
         playback.pause()
-        @before = lab.scenario
+        @shows_sheet = true
       }
     >
       <Icon name={icons.sliders_horizontal}/>"Set up"
     </button>
   </header>
-  if @before is not none {
+  if @shows_sheet {
     <dialog.Sheet side={:bottom} aria-label="Scenario" on.close={close_sheet()}>
       <Controls/>
       <button class="primary done" autofocus on.click={close_sheet()}>"Done"</button>
