@@ -17,3 +17,7 @@ test "a link can't ask for an endless run" {
   losses = List.filled_by(5000, n => "packet-0-{n + 1}-lost").join(".")
   expect read_scenario("hi", "", "", losses).mishaps.size == 60
 }
+
+test "a link can't ask for a letter with thousands of accents" {
+  expect read_scenario("a" + "\u{301}".repeat(9000), "", "", "").letters()[0].size <= 600
+}

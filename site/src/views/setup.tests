@@ -45,3 +45,10 @@ test "each change leaves the other choices as they were" {
   tab.click("Clear")
   expect fields.map(field => tab.value(field)) == [" Hi ", "7", "6"]
 }
+
+test "a link sends only what the message's field shows" {
+  tab = open_tab("/?message=a%0Ab%0D%0Ac")
+  tab.click("Skip to the end")
+  expect tab.value("Message") == "abc"
+  expect tab.texts(css(".delivered-text")) == ["“abc”", "“abc”"]
+}
