@@ -1,7 +1,10 @@
 // A scenario as it's kept in the page's address.
 import ./link { Delay, Leg, Mishap, Mishaps, Trip }
-import ./scenario { Scenario, most_mishaps }
+import ./scenario { Scenario, longest_typed, most_mishaps }
 import ./settings { Timeout, WindowSize }
+
+// Each unit that the field counts takes at most three bytes.
+const most_message_bytes = 3 * longest_typed
 
 // This gives a list such as "packet-2-1-lost.ack-3-1-4", where the 4 is a delay.
 pub fn write_mishaps(mishaps: Mishaps) -> Text { mishaps.map(write_mishap).join(".") }
@@ -27,8 +30,14 @@ fn read_mishap(text: Str) -> (Trip, Mishap)? {
   (trip, if fate == "lost" { :lost } else { :delayed(try Delay.of(try fate.to_int())) })
 }
 
+// This is true of all that can be typed in the message's field.
+pub spec fn fits_field(message: Str) -> Bool {
+  message.size <= most_message_bytes and not message.has('\n') and not message.has('\r')
+}
+
 // A link may have been edited or cut short, so any part that can't be read is left out.
 pub fn read_scenario(message: Str, window: Str, timeout: Str, mishaps: Str) -> Scenario {
+  claim fits_field(result.message)
   claim result.message == message and result.mishaps.size <= most_mishaps
   claim every size: WindowSize {
     if window == "{size}" { result.window == size }

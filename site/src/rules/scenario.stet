@@ -7,6 +7,10 @@ import ./settings { Method, Settings, Timeout, WindowSize }
 // Any more wouldn't fit across a buffer.
 pub const most_letters = 24
 
+// A letter can have any number of accents, so the message's field has a limit of its own. It counts
+// in UTF-16's units.
+pub const longest_typed = 200
+
 // Every loss lengthens a run, so without a limit a shared link could hang the page.
 pub const most_mishaps = 60
 

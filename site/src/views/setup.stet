@@ -3,7 +3,7 @@ import ../changes
 import ../display/words
 import ../lab
 import ../rules/link { round_trip_ticks }
-import ../rules/scenario { most_letters }
+import ../rules/scenario { longest_typed, most_letters }
 import ../rules/settings { largest_window, longest_timeout, shortest_timeout }
 
 pub view Setup() {
@@ -21,7 +21,7 @@ pub view Setup() {
       <input
         id="message"
         autocomplete="off"
-        maxlength="200"
+        maxlength={longest_typed}
         value={lab.scenario.message}
         on.input={changes.set_message(value)}
       />
