@@ -38,7 +38,8 @@ pub spec fn fits_field(message: Str) -> Bool {
 // A link may have been edited or cut short, so any part that can't be read is left out.
 pub fn read_scenario(message: Str, window: Str, timeout: Str, mishaps: Str) -> Scenario {
   claim fits_field(result.message)
-  claim result.message == message and result.mishaps.size <= most_mishaps
+  claim if fits_field(message) { result.message == message }
+  claim result.mishaps.size <= most_mishaps
   claim every size: WindowSize {
     if window == "{size}" { result.window == size }
   }
@@ -47,7 +48,8 @@ pub fn read_scenario(message: Str, window: Str, timeout: Str, mishaps: Str) -> S
     if timeout == "{ticks}" { result.timeout == ticks }
   }
 
-  var scenario = Scenario { message }
+  one_line = message.replace("\n", "").replace("\r", "")
+  var scenario = Scenario { message: one_line.first_bytes(most_message_bytes) }
   if window.to_int() is some(n) and WindowSize.of(n) is some(size) { scenario.window = size }
   if timeout.to_int() is some(n) and Timeout.of(n) is some(ticks) { scenario.timeout = ticks }
   for part in mishaps.split('.') {

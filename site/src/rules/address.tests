@@ -21,3 +21,8 @@ test "a link can't ask for an endless run" {
 test "a link can't ask for a letter with thousands of accents" {
   expect read_scenario("a" + "\u{301}".repeat(9000), "", "", "").letters()[0].size <= 600
 }
+
+test "the longest message that can be typed survives a link" {
+  message = each("語".repeat(200), "😀".repeat(100))
+  expect read_scenario(message, "", "", "").message == message
+}
