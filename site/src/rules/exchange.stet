@@ -82,6 +82,7 @@ pub fn Exchange.tick(edit self, mishaps: Mishaps) {
   }
 
   claim step.link_is_faithful(old self, self)
+  claim step.packets_come_by_link(old self, self)
   claim step.acks_are_heard(old self, self)
   claim step.copies_are_counted(old self, self)
   claim step.timers_restart_by_rule(old self, self)
@@ -126,6 +127,7 @@ fn Exchange.land_flights(edit self, mishaps: Mishaps) {
     @sender.slots[n] == if is_heard { Slot { ..slot, status: :acknowledged } } else { slot }
   }
 
+  claim step.packets_come_by_link(old self, self)
   claim every flight in old @in_flight { flight.ends() <= @now or @in_flight.has(flight) }
   claim every flight in @in_flight { flight.ends() > @now }
   claim every flight in @in_flight {
@@ -147,6 +149,7 @@ fn Exchange.land_flights(edit self, mishaps: Mishaps) {
           and any flight in old @in_flight { flight.acknowledges(n, @sender.settings.method, now) })
     }
 
+    invariant step.packets_come_by_link(old self, self)
     invariant every flight in old @in_flight { flight.ends() <= now or @in_flight.has(flight) }
     invariant every flight in old @in_flight {
       @in_flight.has(flight) or every n, slot in @sender.slots {

@@ -31,6 +31,22 @@ pub proof fn flights_match_the_sender(run: Run, tick: Int, number: Int) {
     == any flight in run.flights { flight.is_copy_of(number) and flight.departs == tick }
 }
 
+// A loss or a delay always takes effect: the receiver has a packet only once a copy that wasn't
+// lost has had time to cross.
+pub proof fn receives_only_what_arrives(run: Run, tick: Int, number: Size) {
+  require 0 <= tick < run.frames.size
+  claim if run.frames[tick].receiver.has(number) {
+    any flight in run.flights { flight.brings(number, tick) }
+  }
+
+  if tick > 0 {
+    receives_only_what_arrives(run, tick - 1, number)
+    prove every flight in run.frames[tick - 1].in_flight { run.flights.has(flight) } by {
+      flights_match_the_link(run, tick - 1, flight)
+    }
+  }
+}
+
 // An ACK that covers this packet has reached the sender by this tick.
 pub spec fn is_acknowledged(run: Run, number: Int, tick: Int) -> Bool {
   any flight in run.flights { flight.acknowledges(number, run.settings.method, tick) }

@@ -49,11 +49,22 @@ pub spec fn Flight.repeats(self, earlier: Flight) -> Bool {
   @trip.leg == :packet and earlier.is_copy_of(@trip.number) and earlier.departs < @departs
 }
 
+// What a mishap means: one that's lost never arrives, and a delay is added to the crossing.
+pub spec fn Flight.has_arrived(self, now: Int) -> Bool {
+  delay = if @mishap is some(:delayed(ticks)) { Int(ticks) } else { 0 }
+  @mishap != some(:lost) and now - @departs >= crossing_ticks + delay
+}
+
+// It's a copy of this packet, and it has reached the receiver by now.
+pub spec fn Flight.brings(self, number: Int, now: Int) -> Bool {
+  @is_copy_of(number) and @has_arrived(now)
+}
+
 // It's an ACK that covers this packet, and it has reached the sender by now.
 pub spec fn Flight.acknowledges(self, number: Int, method: Method, now: Int) -> Bool {
   :ack(named) = @cargo else return false
   is_covered = number == named or (number < named and method == :go_back_n)
-  is_covered and @mishap != some(:lost) and @ends() <= now
+  is_covered and @has_arrived(now)
 }
 
 // They're in the order in which they left, and no two packets left at the same tick.

@@ -8,6 +8,7 @@ import ./sender { Slot }
 pub spec fn is_start(exchange: Exchange) -> Bool {
   exchange.now == 0
     and exchange.sender.shared_timer_start == 0
+    and (every n: Size { not exchange.receiver.has(n) })
     and (every flight in exchange.in_flight { flight.trip == Trip { leg: :packet, number: 0 } })
     and every n, slot in exchange.sender.slots {
       slot == if sends(exchange, n) { Slot { status: :waiting, attempts: 1 } } else { Slot {} }
@@ -17,6 +18,7 @@ pub spec fn is_start(exchange: Exchange) -> Bool {
 pub spec fn follows(before: Exchange, after: Exchange) -> Bool {
   clock_moves_on(before, after)
     and link_is_faithful(before, after)
+    and packets_come_by_link(before, after)
     and acks_are_heard(before, after)
     and copies_are_counted(before, after)
     and timers_restart_by_rule(before, after)
@@ -50,6 +52,15 @@ pub spec fn link_is_faithful(before: Exchange, after: Exchange) -> Bool {
     and every flight in after.in_flight {
       flight.ends() > after.now and (flight.departs == after.now or before.in_flight.has(flight))
     }
+}
+
+// The receiver gains a packet only when a copy of it arrives.
+pub spec fn packets_come_by_link(before: Exchange, after: Exchange) -> Bool {
+  every n: Size {
+    if after.receiver.has(n) and not before.receiver.has(n) {
+      any flight in before.in_flight { flight.brings(n, after.now) }
+    }
+  }
 }
 
 // A packet is acknowledged just when an ACK that covers it arrives, and then it stays so.
