@@ -5,6 +5,9 @@ import ./sender { Sender, Slot }
 import ./settings { Settings }
 import ./step
 
+// A claim says nothing about a call that panics.
+must only panic explicitly
+
 // What an ACK did: it slid the window, marked a packet further along in it, or brought no news.
 pub type AckEffect = slid(by: Int) | marked | ignored
 
