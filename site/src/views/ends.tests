@@ -95,3 +95,8 @@ test "a phone shows the end of a delivered text whose letters are wide" {
   tab.click("Skip to the end")
   expect not tab.overflows_horizontally(css(".delivered-text"))
 }
+
+test "a cell's tip names its packet and its state" {
+  tab = open_after_the_loss()
+  expect tab.attribute(css(".selective_repeat .sender .resent"), "data-tip") == "Packet 2: resent"
+}

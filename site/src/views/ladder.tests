@@ -47,6 +47,7 @@ test "a delayed packet's line ends later, and each tag says what its flight carr
     == "0 a, 1 b, 2 c, ACK 0, ACK 0, ACK 1, 2 c, ACK 2"
   expect tab.texts(css(".selective_repeat .tag")).join(", ") == "0 a, 1 b, 2 c, ACK 0, ACK 2, ACK 1"
   expect tab.texts(css(".resend .tag")) == ["2 c"]
+  expect tab.texts(css(".delayed .tag")) == ["1 b", "1 b"]
 }
 
 // Unlike a plain click, this fails if something else lies over the tag's middle.

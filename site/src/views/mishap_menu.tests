@@ -59,3 +59,12 @@ test "a third copy is named, shown as resent, and can be lost like any other" {
   tab.click("Skip to the end")
   expect tab.texts(css(".report td:nth-child(2)"))[0] == "packet 0 (×3)"
 }
+
+test "the menu has a tick by what happens to the flight now" {
+  tab = open_tab("/?message=abc&mishaps=packet-0-1-lost.packet-1-1-4")
+  for number, choice in ["Lose it", "Delay it by 4 ticks", "Let it through"] {
+    tab.click(css("#flight-go_back_n-packet-{number}-1"))
+    expect tab.texts(css("[aria-checked=true]")) == [choice]
+    tab.press("escape")
+  }
+}

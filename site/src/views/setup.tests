@@ -52,3 +52,11 @@ test "a link sends only what the message's field shows" {
   expect tab.value("Message") == "abc"
   expect tab.texts(css(".delivered-text")) == ["“abc”", "“abc”"]
 }
+
+test "each slider has its value beside it, with a warning if the timer can't outlast a round trip" {
+  tab = open_tab("/?message=a&window=3&timeout=8")
+  expect tab.texts(css(".setup small b")) == ["3", "8 ticks"]
+  expect tab.count(css(".setup .warning")) == 0
+  tab.type("Timeout", "7")
+  expect tab.texts(css(".setup .warning")) == ["7 ticks (a round trip is 8)"]
+}

@@ -89,3 +89,11 @@ test "no text of the stage is cut off at its side, whatever the letters" {
     expect parts.filter(part => tab.overflows_horizontally(css(part))) == []
   }
 }
+
+test "scrolling the ladders stops the clock" {
+  tab = open_tab("/")
+  tab.click("Play")
+  expect tab.is_visible("Pause")
+  tab.scroll_by(css("#ladders"), 0.0, 50.0)
+  expect tab.is_visible("Play")
+}

@@ -62,3 +62,9 @@ test "the timeline marks each loss and timeout" {
   expect tab.attribute(css(".landmarks.go_back_n .loss"), "style") == "left: 10%;"
   expect tab.attribute(css(".landmarks.selective_repeat .alarm"), "style") == "left: 60%;"
 }
+
+test "each method has its own marks on the timeline" {
+  tab = open_tab("/")
+  tips = Method.all.map(it => tab.attribute(css(".landmarks.{it.name} .alarm"), "data-tip") else "")
+  expect tips == ["Go-back-N: timeout at tick 19", "Selective repeat: timeout at tick 12"]
+}
