@@ -9,6 +9,20 @@ only in Chromium.
     stet test --thorough --scripts   # needs Node 22.15 or later, and Chromium
     stet release                     # writes the site to site/dist
 
+## Questions for the owner
+
+The brief doesn't settle these, and each is built as it says here.
+
+- **Is it all right to send only a message's first 24 letters?** The page says when it does. The
+  alternative is several letters in a packet, or buffers that scroll.
+- **Is it all right to refuse a 61st mishap,** though the brief lets the student destroy any packet?
+  Mishaps that neither method meets count too. The limit keeps a shared link from hanging the page.
+- **Should go-back-N finish going back before its timer can run out again?** With more packets out
+  than the timeout has ticks, it starts over before it reaches the last ones, though the commentary
+  named them all. The alternative is to start the timer after the last resend.
+- **Should a mishap on a copy that only one method sends count in the comparison?** It does, so that
+  method has had worse luck. The list of mishaps says so, but the report doesn't.
+
 ## Using it
 
 1. Type a message, and choose a window size and a timeout. Or pick one of six classic cases.
@@ -19,6 +33,7 @@ only in Chromium.
 
 The scenario is kept in the address, so a link shares it and Back undoes a change. "How it works"
 has a key to the drawing, and the keyboard's shortcuts. A phone shows one method at a time.
+A link's message loses any line breaks, and all past 600 bytes, since the field couldn't hold them.
 
 ## The model
 
@@ -48,25 +63,30 @@ These hold for both methods, at every tick, and for any message, window, timeout
 | A packet is resent only if no ACK for it has come, and its timer has run out since its last copy left. For selective repeat, a whole timeout has passed since that copy. For go-back-N, a whole timeout went by in which the window didn't slide and its oldest packet wasn't sent. | `resends_only_after_timeout` |
 | A timer starts again just when "The model" says, and an ACK that comes at the last moment is in time. | `Exchange.tick`, `rules/step.stet` |
 | The sender takes a packet as acknowledged just when an ACK for it has come, and never believes that one has arrived when it hasn't. | `acks_match_the_sender`, `Exchange` |
-| Both runs use the chosen window and timeout, and each packet or ACK is given just the mishap that was chosen for it. What a mishap then does to it is only tested. | `Scenario.compare` |
+| Both runs use the chosen window and timeout, and each packet or ACK is given just the mishap that was chosen for it. | `Scenario.compare` |
+| A packet or ACK that's lost never reaches the other end, and no other does before its crossing and its delay are over. | `receives_only_what_arrives`, `acks_match_the_sender` |
 | A run starts at tick 0, and each frame is one tick after the last. Its list of flights, which the ladder and the report use, is exactly what went on the link, in order of time. | `Run`, `flights_match_the_link`, `flights_match_the_sender` |
 | The counts of packets sent, resent and needlessly resent are right for that list. Every copy after the first is a resend, and it's needless if any earlier copy wasn't lost. | `Run.tally`, `Run.final_tally`, `resends_are_the_repeats` |
-| A scenario that's read from a link's parts has its message, its window and timeout if they're valid, and at most 60 mishaps. | `read_scenario` |
+| A scenario that's read from a link's parts has its message, window and timeout if they're valid. It always has a message of one line and at most 600 bytes, and at most 60 mishaps. | `read_scenario` |
 
 The proofs start at a `Scenario` and stop at a `Run` and its counts. None says what a control does
 or what a view draws. No rule is left to a check at run time.
 
 ## What's only tested
 
-- That a run always ends, and its exact course: how long a crossing takes, which packet goes next
-  and which ACK answers it. So too the report's discards, timeouts and finishing tick. Every packet,
-  ACK and figure is compared with separate textbook models, in `rules/model.tests`. That covers
-  every window and timeout, up to 24 letters and 60 mishaps, and a packet that's lost 60 times.
+- That a run always ends, and its exact course: that a crossing is 4 ticks, that the receiver takes
+  in a packet as soon as it arrives, which packet goes next and which ACK answers it. So too the
+  report's discards, timeouts and finishing tick. Every packet, ACK and figure is compared with
+  separate textbook models, in `rules/model.tests`. That covers every window and timeout, up to 24
+  letters and 60 mishaps, and a packet that's lost 60 times.
 - Where one letter ends and the next begins, writing a link, and reading its mishaps.
 - That each control changes its own part of the scenario, and no other.
 - All that the page shows: the ladders, buffers, commentary, report, charts and each classic case's
   moral. Page tests read these back, and compare them with answers that were worked out by hand.
   For two runs with many mishaps, they also compare the page with the models at every tick.
+  They don't read every detail, so a slip in the drawing can still pass.
+- That the receiver's margin accounts for every packet that arrives, and that part of every tag can
+  be clicked, on generated ladders. On a crowded one, tags can still overlap in part.
 
 ## The code
 
