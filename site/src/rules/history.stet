@@ -67,13 +67,12 @@ pub proof fn acks_match_the_sender(run: Run, tick: Int, number: Int) {
       flights_match_the_link(run, tick - 1, flight)
     }
 
-    // An ACK came either at this tick or before it. Without these steps, the search is a long one.
+    // An ACK came either at this tick or before it. Without this step, the search is a long one.
     spec is_heard = any flight in run.frames[tick - 1].in_flight {
       flight.acknowledges(number, run.settings.method, tick)
     }
 
     prove is_acknowledged(run, number, tick) == (is_heard or is_acknowledged(run, number, tick - 1))
-    prove step.acks_are_heard(run.frames[tick - 1], run.frames[tick])
   }
 }
 
