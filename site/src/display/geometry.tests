@@ -1,5 +1,6 @@
 import ../rules/link { Mishap, Trip }
 import ../rules/samples { Sample }
+import ../rules/settings { Settings }
 
 fn ack(number: Size, departs: Int, mishap: Mishap? = none) -> Flight {
   Flight { trip: Trip { leg: :ack, number }, cargo: :ack(number), departs, mishap }
@@ -41,10 +42,19 @@ fn hidden_at(rungs: [Rung], tick: Int) -> List<Trip> {
   hidden
 }
 
-test "part of every tag can be clicked, on any ladder" (sample: Sample) {
+fn expect_none_hidden(sample: Sample) {
   run = sample.scenario().run(sample.settings.method)
   rungs = lay_out(run.flights)
   for tick in 0..=run.last_tick() { expect hidden_at(rungs, tick) == [] }
+}
+
+test "part of every tag can be clicked, on any ladder" (sample: Sample) {
+  expect_none_hidden(sample)
+}
+
+test "part of every tag can be clicked, where several close in on one" {
+  settings = Settings { method: :go_back_n, window: 8, timeout: 12 }
+  expect_none_hidden(Sample { count: 23, settings, clicks: 33, seed: 18 })
 }
 
 // Nine packets can arrive at one tick, each with a different delay.
