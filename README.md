@@ -85,8 +85,8 @@ or what a view draws. No rule is left to a check at run time.
   moral. Page tests read these back, and compare them with answers that were worked out by hand.
   For two runs with many mishaps, they also compare the page with the models at every tick.
   They don't read every detail, so a slip in the drawing can still pass.
-- That the receiver's margin accounts for every packet that arrives, and that part of every tag can
-  be clicked, on generated ladders. On a crowded one, tags can still overlap in part.
+- That the receiver's margin accounts for every packet that arrives, and that every tag's middle can
+  be clicked, on generated ladders. On a crowded one, a tag may overlap others or sit below its line.
 
 ## The code
 

@@ -5,11 +5,17 @@ import ../rules/link { Flight }
 const tick_height = 22.0
 const top_margin = 22.0
 
+// This lets two labels share a border.
+const label_height = 17.0
+
 // These are the shares of its crossing at which a flight's label may sit, best first.
 const label_places = [0.1, 0.3, 0.5, 0.7]
 
 // If those are all taken, it goes at whichever of these is least crowded.
 const spare_places = List.filled_by(17, n => 0.1 + 0.05 * F64(n))
+
+// Labels may overlap this much, which leaves the middle of each free to be clicked.
+const least_clearance = 0.6
 
 // `x` is a percentage of the gap between the rails, and `y` is in pixels.
 pub data Point { x: F64, y: F64 }
@@ -37,30 +43,47 @@ pub fn point_on(flight: Flight, share: F64) -> Point {
   Point { x: across * 100.0, y: y_of(time) }
 }
 
-// A flight, and how far along it its label sits.
-pub data Rung { flight: Flight, label_share: F64 }
+// A flight, and how far along it its label sits. In a crowd, that's some pixels below the line.
+pub data Rung { flight: Flight, label_share: F64, label_drop: F64 = 0.0 }
 
-pub fn Rung.label_point(self) -> Point { point_on(@flight, @label_share) }
-
-// How far this point is from the nearest label, in labels. At 1 or more, there's room for another.
-fn clearance(point: Point, labels: [Point]) -> F64 {
-  distances = labels.map(label => {
-    max((point.x - label.x).abs() / 19.0, (point.y - label.y).abs() / (tick_height * 0.9))
-  })
-
-  distances.min() else 1.0
+pub fn Rung.label_point(self) -> Point {
+  point = point_on(@flight, @label_share)
+  Point { ..point, y: point.y + @label_drop }
 }
 
-fn label_share(flight: Flight, taken: [Point]) -> F64 {
+// How far apart two labels are, in labels, on a phone. There, one takes 30% of the gap, and
+// crossing.css keeps its middle between 20% and 82%.
+fn distance(a: Point, b: Point) -> F64 {
+  across = (a.x.clamp(20.0, 82.0) - b.x.clamp(20.0, 82.0)).abs() / 30.0
+  max(across, (a.y - b.y).abs() / label_height)
+}
+
+// It's 1 if its label would be clear of these, and 0 if it would be right on top of one.
+fn Rung.clearance(self, labels: [Point]) -> F64 {
+  point = @label_point()
+  var least = 1.0
+  for label in labels { least = min(least, distance(point, label)) }
+  least
+}
+
+fn place_label(flight: Flight, taken: [Point]) -> Rung {
   // A delayed flight falls steeply, so a label by its rail would take the next flight's place.
   places = if flight.mishap is some(:delayed(_)) { label_places[1..] } else { label_places[..] }
-  for share in places {
-    if share <= reach(flight) and clearance(point_on(flight, share), taken) >= 1.0 { return share }
+  for label_share in places {
+    rung = Rung { flight, label_share }
+    if label_share < reach(flight) and rung.clearance(taken) >= 1.0 { return rung }
   }
 
-  spares = spare_places.filter(share => share <= reach(flight))
-  spares.max_by(share => clearance(point_on(flight, share), taken))
-    else panic("every flight gets halfway")
+  // This ends, since there's always room below the last label.
+  var label_drop = 0.0
+  loop {
+    spares = spare_places
+      .filter(share => share <= reach(flight))
+      .map(label_share => Rung { flight, label_share, label_drop })
+    best = spares.max_by(rung => rung.clearance(taken)) else panic("every flight gets halfway")
+    if best.clearance(taken) >= least_clearance { return best }
+    label_drop += label_height / 4.0
+  }
 }
 
 // Gives each label the best place that the earlier ones have left.
@@ -69,7 +92,7 @@ pub fn lay_out(flights: [Flight]) -> List<Rung> {
   var taken = List<Point>()
   for flight in flights {
     taken.retain(point => point.y > y_of(F64(flight.departs - 1)))
-    rung = Rung { flight, label_share: label_share(flight, taken) }
+    rung = place_label(flight, taken)
     taken.push(rung.label_point())
     rungs.push(rung)
   }
