@@ -9,20 +9,6 @@ only in Chromium.
     stet test --thorough --scripts   # needs Node 22.15 or later, and Chromium
     stet release                     # writes the site to site/dist
 
-## Questions for the owner
-
-The brief doesn't settle these, and each is built as it says here.
-
-- **Is it all right to send only a message's first 24 letters?** The page says when it does. The
-  alternative is several letters in a packet, or buffers that scroll.
-- **Is it all right to refuse a 61st mishap,** though the brief lets the student destroy any packet?
-  Mishaps that neither method meets count too. The limit keeps a shared link from hanging the page.
-- **Should go-back-N finish going back before its timer can run out again?** With more packets out
-  than the timeout has ticks, it starts over before it reaches the last ones, though the commentary
-  named them all. The alternative is to start the timer after the last resend.
-- **Should a mishap on a copy that only one method sends count in the comparison?** It does, so that
-  method has had worse luck. The list of mishaps says so, but the report doesn't.
-
 ## Using it
 
 1. Type a message, and choose a window size and a timeout. Or pick one of six classic cases.
@@ -37,20 +23,25 @@ A link's message loses any line breaks, and all past 600 bytes, since the field 
 
 ## The model
 
-The brief leaves these open, so they were decided here.
+The brief leaves these open, and they're settled as follows.
 
-- A packet carries one letter, and only a message's first 24 letters are sent. Packets are numbered
-  from 0, and numbers are never reused. A window is 1 to 8 packets, and a timeout 5 to 20 ticks.
+- A packet carries one letter. Only a message's first 24 letters are sent, and the page says so if
+  there are more. Packets are numbered from 0, and numbers are never reused. A window is 1 to 8
+  packets, and a timeout 5 to 20 ticks.
 - The sender sends at most one packet a tick, resends first. A crossing takes 4 ticks. An ACK that
   comes just as a timer runs out is in time.
 - **Go-back-N** has cumulative ACKs, and its receiver discards what's out of order. It sends no ACK
   until it has packet 0. There's one timer, which starts again when the window slides or its oldest
   packet is sent. A timeout calls for every unacknowledged packet, though one whose ACK comes before
-  its turn is spared. Repeated ACKs never cause a resend.
+  its turn is spared. Repeated ACKs never cause a resend. The timer doesn't wait for the sender to
+  finish going back, so if it runs out first, the sender starts over from its oldest packet.
 - **Selective repeat** acknowledges, times and resends each packet by itself, and its receiver holds
   what comes early.
 - A mishap strikes one copy of one packet, or the reply to that copy, under both methods. If a
-  method never sends that copy, the list of mishaps says so. There can be 60 mishaps at once.
+  method never sends that copy, the list of mishaps says so. A mishap that only one method meets
+  still counts in the comparison.
+- There can be 60 mishaps at once, including any that neither method meets, and a 61st is refused.
+  That keeps a shared link from hanging the page.
 
 ## What's proved
 
