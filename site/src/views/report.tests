@@ -47,3 +47,39 @@ test "every extra copy is reported, and is needless once any earlier copy got th
   expect tab.texts(css(".tally span")) == ["3 sent", "2 resent", "3 sent", "2 resent"]
   expect tab.texts(css(".go_back_n .resend .tag")) == ["0 a", "0 a"]
 }
+
+fn report_on_abcd(mishaps: Str) -> BrowserTab {
+  tab = open_tab("/?message=abcd&mishaps={mishaps}")
+  tab.click("Skip to the end")
+  tab
+}
+
+// The two methods' figures in the row that has this name.
+fn row(tab: BrowserTab, name: Str) -> List<Text> {
+  cells = tab.texts(css(".report td"))
+  at = cells.find_where(cell => cell == name) else return []
+  cells[at + 1..at + 3]
+}
+
+test "the report says that a mishap struck only go-back-N" {
+  tab = report_on_abcd("packet-0-1-lost.packet-1-2-lost")
+  expect row(tab, "All acknowledged at") == ["tick 38", "tick 18"]
+  expect tab.texts(css(".report hgroup .luck"))
+    == ["Their luck differed: 1 mishap struck only go-back-N, and 0 struck only selective repeat."]
+  expect row(tab, "Mishaps met") == ["2", "1"]
+}
+
+test "a mishap that neither method meets counts nowhere" {
+  tab = report_on_abcd("packet-0-1-lost.packet-0-5-lost")
+  expect row(tab, "All acknowledged at") == ["tick 21", "tick 18"]
+  expect not tab.has_text(css(".report"), "luck")
+  expect row(tab, "Mishaps met") == ["1", "1"]
+}
+
+test "luck differs when the methods meet as many mishaps, but not the same ones" {
+  tab = report_on_abcd("ack-0-1-lost.packet-0-2-lost.packet-2-1-lost.packet-3-2-lost")
+  expect row(tab, "All acknowledged at") == ["tick 45", "tick 28"]
+  expect tab.texts(css(".report hgroup .luck"))
+    == ["Their luck differed: 1 mishap struck only go-back-N, and 1 struck only selective repeat."]
+  expect row(tab, "Mishaps met") == ["3", "3"]
+}
