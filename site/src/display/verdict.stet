@@ -1,7 +1,7 @@
 // How the two methods compare, once both have finished.
 import fields
 import ../rules/run { Run }
-import ../rules/scenario { Comparison }
+import ../rules/scenario { Comparison, Scenario }
 import ./words
 
 pub fn on_resends(comparison: Comparison) -> Text {
@@ -28,6 +28,18 @@ pub fn on_time(comparison: Comparison) -> Text {
     "Go-back-N finished {words.ticks(-lead)} sooner."
   } else {
     "They finished together."
+  }
+}
+
+pub fn on_luck(_comparison: Comparison) -> Text? { none }
+
+// Luck is mentioned exactly when one of the student's mishaps is on a trip that just one method
+// makes.
+pub proof fn luck_is_told_when_it_differs(scenario: Scenario) {
+  spec comparison = scenario.compare()
+  claim (on_luck(comparison) is not none) == any trip, _ in scenario.mishaps {
+    (any flight in comparison.go_back_n.flights { flight.trip == trip })
+      != (any flight in comparison.selective_repeat.flights { flight.trip == trip })
   }
 }
 
