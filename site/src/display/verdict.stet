@@ -3,6 +3,7 @@ import fields
 import ../rules/run { Run }
 import ../rules/scenario { Comparison, Scenario }
 import ./words
+import ../rules/link { Trip }
 
 pub fn on_resends(comparison: Comparison) -> Text {
   by_going_back = comparison.go_back_n.final_tally().resent.size
@@ -31,9 +32,22 @@ pub fn on_time(comparison: Comparison) -> Text {
   }
 }
 
-pub fn on_luck(_comparison: Comparison) -> Text? { none }
+pub fn on_luck(comparison: Comparison) -> Text? {
+  claim (result is none) == every trip: Trip {
+    comparison.go_back_n.struck_trips().has(trip)
+      == comparison.selective_repeat.struck_trips().has(trip)
+  }
 
-// Luck is mentioned exactly when one of the student's mishaps is on a trip that just one method
+  going_back = comparison.go_back_n.struck_trips()
+  selecting = comparison.selective_repeat.struck_trips()
+  only_going_back = going_back.count(trip => not selecting.has(trip))
+  only_selecting = selecting.count(trip => not going_back.has(trip))
+  if only_going_back == 0 and only_selecting == 0 { return none }
+  "Their luck differed: {only_going_back.with_noun("mishap", "mishaps")} struck only go-back-N, "
+    + "and {only_selecting} struck only selective repeat."
+}
+
+// Luck is mentioned exactly when a mishap is on a trip that just one method makes.
 // makes.
 pub proof fn luck_is_told_when_it_differs(scenario: Scenario) {
   spec comparison = scenario.compare()
@@ -41,6 +55,9 @@ pub proof fn luck_is_told_when_it_differs(scenario: Scenario) {
     (any flight in comparison.go_back_n.flights { flight.trip == trip })
       != (any flight in comparison.selective_repeat.flights { flight.trip == trip })
   }
+
+  prove scenario.is_played_by(comparison.run(:go_back_n), :go_back_n)
+  prove scenario.is_played_by(comparison.run(:selective_repeat), :selective_repeat)
 }
 
 pub data Measure { name: Text, go_back_n: Text, selective_repeat: Text }
@@ -58,6 +75,7 @@ pub fn measures(comparison: Comparison) -> List<Measure> {
     measure(comparison, "Timeouts", run => "{run.timeout_ticks().size}"),
     measure(comparison, "Packets sent in all", run => "{run.final_tally().sent}"),
     measure(comparison, "All acknowledged at", run => "tick {run.finish_tick()}"),
+    measure(comparison, "Mishaps met", run => "{run.struck_trips().size}"),
   ]
 }
 

@@ -81,6 +81,15 @@ pub fn Run.flight(self, trip: Trip) -> Flight? {
   @flights.first_where(flight => flight.trip == trip)
 }
 
+// The trips on which this method met a mishap.
+pub fn Run.struck_trips(self) -> List<Trip> {
+  claim every trip: Trip {
+    result.has(trip) == any flight in @flights { flight.trip == trip and flight.mishap is not none }
+  }
+
+  @flights.filter(flight => flight.mishap is not none).map(flight => flight.trip)
+}
+
 // The tick at which the sender has every ACK. Spare copies may still be crossing.
 pub fn Run.finish_tick(self) -> Int { @frames.count(frame => not frame.sender.is_done()) }
 

@@ -17,6 +17,7 @@ pub view Report() {
         <span>{verdict.on_time(lab.comparison)}</span>
         " Rewind or scroll up, and click a packet to change the story."
       </p>
+      if verdict.on_luck(lab.comparison) is some(luck) { <p class="luck">{luck}</p> }
     </hgroup>
     <data_table.Table table={@table} label="The two methods compared" cards={false}/>
     <WindowCharts/>

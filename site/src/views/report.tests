@@ -14,8 +14,9 @@ test "the report comes at the end, and says what each method sent again" {
   ]
   expect tab.texts(css(".report th")) == ["Measure", "Go-back-N", "Selective repeat"]
   expect tab.texts(css(".report td:nth-child(2)"))
-    == ["packets 2, 3, 4, 5", "3", "3", "1", "16", "tick 44"]
-  expect tab.texts(css(".report td:nth-child(3)")) == ["packet 2", "0", "0", "1", "13", "tick 37"]
+    == ["packets 2, 3, 4, 5", "3", "3", "1", "16", "tick 44", "1"]
+  expect tab.texts(css(".report td:nth-child(3)"))
+    == ["packet 2", "0", "0", "1", "13", "tick 37", "1"]
 }
 
 test "a clean link is a draw" {
@@ -31,7 +32,8 @@ test "a method has finished at its last new ACK, even if a spare copy is still c
   tab.click("Skip to the end")
   expect tab.is_visible("Tick 13 of 13")
   expect verdict_of(tab) == ["Each method resent 1 packet.", "They finished together."]
-  expect tab.texts(css(".report td:nth-child(2)")) == ["packet 0", "1", "0", "1", "2", "tick 8"]
+  expect tab.texts(css(".report td:nth-child(2)"))
+    == ["packet 0", "1", "0", "1", "2", "tick 8", "0"]
 }
 
 test "every extra copy is reported, and is needless once any earlier copy got through" {
@@ -41,7 +43,7 @@ test "every extra copy is reported, and is needless once any earlier copy got th
   expect verdict_of(tab) == ["Each method resent 2 packets.", "They finished together."]
   for column in [2, 3] {
     expect tab.texts(css(".report td:nth-child({column})"))
-      == ["packet 0 (×2)", "1", "0", "2", "3", "tick 28"]
+      == ["packet 0 (×2)", "1", "0", "2", "3", "tick 28", "2"]
   }
 
   expect tab.texts(css(".tally span")) == ["3 sent", "2 resent", "3 sent", "2 resent"]

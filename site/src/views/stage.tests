@@ -43,13 +43,14 @@ fn tag(scenario: Scenario, line: Line) -> Text {
 }
 
 // The report's column, below its list of what was sent again.
-fn figures(expected: Record) -> List<Text> {
+fn figures(scenario: Scenario, expected: Record) -> List<Text> {
   [
     "{expected.needless}",
     "{expected.discarded}",
     "{expected.timeouts.size}",
     "{expected.lines.count(line => line.trip.leg == :packet)}",
     "tick {expected.finish}",
+    "{expected.lines.count(line => scenario.mishaps.has(line.trip))}",
   ]
 }
 
@@ -75,7 +76,7 @@ test "through a storm of mishaps, the page shows what the textbook says at every
   tab.click("Skip to the end")
   expect tab.texts(css("{lane} .tag")) == expected.lines.map(line => tag(scenario, line))
   expect tab.texts(css(".report td:nth-child({Int(settings.method) + 2})"))[1..]
-    == figures(expected)
+    == figures(scenario, expected)
 }
 
 // These are the narrowest screens with one method, with both, and with the sidebar too.
