@@ -59,3 +59,18 @@ test "a message that was cut short isn't said to have arrived whole" {
   expect told_at(tab, :go_back_n, 31)
     == "ACK 23 slides the window by 1. The first 24 letters are acknowledged, and no more are sent."
 }
+
+test "go-back-N says when it starts over before it has finished going back" {
+  losses = "packet-6-1-lost.packet-6-2-lost.packet-6-3-lost"
+  tab = open_tab("/?message=abcdefghijklmnop&window=8&timeout=5&mishaps={losses}")
+  for tick in [5, 17, 45] {
+    told = told_at(tab, :go_back_n, tick)
+    expect told.contains("Timeout! The sender goes back") and not told.contains("starting over")
+  }
+
+  for tick in [23, 28, 33] {
+    expect told_at(tab, :go_back_n, tick).ends_with(
+      "Timeout! The sender is starting over without having reached packet 11. Packet 6 is resent."
+    )
+  }
+}
