@@ -1,4 +1,7 @@
+import ../rules/model { Record, textbook }
 import ../rules/samples { Sample }
+import ../rules/scenario { Scenario }
+import ../rules/settings { Settings }
 
 test "the message is called whole just when all that was typed is acknowledged" (
   sample: Sample,
@@ -11,5 +14,50 @@ test "the message is called whole just when all that was typed is acknowledged" 
     story = latest(run, scenario.message, tick) else panic("the first packet leaves at tick 0")
     expect story.sentences.any(sentence => sentence.text.contains("whole message"))
       == (frame.sender.is_done() and frame.delivered_text() == scenario.message)
+  }
+}
+
+// What's said of this very tick, in the sentences that have this phrase.
+fn sentences_with(phrase: Str, run: Run, scenario: Scenario, tick: Int) -> List<Text> {
+  story = latest(run, scenario.message, tick) else panic("the first packet leaves at tick 0")
+  if story.tick != tick { return [] }
+  story.sentences.map(sentence => sentence.text).filter(text => text.contains(phrase))
+}
+
+fn numbers_in(text: Str) -> List<Int> {
+  text.replace(",", "").replace(".", "").words().list().filter_map(word => word.to_int())
+}
+
+// By the textbook's ladder, go-back-N had this packet out at one timeout, and by the next had
+// neither resent it nor heard an ACK for it.
+fn is_still_owed(expected: Record, number: Int, since: Int, now: Int) -> Bool {
+  copies = expected.lines.filter(line => line.trip.leg == :packet and line.number == number)
+  acks = expected.lines.filter(line => line.trip.leg == :ack and line.number >= number)
+  copies.any(line => line.departs < since)
+    and not copies.any(line => since <= line.departs < now)
+    and not acks.any(line => line.arrives is some(arrival) and arrival <= now)
+}
+
+test "a timeout is called starting over just when resends are still owed, and names them all" (
+  sample: Sample,
+) {
+  // Only a window that's wider than the timeout can be cut short, and few samples have one.
+  settings = each(sample.settings, Settings { ..sample.settings, window: 8, timeout: 5 })
+  scenario = Sample { ..sample, settings }.scenario()
+  run = scenario.run(settings.method)
+  expected = textbook(sample.count, settings, scenario.mishaps)
+  var since = 0
+  for tick in expected.timeouts {
+    owed =
+      List.filled_by(sample.count, n => Int(n)).filter(n => is_still_owed(expected, n, since, tick))
+    named = sentences_with("starting over", run, scenario, tick).map(text => numbers_in(text))
+    if settings.method == :go_back_n and not owed.is_empty() {
+      expect named == [owed]
+      expect sentences_with("resend", run, scenario, tick) == []
+    } else {
+      expect named == []
+    }
+
+    since = tick
   }
 }
