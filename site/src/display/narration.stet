@@ -3,7 +3,7 @@ import ../rules/exchange { AckEffect, Event, Exchange }
 import ../rules/link { Flight }
 import ../rules/receiver { Outcome }
 import ../rules/run { Run }
-import ../rules/settings { Method }
+import ../rules/sender { Sender }
 import ./words
 
 pub type Tone = routine | loss | recovery | finish
@@ -14,7 +14,8 @@ pub data Story { tick: Int, sentences: List<Sentence> }
 // was typed, which may be more than the run sends.
 pub fn latest(run: Run, message: Str, tick: Int) -> Story? {
   frame = try run.frames.last_where(frame => frame.now <= tick and not frame.events.is_empty())
-  var sentences = frame.events.map(event => describe(event, run.settings.method))
+  before = run.frames.get(frame.now - 1)?.sender else Sender(run.settings, frame.letters.size)
+  var sentences = frame.events.map(event => describe(event, before))
   if frame.sender.is_done() {
     sentences.push(Sentence { text: describe_finish(frame, message), tone: :finish })
   } else if has_just_filled_window(frame) {
@@ -39,7 +40,8 @@ fn has_just_filled_window(frame: Exchange) -> Bool {
   not flight.is_resend() and frame.sender.next == end and end < frame.letters.size
 }
 
-fn describe(event: Event, method: Method) -> Sentence {
+// `before` is the sender as it was when the event's tick began.
+fn describe(event: Event, before: Sender) -> Sentence {
   match event {
     :sent(flight) => describe_send(flight)
     :lost(flight) => Sentence {
@@ -50,7 +52,7 @@ fn describe(event: Event, method: Method) -> Sentence {
       text: describe_arrival(flight.trip.number, outcome, reply),
     }
     :acknowledged(number, effect) => Sentence { text: describe_ack(number, effect) }
-    :timed_out(numbers) => Sentence { text: describe_timeout(numbers, method), tone: :recovery }
+    :timed_out(numbers) => Sentence { text: describe_timeout(numbers, before), tone: :recovery }
   }
 }
 
@@ -83,10 +85,21 @@ fn describe_ack(number: Int, effect: AckEffect) -> Text {
   }
 }
 
-fn describe_timeout(numbers: [Size], method: Method) -> Text {
-  match (method, numbers) {
+fn describe_timeout(numbers: [Size], before: Sender) -> Text {
+  unreached = numbers.filter(number => before.slots[number].status == :overdue)
+  match (before.settings.method, numbers) {
+    (:go_back_n, _) if not unreached.is_empty() =>
+      "Timeout! The sender is starting over without having reached {list_packets(unreached)}."
     (:go_back_n, [first, .., last]) =>
       "Timeout! The sender goes back to resend packets {first} to {last}."
     else => "Timeout! Packet {numbers[0]} still has no ACK."
   }
 }
+
+fn list_packets(numbers: [Size]) -> Text {
+  last = numbers[numbers.size - 1]
+  others = numbers[..numbers.size - 1].map(number => "{number}")
+  if others.is_empty() { "packet {last}" } else { "packets {others.join(", ")} and {last}" }
+}
+
+expect list_packets([5, 6, 7]) == "packets 5, 6 and 7"
