@@ -74,3 +74,22 @@ test "go-back-N says when it starts over before it has finished going back" {
     )
   }
 }
+
+test "go-back-N says that its timer starts again, which is why it times out late" {
+  tab = open_tab("/")
+  for (tick, ack, packet) in [(8, 0, 4), (9, 1, 5)] {
+    expect told_at(tab, :go_back_n, tick)
+      == "ACK {ack} slides the window by 1. The timer starts again. Packet {packet} is sent."
+    expect told_at(tab, :selective_repeat, tick)
+      == "ACK {ack} slides the window by 1. Packet {packet} is sent."
+  }
+
+  expect told_at(tab, :go_back_n, 11) == "ACK 1 tells the sender nothing new."
+  expect told_at(tab, :go_back_n, 44)
+    == "ACK 11 slides the window by 1. The whole message is acknowledged."
+}
+
+test "a packet that leaves just after the ACK wasn't left unacknowledged by it" {
+  tab = open_tab("/?message=ab&window=1")
+  expect told_at(tab, :go_back_n, 8) == "ACK 0 slides the window by 1. Packet 1 is sent."
+}
