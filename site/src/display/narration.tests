@@ -61,3 +61,28 @@ test "a timeout is called starting over just when resends are still owed, and na
     since = tick
   }
 }
+
+test "go-back-N's timer is said to start again at just the slides that leave a packet out" (
+  sample: Sample,
+) {
+  scenario = sample.scenario()
+  run = scenario.run(sample.settings.method)
+  lines = textbook(sample.count, sample.settings, scenario.mishaps).lines
+  var highest_ack = -1
+  for tick in 0..=run.last_tick() {
+    var restarting = List<Int>()
+    for ack in lines.filter(line => line.trip.leg == :ack and line.arrives == tick) {
+      leaves_one_out = lines.any(
+        line => line.trip.leg == :packet and line.departs < tick and line.number > ack.number
+      )
+      if sample.settings.method == :go_back_n and ack.number > highest_ack and leaves_one_out {
+        restarting.push(ack.number)
+      }
+
+      highest_ack = max(highest_ack, ack.number)
+    }
+
+    said = sentences_with("timer starts again", run, scenario, tick)
+    expect said.map(text => numbers_in(text)[0]) == restarting
+  }
+}
