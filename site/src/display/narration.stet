@@ -51,7 +51,7 @@ fn describe(event: Event, before: Sender) -> Sentence {
     :received(flight, outcome, reply) => Sentence {
       text: describe_arrival(flight.trip.number, outcome, reply),
     }
-    :acknowledged(number, effect) => Sentence { text: describe_ack(number, effect) }
+    :acknowledged(number, effect) => Sentence { text: describe_ack(number, effect, before) }
     :timed_out(numbers) => Sentence { text: describe_timeout(numbers, before), tone: :recovery }
   }
 }
@@ -77,8 +77,11 @@ fn describe_arrival(number: Int, outcome: Outcome, reply: Size?) -> Text {
   "Packet {number} {fate}. {answer}."
 }
 
-fn describe_ack(number: Int, effect: AckEffect) -> Text {
+fn describe_ack(number: Int, effect: AckEffect, before: Sender) -> Text {
   match effect {
+    // ACKs are heard before anything is sent, so a packet that leaves at this tick isn't out yet.
+    :slid(distance) if before.settings.method == :go_back_n and number + 1 < before.next =>
+      "ACK {number} slides the window by {distance}. The timer starts again."
     :slid(distance) => "ACK {number} slides the window by {distance}."
     :marked => "ACK {number} stops its packet's timer, but an older packet holds the window back."
     :ignored => "ACK {number} tells the sender nothing new."
