@@ -85,3 +85,24 @@ test "luck differs when the methods meet as many mishaps, but not the same ones"
     == ["Their luck differed: 1 mishap struck only go-back-N, and 1 struck only selective repeat."]
   expect row(tab, "Mishaps met") == ["3", "3"]
 }
+
+// How many pixels of the ladders show above the report.
+fn room_for_ladders(tab: BrowserTab) -> F64 {
+  tab.bounding_box(css(".report")).y - tab.bounding_box(css("#ladders")).y
+}
+
+fn is_all_in_view(tab: BrowserTab, selector: Str) -> Bool {
+  frame = tab.bounding_box(css("#ladders"))
+  box = tab.bounding_box(css(selector))
+  frame.y <= box.y and box.y + box.height <= frame.y + frame.height
+}
+
+test "on a laptop, folding the report makes room for the ladders" {
+  tab = open_tab("/")
+  tab.resize(1366, 680)
+  tab.click("Skip to the end")
+  tab.click("Fold the report")
+  expect room_for_ladders(tab) >= 300.0
+  expect is_all_in_view(tab, ".report hgroup")
+  expect tab.is_visible("Tick 44 of 44")
+}
