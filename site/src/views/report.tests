@@ -1,4 +1,4 @@
-import test_tabs { BrowserTab, css, open_tab }
+import test_tabs { BrowserTab, css, open_tab, wait }
 
 with test_tabs
 
@@ -105,4 +105,40 @@ test "on a laptop, folding the report makes room for the ladders" {
   expect room_for_ladders(tab) >= 300.0
   expect is_all_in_view(tab, ".report hgroup")
   expect tab.is_visible("Tick 44 of 44")
+}
+
+// These are the narrowest screen, the narrowest with both methods, and a laptop's.
+test "on any screen, the report folds to its whole verdict and opens again, and the clock stays" {
+  set_time_limit(2m)
+  tab = report_on_abcd("packet-0-1-lost.packet-1-2-lost")
+  (width, least_room) = each((320, 50.0), (740, 220.0), (1366, 300.0))
+  tab.resize(width, 680)
+  whole_verdict = tab.texts(css(".report hgroup"))
+  tab.press_in("Fold the report", "enter")
+  expect tab.count(css(".report :is(table, .charts)")) == 0
+  expect tab.texts(css(".report hgroup")) == whole_verdict
+  expect tab.has_text(css(".luck"), "1 mishap struck only go-back-N")
+  expect is_all_in_view(tab, ".report hgroup") and room_for_ladders(tab) >= least_room
+  expect tab.is_focused("Open the report") and tab.is_visible("Tick 38 of 38")
+  tab.press("space")
+  expect tab.count(css(".report :is(table, .charts)")) == 2
+  expect is_all_in_view(tab, ".report hgroup") and is_all_in_view(tab, ".report thead")
+  expect tab.is_focused("Fold the report") and tab.is_visible("Tick 38 of 38")
+}
+
+test "the report stays as it was left, through replays and changes of scenario" {
+  tab = open_tab("/?message=a")
+  tab.set_frame_rate(4)
+  tab.click("Skip to the end")
+  for (choice, tables) in [("Fold the report", 0), ("Open the report", 1)] {
+    tab.click(choice)
+    tab.click("Replay")
+    wait(5s)
+    expect tab.is_visible(css(".report")) and tab.count(css(".report table")) == tables
+
+    // An empty message takes the whole stage away.
+    for message in ["", "b"] { tab.type("Message", message) }
+    tab.click("Skip to the end")
+    expect tab.is_visible(css(".report")) and tab.count(css(".report table")) == tables
+  }
 }
