@@ -6,7 +6,8 @@
   border-top: 1px solid var(--border);
 }
 
-hgroup { grid-column: 1 / -1; }
+header { display: flex; grid-column: 1 / -1; align-items: start; gap: 0.5rem; }
+hgroup { flex: 1; }
 h2 { margin: 0; font-size: 1.2rem; }
 .luck { color: var(--lost); font-weight: 600; }
 .report :global(:is(td, th)) { height: auto; padding-block: 0.4rem; font-size: 0.85rem; white-space: normal; }

@@ -53,7 +53,7 @@ view Lanes(methods: [Method]) {
 
 view Ladders(methods: [Method]) {
   task follow {
-    restart on playback.time
+    restart on playback.time, report.is_open
 
     await next_draw()
     scroll_to_present()
