@@ -34,3 +34,68 @@ test "the play button gets the focus when losing a packet takes its tag away" {
   expect tab.is_visible("Tick 54 of 54") and tab.is_focused(play_button)
   expect tab.is_visible("Open the report") and not tab.is_visible(css(".report table"))
 }
+
+test "whatever takes the focused control away, the play button gets the focus" {
+  set_time_limit(2m)
+  tab = open_at_end()
+  (control, key) = each(
+    (widest_bars, "space"),
+    ("Ticks to finish with window 4: Go-back-N 44, Selective repeat 37", "enter"),
+    (widest_bars, "p"),
+    ("Fold the report", "p"),
+    ("Fold the report", "left"),
+    ("Let through: Packet 2", "enter"),
+    ("Clear", "enter"),
+  )
+
+  tab.press_in(control, key)
+  wait(1s)
+  expect tab.is_focused(play_button)
+}
+
+test "the play button gets the focus when Back takes a tag away" {
+  tab = open_at_end()
+  tab.click("Wide window")
+  tab.click("Skip to the end")
+  tab.focus(css("#flight-go_back_n-packet-15-1"))
+  tab.back()
+  expect tab.is_focused(play_button)
+}
+
+test "a control that outlasts the replay keeps the focus" {
+  set_time_limit(2m)
+  tab = open_at_end()
+  (control, key) = each(
+    ("Message", "x"),
+    ("Window size", "right"),
+    ("Lost ACK", "enter"),
+    ("Surprise me", "enter"),
+    (second_copy, "p"),
+  )
+
+  tab.press_in(control, key)
+  wait(1s)
+  expect tab.is_visible("Pause") and tab.is_focused(control)
+}
+
+test "a tag that outlasts the replay gets the focus back from its menu" {
+  tab = open_at_end()
+  tab.press_in("Go-back-N: Packet 1 at tick 1", "enter")
+  tab.press_in("Lose it", "enter")
+  wait(1s)
+  expect tab.is_focused("Go-back-N: Packet 1 at tick 1, lost")
+}
+
+test "a replay doesn't take the focus if nothing had it" {
+  tab = open_tab("/")
+  for key in ["end", "p"] { tab.press(key) }
+  expect tab.is_visible("Pause") and not tab.is_focused(play_button)
+}
+
+test "the focus stays in a phone's sheet, which covers the play button" {
+  tab = open_at_end()
+  tab.resize(360, 740)
+  tab.click("Set up")
+  tab.press_in("Let through: Packet 2", "enter")
+  expect tab.count(css("dialog :focus")) == 1
+}
