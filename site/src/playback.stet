@@ -1,6 +1,9 @@
 // The clock that both ladders share.
+import page
 import ./lab
 import ./rules/settings { Method }
+
+const focused_control = ":enabled:focus"
 
 pub table Speed | label: Str | ticks_a_second: F64 {
   slow          | "Slow"     | 0.75
@@ -31,13 +34,28 @@ fn move_to(moment: F64) {
   @furthest = max(@furthest, @time)
 }
 
+// Going back takes away the report, and a replay the later tags too. The keyboard needs somewhere
+// to go on from if it was on one of those.
+fn jump_to(target: Int) {
+  move_to(F64(target))
+  rescue_focus()
+}
+
+action rescue_focus() {
+  overlap if running
+
+  if not page.exists(focused_control) { return }
+  await next_draw()
+  if not page.exists(focused_control) { Window.focus("play") }
+}
+
 pub fn pause() { @is_playing = false }
 
 pub fn set_speed(chosen: Speed) { @speed = chosen }
 
 pub fn seek(target: Int) {
   pause()
-  move_to(F64(target))
+  jump_to(target)
 }
 
 pub fn step_forward() {
@@ -50,14 +68,14 @@ pub fn step_back() {
 
 pub fn play_or_pause() {
   if @is_playing { return pause() }
-  if @is_at_end { move_to(0.0) }
+  if @is_at_end { jump_to(0) }
   @is_playing = true
 }
 
 // The ladders have changed from this tick on, so they grow again from there.
 pub fn replay_from(start: Int) {
   @furthest = 0.0
-  move_to(F64(start))
+  jump_to(start)
   @is_playing = not @is_at_end
 }
 

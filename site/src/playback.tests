@@ -92,10 +92,13 @@ test "a replay doesn't take the focus if nothing had it" {
   expect tab.is_visible("Pause") and not tab.is_focused(play_button)
 }
 
-test "the focus stays in a phone's sheet, which covers the play button" {
+test "the focus stays in a phone's sheet, and goes back to its button when the replay begins" {
   tab = open_at_end()
   tab.resize(360, 740)
   tab.click("Set up")
   tab.press_in("Let through: Packet 2", "enter")
   expect tab.count(css("dialog :focus")) == 1
+  tab.press_in("Done", "enter")
+  wait(1s)
+  expect tab.is_visible("Pause") and tab.is_focused("Set up")
 }

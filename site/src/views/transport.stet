@@ -51,7 +51,7 @@ pub view Transport() {
 }
 
 view PlayButton() {
-  <button class="primary play" on.click={playback.play_or_pause()}>
+  <button id="play" class="primary play" on.click={playback.play_or_pause()}>
     if playback.is_playing {
       <Icon name={icons.pause}/>"Pause"
     } else if playback.is_at_end {
