@@ -26,6 +26,13 @@ test "the address carries the whole scenario to another browser" {
     == ["Reply to packet 0 is 8 ticks late", "Packet 2 is lost"]
 }
 
+test "a link's message that doesn't fit the field keeps its beginning, on one line" {
+  tab = open_tab("/?message=ab%0Acd{"z".repeat(700)}")
+  expect tab.value("Message") == "abcd" + "z".repeat(596)
+  tab.click("Skip to the end")
+  expect tab.texts(css(".delivered-text")) == List.filled(2, "“abcd{"z".repeat(20)}”")
+}
+
 test "Back brings back a scenario that a classic case replaced" {
   tab = open_tab("/?message=Hi")
   tab.click("Wide window")

@@ -35,10 +35,33 @@ pub spec fn fits_field(message: Str) -> Bool {
   message.size <= most_message_bytes and not message.has('\n') and not message.has('\r')
 }
 
+spec fn without_line_breaks(text: [u8]) -> [u8] {
+  text.filter(byte => byte != '\n').filter(byte => byte != '\r')
+}
+
+proof fn replacing_with_nothing_filters(text: [u8], unwanted: u8) {
+  claim text.replace([unwanted], "") == text.filter(byte => byte != unwanted)
+
+  if text.find_bytes([unwanted]) is some(at) {
+    replacing_with_nothing_filters(text[at + 1..], unwanted)
+    prove text == text[..at] + [unwanted] + text[at + 1..]
+  }
+}
+
 // A link may have been edited or cut short, so any part that can't be read is left out.
 pub fn read_scenario(message: Str, window: Str, timeout: Str, mishaps: Str) -> Scenario {
   claim fits_field(result.message)
   claim if fits_field(message) { result.message == message }
+
+  // Any other keeps its beginning, and falls short of the limit only to leave a character whole.
+  spec wanted = without_line_breaks(message)
+  claim wanted.starts_with(result.message)
+  claim if wanted.size <= most_message_bytes {
+    result.message.bytes == wanted
+  } else {
+    result.message.size >= most_message_bytes - 3
+  }
+
   claim result.mishaps.size <= most_mishaps
   claim every size: WindowSize {
     if window == "{size}" { result.window == size }
@@ -49,6 +72,9 @@ pub fn read_scenario(message: Str, window: Str, timeout: Str, mishaps: Str) -> S
   }
 
   one_line = message.replace("\n", "").replace("\r", "")
+  proof replacing_with_nothing_filters(message, '\n')
+  proof replacing_with_nothing_filters(message.bytes.replace("\n", ""), '\r')
+  prove one_line.bytes == wanted
   var scenario = Scenario { message: one_line.first_bytes(most_message_bytes) }
   if window.to_int() is some(n) and WindowSize.of(n) is some(size) { scenario.window = size }
   if timeout.to_int() is some(n) and Timeout.of(n) is some(ticks) { scenario.timeout = ticks }

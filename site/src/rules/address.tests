@@ -26,3 +26,23 @@ test "the longest message that can be typed survives a link" {
   message = each("語".repeat(200), "😀".repeat(100))
   expect read_scenario(message, "", "", "").message == message
 }
+
+test "a link's message keeps as much of its beginning as fits, less its line breaks" (
+  lines: List<(Text, Bool)>,
+  spare: u8,
+) {
+  // The padding brings the limit to somewhere in the lines, or just past them.
+  var text = "a".repeat(600 - Int(spare % 32))
+  for (line, is_return) in lines {
+    text += line + (if is_return { "\r" } else { "\n" })
+  }
+
+  var expected = ""
+  for character in text.chars {
+    if character is '\n' | '\r' { continue }
+    if expected.size + "{character}".size > 600 { break }
+    expected.push_char(character)
+  }
+
+  expect read_scenario(text, "", "", "").message == expected
+}
