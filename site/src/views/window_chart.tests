@@ -26,3 +26,11 @@ test "the charts use the chosen timeout, count every copy, and stop at the last 
   expect tab.texts(css(".ticks .bar")) == List.filled(16, "13")
   expect tab.texts(css(".resends .bar")) == List.filled(16, "2")
 }
+
+test "a bar for 1 is an eighth as high as a bar for 8" {
+  tab = open_tab("/")
+  tab.click("Skip to the end")
+  expect tab.texts(css(".resends button:last-child .bar")) == ["8", "1"]
+  heights = tab.bounding_boxes(css(".resends button:last-child i")).map(box => box.height)
+  expect heights[0] > 0.0 and heights[0] == 8.0 * heights[1]
+}
