@@ -34,3 +34,23 @@ test "a bar for 1 is an eighth as high as a bar for 8" {
   heights = tab.bounding_boxes(css(".resends button:last-child i")).map(box => box.height)
   expect heights[0] > 0.0 and heights[0] == 8.0 * heights[1]
 }
+
+test "every bar is as high as its own figure, on its chart's scale, or else a hairline" {
+  set_time_limit(2m)
+
+  // Selective repeat wins the first, go-back-N the second, and in the third nothing is resent.
+  tab = open_tab(each("/", "/?message=abcdef&mishaps=ack-1-1-lost", "/?message=abcdef"))
+  tab.click("Skip to the end")
+  for cost in Cost.all {
+    figures = tab.texts(css(".{cost.name} .bar")).filter_map(text => text.to_int())
+    bars = tab.bounding_boxes(css(".{cost.name} .bar i"))
+    expect figures.size == 16 and bars.size == 16
+    highest = figures.max() else panic("there are 16")
+    for at, figure in figures {
+      expected = if figure == 0 { 1.0 } else { 60.0 * F64(figure) / F64(highest) }
+
+      // Chromium lays out in 64ths of a pixel.
+      expect (bars[at].height - expected).abs() <= 1.0 / 64.0
+    }
+  }
+}
