@@ -16,6 +16,15 @@ only in Chromium.
    and a commentary below.
 3. Click any packet or ACK to lose it, delay it or let it through. Both methods replay from there.
 4. At the end, a report says what each had to send again, and what other window sizes would cost.
+   It counts the mishaps that each method met, and says that their luck differed if any struck just
+   one. It starts open, can be folded down to its verdict, and stays as it's left until a reload.
+
+Go-back-N's commentary says that its timer starts again when an ACK slides the window and leaves a
+sent packet unacknowledged. If it times out while it still owes resends, the commentary says that
+it's starting over, and names the packets that it hadn't reached.
+
+If a replay, a rewind or Back removes or disables the control that has the focus, the play button
+gets it, unless a phone's sheet is in the way. The focus otherwise stays put.
 
 The scenario is kept in the address, so a link shares it and Back undoes a change. "How it works"
 has a key to the drawing, and the keyboard's shortcuts. A phone shows one method at a time.
@@ -58,10 +67,11 @@ These hold for both methods, at every tick, and for any message, window, timeout
 | A packet or ACK that's lost never reaches the other end, and no other does before its crossing and its delay are over. | `receives_only_what_arrives`, `acks_match_the_sender` |
 | A run starts at tick 0, and each frame is one tick after the last. Its list of flights, which the ladder and the report use, is exactly what went on the link, in order of time. | `Run`, `flights_match_the_link`, `flights_match_the_sender` |
 | The counts of packets sent, resent and needlessly resent are right for that list. Every copy after the first is a resend, and it's needless if any earlier copy wasn't lost. | `Run.tally`, `Run.final_tally`, `resends_are_the_repeats` |
-| A scenario that's read from a link's parts has its message, window and timeout if they're valid. It always has a message of one line and at most 600 bytes, and at most 60 mishaps. | `read_scenario` |
+| The verdict has a word on luck exactly when some mishap is on a packet or ACK that one method sends and the other doesn't. | `luck_is_told_when_it_differs` |
+| A scenario that's read from a link's parts has its window and timeout if they're valid, and at most 60 mishaps. Its message is always a beginning of the link's text, less its line breaks. That's all of it if it fits in 600 bytes, and otherwise its first 597 to 600. | `read_scenario` |
 
-The proofs start at a `Scenario` and stop at a `Run` and its counts. None says what a control does
-or what a view draws. No rule is left to a check at run time.
+The proofs start at a `Scenario` and stop at a `Run`, its counts and whether luck differed. None says
+what a control does or what a view draws. No rule is left to a check at run time.
 
 ## What's only tested
 
@@ -70,6 +80,11 @@ or what a view draws. No rule is left to a check at run time.
   report's discards, timeouts and finishing tick. Every packet, ACK and figure is compared with
   separate textbook models, in `rules/model.tests`. That covers every window and timeout, up to 24
   letters and 60 mishaps, and a packet that's lost 60 times.
+- How many mishaps each method met, and how many it alone met. When the commentary says that a timer
+  starts again or that go-back-N is starting over, and the packets that it names. These are compared
+  with the models on generated scenarios.
+- Folding the report, where the focus goes, and each bar's height, which is in proportion to its
+  figure but never less than a pixel.
 - Where one letter ends and the next begins, writing a link, and reading its mishaps.
 - That each control changes its own part of the scenario, and no other.
 - All that the page shows: the ladders, buffers, commentary, report, charts and each classic case's
