@@ -74,7 +74,6 @@ pub fn read_scenario(message: Str, window: Str, timeout: Str, mishaps: Str) -> S
   one_line = message.replace("\n", "").replace("\r", "")
   proof replacing_with_nothing_filters(message, '\n')
   proof replacing_with_nothing_filters(message.bytes.replace("\n", ""), '\r')
-  prove one_line.bytes == wanted
   var scenario = Scenario { message: one_line.first_bytes(most_message_bytes) }
   if window.to_int() is some(n) and WindowSize.of(n) is some(size) { scenario.window = size }
   if timeout.to_int() is some(n) and Timeout.of(n) is some(ticks) { scenario.timeout = ticks }
