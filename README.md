@@ -35,8 +35,8 @@ A link's message loses any line breaks, and all past 600 bytes, since the field 
 The brief leaves these open, and they're settled as follows.
 
 - A packet carries one letter. Only a message's first 24 letters are sent, and the page says so if
-  there are more. Packets are numbered from 0, and numbers are never reused. A window is 1 to 8
-  packets, and a timeout 5 to 20 ticks.
+  there are more. Packets are counted from 0. A window is 1 to 8 packets, and a timeout 5 to 20
+  ticks.
 - The sender sends at most one packet a tick, resends first. A crossing takes 4 ticks. An ACK that
   comes just as a timer runs out is in time.
 - **Go-back-N** has cumulative ACKs, and its receiver discards what's out of order. It sends no ACK
@@ -51,6 +51,24 @@ The brief leaves these open, and they're settled as follows.
   still counts in the comparison.
 - There can be 60 mishaps at once, including any that neither method meets, and a 61st is refused.
   That keeps a shared link from hanging the page.
+
+### Sequence numbers
+
+- They're unlimited, or have 1 to 4 bits. With k bits, packet n and ACK n carry n modulo 2^k. The
+  largest safe window is 2^k − 1 for go-back-N, and 2^(k−1) for selective repeat. A larger one is
+  allowed, with a warning. A link has `bits=2`, and anything missing or invalid means unlimited.
+- The receiver takes a packet for the first in its own window that has the same number, and that
+  window runs on past the message's end. The sender takes an ACK for that of the first packet with
+  the same number, from its oldest unacknowledged one through the highest that it has sent.
+- A wrong match is a **mix-up**, and stops that method's run, even if its sender has finished. A
+  tick goes: arrivals in the order in which they left, then timers, then sending. The mixed-up
+  arrival has no effect, nothing later in the tick happens, and timers and flights freeze. The
+  commentary blames the window if it's above the method's safe size, and otherwise a delay.
+- Tags, buffers and margins show the carried number. Sentences and mishaps count from the message's
+  start, and the commentary and a tag's menu add the carried number where it differs.
+- If a method stops, the verdict says when, and how many letters it had delivered, and compares
+  neither resends nor time. Its figures and luck count up to the stop. In the charts, a run that
+  stops has a mark in place of its bar, and doesn't count toward the scale.
 
 ## What's proved
 
