@@ -1,4 +1,5 @@
 // The receiving end. It never sees the message, only the packets that reach it.
+import ./numbering
 import ./settings { Settings }
 
 // What became of a packet that arrived. `count` includes any held packets that it let through.
@@ -29,6 +30,12 @@ pub fn Receiver.has(self, number: Size) -> Bool { number < @delivered.size or @h
 // The letter that the receiver has under this number, whether it's delivered or held.
 pub spec fn Receiver.letter(self, number: Size) -> Text? {
   if number < @delivered.size { @delivered[number] } else { @held.get(number) }
+}
+
+// The packet that it takes one with this number for. It can't know where the message ends.
+pub fn Receiver.identify(self, carried: Size) -> Size? {
+  start = @delivered.size
+  numbering.first_carrying(carried, start, start + window_size(@settings), @settings.bits)
 }
 
 pub fn Receiver.receive(edit self, number: Size, letter: Str) -> Outcome {

@@ -37,3 +37,14 @@ test "a second copy is acknowledged, but isn't delivered" (method: Method) {
   expect receiver.reply_to(0) == 0
   expect receiver.delivered == ["a"]
 }
+
+test "a packet is taken for the first in the receiver's window that has its number" {
+  var selecting = Receiver(Settings { method: :selective_repeat, window: 3, timeout: 10, bits: 1 })
+  _ = selecting.receive(0, "a")
+  _ = selecting.receive(2, "c")
+  expect selecting.identify(1) == 1 and selecting.identify(0) == 2
+
+  var going_back = Receiver(Settings { ..selecting.settings, method: :go_back_n })
+  _ = going_back.receive(0, "a")
+  expect going_back.identify(1) == 1 and going_back.identify(0) is none
+}

@@ -1,4 +1,5 @@
 // The sending end, which decides what to send and when. Packets are numbered from 0.
+import ./numbering
 import ./settings { Settings }
 
 // An overdue packet has timed out, and is waiting for its turn to be sent again.
@@ -49,6 +50,11 @@ pub fn Sender.timer_start(self, number: Size) -> Int {
     :go_back_n => @shared_timer_start
     :selective_repeat => @slots[number].sent_at
   }
+}
+
+// The packet that it takes an ACK with this number to be for.
+pub fn Sender.identify(self, carried: Size) -> Size? {
+  numbering.first_carrying(carried, @base, @next, @settings.bits)
 }
 
 // Takes in an ACK. Go-back-N's are cumulative, so one covers every earlier packet too.

@@ -62,3 +62,15 @@ test "an overdue packet isn't resent if its ACK comes before its turn" {
   sender.acknowledge(1, 11)
   expect sender.send(11) == 2
 }
+
+test "an ACK is matched from the oldest unacknowledged packet to the highest sent" (
+  method: Method,
+) {
+  var sender = Sender(Settings { method, window: 3, timeout: 10, bits: 1 }, 5)
+  for now in 0..3 { _ = sender.send(now) }
+  expect sender.identify(0) == 0
+  for number in 0..2 { sender.acknowledge(number, 9) }
+  expect sender.identify(0) == 2 and sender.identify(1) is none
+  _ = sender.send(9)
+  expect sender.identify(1) == 3
+}
