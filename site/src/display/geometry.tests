@@ -38,7 +38,9 @@ fn expect_none_hidden(sample: Sample) {
   expect hidden(sample.scenario().run(sample.settings.method).flights) == []
 }
 
-test "every tag can be clicked, on any ladder" (sample: Sample) { expect_none_hidden(sample) }
+test "every tag can be clicked, on any ladder" (sample: Sample) {
+  expect_none_hidden(sample.each_numbering())
+}
 
 test "every tag can be clicked, where several close in on one" {
   settings = Settings { method: :go_back_n, window: 8, timeout: 12 }

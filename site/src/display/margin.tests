@@ -10,11 +10,17 @@ test "two letters that go-back-N delivers at one tick are both in its row" {
     == ["4: a", "5: b", "14: cd"]
 }
 
-test "the letters marked as delivered down the margin spell the message" (sample: Sample) {
+test "the letters marked as delivered down the margin spell the message, up to any stop" (
+  drawn: Sample,
+) {
+  sample = drawn.each_numbering()
   scenario = sample.scenario()
   rows = receiver_rows(scenario.run(sample.settings.method))
   delivered = rows.flat_map(row => row.cells.filter(cell => cell.state == :delivered))
-  expect delivered.map(cell => cell.letter).join("") == scenario.message
+  expected = textbook(sample.count, sample.settings, scenario.mishaps)
+  last = expected.snapshots.last() else panic("there's always a tick 0")
+  count = if expected.stop is none { sample.count } else { last.delivered }
+  expect delivered.map(cell => cell.letter).join("") == scenario.message.first_bytes(count)
 
   // That's all that the margin has room for.
   expect rows.all(row => row.cells.size <= scenario.window)
@@ -25,7 +31,8 @@ fn packets_in(note: Str) -> Int {
   if note.is_empty() { 0 } else { note.cut(' ').0.to_int() else 1 }
 }
 
-test "each packet that arrives is in its tick's row, as kept or as refused" (sample: Sample) {
+test "each packet that arrives is in its tick's row, as kept or as refused" (drawn: Sample) {
+  sample = drawn.each_numbering()
   scenario = sample.scenario()
   expected = textbook(sample.count, sample.settings, scenario.mishaps)
   packets = expected.lines.filter(line => line.trip.leg == :packet)

@@ -53,6 +53,7 @@ fn describe(event: Event, before: Sender) -> Sentence {
     }
     :acknowledged(number, effect) => Sentence { text: describe_ack(number, effect, before) }
     :timed_out(numbers) => Sentence { text: describe_timeout(numbers, before), tone: :recovery }
+    :mixed_up(_) => Sentence { text: "Mix-up! The run stops." }
   }
 }
 

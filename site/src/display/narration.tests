@@ -4,9 +4,10 @@ import ../rules/scenario { Scenario }
 import ../rules/settings { Settings }
 
 test "the message is called whole just when all that was typed is acknowledged" (
-  sample: Sample,
+  drawn: Sample,
   more: Text,
 ) {
+  sample = drawn.each_numbering()
   var scenario = sample.scenario()
   scenario.message += more
   run = scenario.run(sample.settings.method)
@@ -39,8 +40,10 @@ fn is_still_owed(expected: Record, number: Int, since: Int, now: Int) -> Bool {
 }
 
 test "a timeout is called starting over just when resends are still owed, and names them all" (
-  sample: Sample,
+  drawn: Sample,
 ) {
+  sample = drawn.each_numbering()
+
   // Only a window that's wider than the timeout can be cut short, and few samples have one.
   settings = each(sample.settings, Settings { ..sample.settings, window: 8, timeout: 5 })
   scenario = Sample { ..sample, settings }.scenario()
@@ -63,8 +66,9 @@ test "a timeout is called starting over just when resends are still owed, and na
 }
 
 test "go-back-N's timer is said to start again at just the slides that leave a packet out" (
-  sample: Sample,
+  drawn: Sample,
 ) {
+  sample = drawn.each_numbering()
   scenario = sample.scenario()
   run = scenario.run(sample.settings.method)
   lines = textbook(sample.count, sample.settings, scenario.mishaps).lines

@@ -21,8 +21,9 @@ fn packets(count: Int) -> Text {
   if count == 0 { "nothing" } else { count.with_noun("packet", "packets") }
 }
 
-pub fn on_time(comparison: Comparison) -> Text {
-  lead = comparison.go_back_n.finish_tick() - comparison.selective_repeat.finish_tick()
+// Times are compared only if both methods finish.
+pub fn on_time(comparison: Comparison) -> Text? {
+  lead = (try comparison.go_back_n.finish_tick()) - (try comparison.selective_repeat.finish_tick())
   if lead > 0 {
     "Selective repeat finished {words.ticks(lead)} sooner."
   } else if lead < 0 {
@@ -74,7 +75,7 @@ pub fn measures(comparison: Comparison) -> List<Measure> {
     measure(comparison, "Discarded as out of order", run => "{run.final_tally().discarded}"),
     measure(comparison, "Timeouts", run => "{run.timeout_ticks().size}"),
     measure(comparison, "Packets sent in all", run => "{run.final_tally().sent}"),
-    measure(comparison, "All acknowledged at", run => "tick {run.finish_tick()}"),
+    measure(comparison, "All acknowledged at", ending),
     measure(comparison, "Mishaps met", run => "{run.struck_trips().size}"),
   ]
 }
@@ -85,6 +86,10 @@ fn measure(comparison: Comparison, name: Str, reading: fn(Run) -> Text) -> Measu
     go_back_n: reading(comparison.go_back_n),
     selective_repeat: reading(comparison.selective_repeat),
   }
+}
+
+fn ending(run: Run) -> Text {
+  if run.finish_tick() is some(tick) { "tick {tick}" } else { "stopped at tick {run.last_tick()}" }
 }
 
 fn list_resends(numbers: [Size]) -> Text {

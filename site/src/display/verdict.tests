@@ -10,8 +10,9 @@ fn met_by(method: Method, sample: Sample, scenario: Scenario) -> List<Trip> {
 }
 
 test "the report counts the mishaps that each method met, and those that it alone met" (
-  sample: Sample,
+  drawn: Sample,
 ) {
+  sample = drawn.each_numbering()
   scenario = sample.scenario()
   comparison = scenario.compare()
   going_back = met_by(:go_back_n, sample, scenario)

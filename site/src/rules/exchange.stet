@@ -1,5 +1,6 @@
 // Both ends and the link between them, at one tick of the clock.
 import ./link { Flight, Mishaps, Trip, are_in_order }
+import ./numbering
 import ./receiver { Outcome, Receiver }
 import ./sender { Sender, Slot }
 import ./settings { Settings }
@@ -11,12 +12,16 @@ must only panic explicitly
 // What an ACK did: it slid the window, marked a packet further along in it, or brought no news.
 pub type AckEffect = slid(by: Int) | marked | ignored
 
+// A packet that was taken for another, or an ACK that was taken for another packet's.
+pub data MixUp { flight: Flight, taken_for: Size }
+
 pub type Event =
   | sent(Flight)
   | lost(Flight)
   | received(flight: Flight, outcome: Outcome, reply: Size?)
   | acknowledged(number: Size, effect: AckEffect)
   | timed_out(numbers: List<Size>)
+  | mixed_up(MixUp)
 
 pub type Exchange {
   // Packet n carries letter n.
@@ -27,6 +32,8 @@ pub type Exchange {
   pub readonly in_flight: List<Flight> = [],
   // These happened during this tick, in this order.
   pub readonly events: List<Event> = [],
+  // This stops the exchange. The arrival has no effect, so its flight stays on the link.
+  pub readonly mix_up: MixUp? = none,
 }
   // What's delivered is an exact beginning of what was sent.
   claim @receiver.delivered.size <= @letters.size
@@ -70,6 +77,7 @@ pub fn Exchange.new(take letters: List<Text>, settings: Settings, mishaps: Misha
 
 // Arrivals come before timers, so an ACK that comes at the last moment is still in time.
 pub fn Exchange.tick(edit self, mishaps: Mishaps) {
+  require @mix_up is none
   claim @letters == old @letters and @sender.settings == old @sender.settings
   claim @now == old @now + 1
 
@@ -101,11 +109,14 @@ pub fn Exchange.tick(edit self, mishaps: Mishaps) {
   @now += 1
   @events.clear()
   @land_flights(mishaps)
+  if @mix_up is not none { return }
   @check_timers()
   @transmit(mishaps)
 }
 
-pub fn Exchange.is_over(self) -> Bool { @sender.is_done() and @in_flight.is_empty() }
+pub fn Exchange.is_over(self) -> Bool {
+  @mix_up is not none or (@sender.is_done() and @in_flight.is_empty())
+}
 
 pub fn Exchange.delivered_text(self) -> Text {
   claim @letters.join("").starts_with(result)
@@ -116,7 +127,7 @@ pub fn Exchange.delivered_text(self) -> Text {
   @receiver.delivered.join("")
 }
 
-// Flights that end at the same tick are taken in the order in which they left.
+// Flights that end at the same tick are taken in the order in which they left, up to any mix-up.
 fn Exchange.land_flights(edit self, mishaps: Mishaps) {
   claim @now == old @now and @letters == old @letters and @sender.settings == old @sender.settings
   claim @sender.next == old @sender.next and @sender.base >= old @sender.base
@@ -167,6 +178,12 @@ fn Exchange.land_flights(edit self, mishaps: Mishaps) {
     invariant if are_in_order(old @in_flight) { are_in_order(@in_flight) }
     invariant every event in @events { event is not :sent(_) or (old @events).has(event) }
 
+    if @mistake(@in_flight[index]) is some(mix_up) {
+      @events.push(:mixed_up(mix_up))
+      @mix_up = mix_up
+      return
+    }
+
     flight = @in_flight.remove(index)
     match flight.cargo {
       _ if flight.is_lost() => @events.push(:lost(flight))
@@ -174,6 +191,18 @@ fn Exchange.land_flights(edit self, mishaps: Mishaps) {
       :ack(number) => @receive_ack(number)
     }
   }
+}
+
+// The mix-up that there would be if this flight ended now. Each end sees only the carried number.
+fn Exchange.mistake(self, flight: Flight) -> MixUp? {
+  if flight.is_lost() { return none }
+  carried = numbering.carried(flight.number(), @sender.settings.bits)
+  taken_for = try match flight.trip.leg {
+    :packet => @receiver.identify(carried)
+    :ack => @sender.identify(carried)
+  }
+
+  if taken_for == flight.number() { none } else { MixUp { flight, taken_for } }
 }
 
 spec fn is_new_ack(flight: Flight, now: Int, mishaps: Mishaps) -> Bool {

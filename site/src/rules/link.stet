@@ -26,6 +26,11 @@ pub fn launch(trip: Trip, take cargo: Cargo, now: Size, mishaps: Mishaps) -> Fli
 
 pub fn Flight.is_lost(self) -> Bool { @mishap is some(:lost) }
 
+// The packet that it is, or that it acknowledges.
+pub fn Flight.number(self) -> Size {
+  if @cargo is :ack(number) { number } else { @trip.number }
+}
+
 pub fn Flight.is_resend(self) -> Bool { @trip.leg == :packet and @trip.attempt > 1 }
 
 // The tick at which it leaves the link. One that's lost gets halfway.

@@ -1,14 +1,17 @@
 // Each method, written out by itself in a textbook's terms. They share no logic with the real ends.
-import ./link { Leg, Mishaps, Trip }
+import ./link { Mishaps, Trip }
 import ./settings { Settings }
 
-// One line of a ladder. `number` is the one that it carries, and one that's lost never arrives.
+// One line of a ladder. `number` is the one that it would carry if numbers were unlimited. It never
+// arrives if it's lost, or if the run stops before it has an effect.
 pub data Line { trip: Trip, number: Int, departs: Int, arrives: Int? }
 
 // What the two ends have at the end of a tick.
 pub data Snapshot { out: Int, delivered: Int }
 
-// All that happens until the link falls silent.
+pub data Stop { trip: Trip, taken_for: Int }
+
+// All that happens until the link falls silent, or the run stops.
 pub data Record {
   lines: List<Line> = [],
   // There's one for each tick.
@@ -18,7 +21,8 @@ pub data Record {
   needless: Int = 0,
   discarded: Int = 0,
   // The tick of the last ACK that the sender needed.
-  finish: Int = 0,
+  finish: Int? = 0,
+  stop: Stop? = none,
 }
 
 fn Record.put(edit self, now: Int, trip: Trip, number: Int, mishaps: Mishaps) {
@@ -42,8 +46,22 @@ fn Record.answer(edit self, now: Int, packet: Line, ack: Int, mishaps: Mishaps) 
   @put(now, Trip { leg: :ack, number: packet.number, attempt: packet.trip.attempt }, ack, mishaps)
 }
 
-fn Record.due(self, now: Int, leg: Leg) -> List<Line> {
-  @lines.filter(line => line.arrives == now and line.trip.leg == leg)
+fn Record.due(self, now: Int) -> List<Line> { @lines.filter(line => line.arrives == now) }
+
+// An end counts round the circle of numbers from the start of its range. Returns true if that
+// brings it to the wrong packet, which stops the run.
+fn Record.stop_if_misread(edit self, line: Line, start: Int, width: Int, modulus: Int?) -> Bool {
+  circle = modulus else return false
+  offset = (line.number % circle - start).floor_mod(circle)
+  if offset >= width or start + offset == line.number { return false }
+  @stop = Stop { trip: line.trip, taken_for: start + offset }
+  @finish = none
+  turn = (line.arrives else panic("it has arrived"), @lines.find(line) else panic("it was sent"))
+  for at, edit other in @lines {
+    if other.arrives is some(tick) and (tick, at) >= turn { other.arrives = none }
+  }
+
+  true
 }
 
 // What's lost is gone two ticks after it left.
@@ -52,28 +70,37 @@ fn Record.is_silent(self, now: Int) -> Bool {
 }
 
 pub fn textbook(count: Int, settings: Settings, mishaps: Mishaps) -> Record {
+  (window, timeout) = (settings.window, settings.timeout)
+  modulus = settings.bits.map(bits => [2, 4, 8, 16][bits - 1])
   match settings.method {
-    :go_back_n => go_back_n(count, settings.window, settings.timeout, mishaps)
-    :selective_repeat => selective_repeat(count, settings.window, settings.timeout, mishaps)
+    :go_back_n => go_back_n(count, window, timeout, modulus, mishaps)
+    :selective_repeat => selective_repeat(count, window, timeout, modulus, mishaps)
   }
 }
 
-fn go_back_n(count: Int, window: Int, timeout: Int, mishaps: Mishaps) -> Record {
+fn go_back_n(count: Int, window: Int, timeout: Int, modulus: Int?, mishaps: Mishaps) -> Record {
   var record = Record {}
   var base = 0, next = 0, furthest = 0, expected = 0, deadline = timeout, now = 0
   loop {
-    for packet in record.due(now, :packet) {
-      if packet.number > expected { record.discarded += 1 }
-      if packet.number == expected { expected += 1 }
-      if expected > 0 { record.answer(now, packet, expected - 1, mishaps) }
+    for line in record.due(now) {
+      if line.trip.leg == :packet {
+        if record.stop_if_misread(line, expected, 1, modulus) { break }
+        if line.number > expected { record.discarded += 1 }
+        if line.number == expected { expected += 1 }
+        if expected > 0 { record.answer(now, line, expected - 1, mishaps) }
+      } else {
+        if record.stop_if_misread(line, base, furthest - base, modulus) { break }
+        if line.number < base { continue }
+        base = line.number + 1
+        next = max(next, base)
+        deadline = now + timeout
+        record.finish = now
+      }
     }
 
-    for ack in record.due(now, :ack) {
-      if ack.number < base { continue }
-      base = ack.number + 1
-      next = max(next, base)
-      deadline = now + timeout
-      record.finish = now
+    if record.stop is not none {
+      record.snapshots.push(Snapshot { out: furthest - base, delivered: expected })
+      return record
     }
 
     if base < count and now == deadline {
@@ -94,19 +121,33 @@ fn go_back_n(count: Int, window: Int, timeout: Int, mishaps: Mishaps) -> Record 
   }
 }
 
-fn selective_repeat(count: Int, window: Int, timeout: Int, mishaps: Mishaps) -> Record {
+fn selective_repeat(
+  count: Int,
+  window: Int,
+  timeout: Int,
+  modulus: Int?,
+  mishaps: Mishaps,
+) -> Record {
   var record = Record {}
   var deadlines = Map<Int, Int>(), received = Set<Int>()
   var next = 0, expected = 0, now = 0
   loop {
-    for packet in record.due(now, :packet) {
-      received.add(packet.number)
-      while received.has(expected) { expected += 1 }
-      record.answer(now, packet, packet.number, mishaps)
+    for line in record.due(now) {
+      if line.trip.leg == :packet {
+        if record.stop_if_misread(line, expected, window, modulus) { break }
+        received.add(line.number)
+        while received.has(expected) { expected += 1 }
+        record.answer(now, line, line.number, mishaps)
+      } else {
+        oldest = deadlines.keys().min() else next
+        if record.stop_if_misread(line, oldest, next - oldest, modulus) { break }
+        if deadlines.swap_remove(line.number) is not none { record.finish = now }
+      }
     }
 
-    for ack in record.due(now, :ack) {
-      if deadlines.swap_remove(ack.number) is not none { record.finish = now }
+    if record.stop is not none {
+      record.snapshots.push(Snapshot { out: deadlines.size, delivered: expected })
+      return record
     }
 
     base = deadlines.keys().min() else next

@@ -1,5 +1,5 @@
 // A whole exchange, worked out in advance and kept tick by tick, so that it can be rewound.
-import ./exchange { Event, Exchange, sender_stays_close }
+import ./exchange { Event, Exchange, MixUp, sender_stays_close }
 import ./link { Flight, Mishaps, Trip, are_in_order }
 import ./settings { Settings }
 import ./step
@@ -36,7 +36,7 @@ pub fn Run.new(letters: List<Text>, settings: Settings, mishaps: Mishaps) -> Run
   }
 
   claim result.frames[result.frames.size - 1].is_over()
-  claim result.frames[result.frames.size - 1].receiver.delivered == letters
+  claim result.stops() or result.last_frame().receiver.delivered == letters
   claim every flight in result.flights { flight.mishap == mishaps.get(flight.trip) }
 
   var exchange = Exchange(letters, settings, mishaps)
@@ -69,8 +69,17 @@ fn departures(frames: [Exchange]) -> List<Flight> {
   frames.flat_map(frame => frame.in_flight.filter(flight => flight.departs == frame.now))
 }
 
-// The tick at which the link falls silent.
+// The tick at which the link falls silent, or a mix-up stops the run.
 pub fn Run.last_tick(self) -> Int { @frames.size - 1 }
+
+pub fn Run.last_frame(self) -> read Exchange { @frames[@last_tick()] }
+
+pub fn Run.mix_up(self) -> MixUp? { @last_frame().mix_up }
+
+pub fn Run.stops(self) -> Bool { @last_frame().mix_up is not none }
+
+// The run stopped before this flight was taken in or lost.
+pub fn Run.freezes(self, flight: Flight) -> Bool { @last_frame().in_flight.has(flight) }
 
 // One method often finishes before the other, and then stays as it ended.
 pub fn Run.at(self, tick: Int) -> read Exchange { @frames[min(tick, @last_tick())] }
@@ -90,8 +99,11 @@ pub fn Run.struck_trips(self) -> List<Trip> {
   @flights.filter(flight => flight.mishap is not none).map(flight => flight.trip)
 }
 
-// The tick at which the sender has every ACK. Spare copies may still be crossing.
-pub fn Run.finish_tick(self) -> Int { @frames.count(frame => not frame.sender.is_done()) }
+// The tick at which the sender has every ACK. Spare copies may still be crossing, and there's no
+// finish if even one of those stops the run.
+pub fn Run.finish_tick(self) -> Int? {
+  if @stops() { none } else { @frames.count(frame => not frame.sender.is_done()) }
+}
 
 pub fn Run.timeout_ticks(self) -> List<Int> {
   @frames.filter_map(frame => if frame.events.any(event => event is :timed_out(_)) {

@@ -1,8 +1,9 @@
 import ./link { Leg, Mishap }
-import ./model { Line, Snapshot, textbook }
-import ./samples { Sample, aimed_mishaps }
+import ./model { Line, Snapshot, Stop, textbook }
+import ./numbering
+import ./samples { Sample, aimed_mishaps, each_numbering }
 import ./scenario { most_letters, most_mishaps }
-import ./settings { Method }
+import ./settings { Bits, Method }
 
 type Few = Int where 0 <= it <= 11
 type Attempt = Int where 1 <= it <= 3
@@ -35,12 +36,12 @@ test "one loss costs selective repeat one packet" {
   expect run.finish_tick() == 19
 }
 
-fn line_of(flight: Flight) -> Line {
+fn line_of(flight: Flight, run: Run) -> Line {
   Line {
     trip: flight.trip,
     number: if flight.cargo is :ack(number) { number } else { flight.trip.number },
     departs: flight.departs,
-    arrives: if flight.is_lost() { none } else { flight.ends() },
+    arrives: if flight.is_lost() or run.freezes(flight) { none } else { flight.ends() },
   }
 }
 
@@ -51,18 +52,24 @@ fn snapshot_of(frame: Exchange) -> Snapshot {
 fn expect_textbook_run(count: Int, settings: Settings, mishaps: Mishaps) {
   run = Run(letters(count), settings, mishaps)
   expected = textbook(count, settings, mishaps)
-  expect run.flights.map(line_of) == expected.lines
+  expect run.flights.map(flight => line_of(flight, run)) == expected.lines
+  expect run.mix_up().map(it => Stop { trip: it.flight.trip, taken_for: it.taken_for })
+    == expected.stop
   expect run.frames.map(snapshot_of) == expected.snapshots
   expect run.timeout_ticks() == expected.timeouts
   expect run.finish_tick() == expected.finish
+  first_copies = expected.lines.count(line => line.trip.leg == :packet and line.trip.attempt == 1)
   expect run.final_tally() == Tally {
-    sent: count + expected.resent.size,
+    sent: first_copies + expected.resent.size,
     resent: expected.resent,
     needless: expected.needless,
     discarded: expected.discarded,
   }
 
-  expect run.at(run.finish_tick()).delivered_text() == letters(count).join("")
+  if run.finish_tick() is some(tick) {
+    expect first_copies == count and run.at(tick).delivered_text() == letters(count).join("")
+  }
+
   expect run.timeout_ticks().size
     == run.frames.sum(frame => frame.events.count(event => event is :timed_out(_)))
 
@@ -79,10 +86,11 @@ test "every packet, ACK and figure is just as the textbook says" (
   settings: Settings,
   strikes: List<Strike>,
 ) {
-  expect_textbook_run(count, settings, mishaps_of(strikes))
+  expect_textbook_run(count, each_numbering(settings), mishaps_of(strikes))
 }
 
-test "the textbook agrees on any message, with mishaps aimed at its ladder" (sample: Sample) {
+test "the textbook agrees on any message, with mishaps aimed at its ladder" (drawn: Sample) {
+  sample = drawn.each_numbering()
   expect_textbook_run(sample.count, sample.settings, sample.scenario().mishaps)
 }
 
@@ -105,20 +113,54 @@ test "the textbook agrees when every mishap falls on one packet, or on its repli
 }
 
 test "nothing is resent on a clean link if the timer outlasts a round trip" (settings: Settings) {
-  resent = Run(letters(12), settings, Mishaps()).final_tally().resent
+  resent = Run(letters(12), each_numbering(settings), Mishaps()).final_tally().resent
   expect resent.is_empty() == (settings.timeout >= 8)
 }
 
 test "a mishap changes nothing that happened before its packet left" (
-  settings: Settings,
+  drawn: Settings,
   strikes: List<Strike>,
   pick: u8,
   mishap: Mishap,
 ) {
+  settings = each_numbering(drawn)
   var mishaps = mishaps_of(strikes)
   before = Run(letters(6), settings, mishaps)
   victim = before.flights[pick % before.flights.size]
   mishaps[victim.trip] = mishap
   after = Run(letters(6), settings, mishaps)
   expect after.frames[..victim.departs] == before.frames[..victim.departs]
+}
+
+test "until it stops, a run is just as it would be with unlimited numbers" (sample: Sample) {
+  settings = Settings { ..sample.settings, bits: Bits.of(each(1..5)) }
+  mishaps = sample.scenario().mishaps
+  run = Run(letters(sample.count), settings, mishaps)
+  unlimited = Run(letters(sample.count), Settings { ..settings, bits: none }, mishaps)
+  for tick in 0..run.last_tick() { expect run.events_at(tick) == unlimited.events_at(tick) }
+
+  last_events = run.last_frame().events
+  if run.mix_up() is some(mix_up) {
+    earlier = unlimited.events_at(run.last_tick())[..last_events.size - 1]
+    expect last_events == earlier + [Event.mixed_up(mix_up)]
+    expect run.flights == unlimited.flights[..run.flights.size]
+  } else {
+    expect last_events == unlimited.last_frame().events and run.flights == unlimited.flights
+  }
+}
+
+test "with a safe window and no delays, no losses can stop a run" (sample: Sample) {
+  bits: Bits = each(1..5)
+  window = min(numbering.largest_safe_window(sample.settings.method, bits), 8)
+  settings = Settings { ..sample.settings, window, bits }
+  var losses = Sample { ..sample, settings: Settings { ..settings, bits: none } }.scenario().mishaps
+  for _, edit mishap in losses { mishap = :lost }
+  expect not Run(letters(sample.count), settings, losses).stops()
+}
+
+test "the textbook agrees on where the longest message stops, with any bits and window" {
+  bits = Bits.of(each(1..5))
+  settings = Settings { method: each_method(), window: each(1..9), timeout: each(5, 7, 10), bits }
+  mishaps = aimed_mishaps(most_letters, settings, each(0, 4, most_mishaps), 1)
+  expect_textbook_run(most_letters, settings, mishaps)
 }

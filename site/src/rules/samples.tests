@@ -25,11 +25,21 @@ pub type MishapCount = Int where 1 <= it <= most_mishaps
 
 pub data Sample { count: LetterCount, settings: Settings, clicks: MishapCount, seed: u64 }
 
+// With few bits most runs stop early, so every test is also tried with unlimited numbers.
+pub fn each_numbering(settings: Settings) -> Settings {
+  each(settings, Settings { ..settings, bits: none })
+}
+
+pub fn Sample.each_numbering(self) -> Sample {
+  Sample { ..self, settings: each_numbering(@settings) }
+}
+
 pub fn Sample.scenario(self) -> Scenario {
   Scenario {
     message: "abcdefghijklmnopqrstuvwxyz".first_bytes(@count),
     window: @settings.window,
     timeout: @settings.timeout,
+    bits: @settings.bits,
     mishaps: aimed_mishaps(@count, @settings, @clicks, @seed),
   }
 }

@@ -2,7 +2,7 @@
 import unicode
 import ./link { Flight, Mishap, Mishaps, Trip }
 import ./run { Run }
-import ./settings { Method, Settings, Timeout, WindowSize }
+import ./settings { Bits, Method, Settings, Timeout, WindowSize }
 
 // Any more wouldn't fit across a buffer.
 pub const most_letters = 24
@@ -18,6 +18,7 @@ pub data Scenario {
   message: Text,
   window: WindowSize = 4,
   timeout: Timeout = 10,
+  bits: Bits? = none,
   mishaps: Mishaps = Mishaps(),
 }
 
@@ -61,9 +62,13 @@ pub fn Scenario.set_mishap(edit self, trip: Trip, mishap: Mishap?) -> Bool {
   true
 }
 
-// The run is of this scenario's letters, with its window, its timeout and its mishaps.
+pub fn Scenario.settings(self, method: Method) -> Settings {
+  Settings { method, window: @window, timeout: @timeout, bits: @bits }
+}
+
+// The run is of this scenario's letters, with its window, timeout, bits and mishaps.
 pub spec fn Scenario.is_played_by(self, run: Run, method: Method) -> Bool {
-  run.settings == Settings { method, window: @window, timeout: @timeout }
+  run.settings == Settings { method, window: @window, timeout: @timeout, bits: @bits }
     and (every flight in run.flights { flight.mishap == @mishaps.get(flight.trip) })
     and every frame in run.frames {
       frame.letters == @letters() and frame.sender.settings == run.settings
@@ -78,9 +83,9 @@ pub fn Scenario.run(self, method: Method) -> Run {
   claim every frame in result.frames { frame.sender.outstanding_count() <= @window }
 
   // A run that delivered nothing would keep those too.
-  claim result.frames[result.frames.size - 1].receiver.delivered == @letters()
+  claim result.stops() or result.last_frame().receiver.delivered == @letters()
 
-  Run(@letters(), Settings { method, window: @window, timeout: @timeout }, @mishaps)
+  Run(@letters(), @settings(method), @mishaps)
 }
 
 // Both methods under the same mishaps, and on the same clock.

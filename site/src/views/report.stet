@@ -17,7 +17,7 @@ pub view Report() {
       <hgroup>
         <h2>{verdict.on_resends(lab.comparison)}</h2>
         <p>
-          <span>{verdict.on_time(lab.comparison)}</span>
+          if verdict.on_time(lab.comparison) is some(time) { <span>{time}</span> }
           " Rewind or scroll up, and click a packet to change the story."
         </p>
         if verdict.on_luck(lab.comparison) is some(luck) { <p class="luck">{luck}</p> }

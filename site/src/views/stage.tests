@@ -44,12 +44,13 @@ fn tag(scenario: Scenario, line: Line) -> Text {
 
 // The report's column, below its list of what was sent again.
 fn figures(scenario: Scenario, expected: Record) -> List<Text> {
+  last_tick = expected.snapshots.size - 1
   [
     "{expected.needless}",
     "{expected.discarded}",
     "{expected.timeouts.size}",
     "{expected.lines.count(line => line.trip.leg == :packet)}",
-    "tick {expected.finish}",
+    if expected.finish is some(tick) { "tick {tick}" } else { "stopped at tick {last_tick}" },
     "{expected.lines.count(line => scenario.mishaps.has(line.trip))}",
   ]
 }

@@ -9,7 +9,9 @@ table Cost | title: Str {
   resends  | "Packets resent"
 }
 
-fn Cost.under(self, comparison: Comparison, method: Method) -> Int {
+// What a run had cost when it stopped can't be compared with a whole run's cost.
+fn Cost.under(self, comparison: Comparison, method: Method) -> Int? {
+  if comparison.run(method).stops() { return none }
   match self {
     :ticks => comparison.run(method).finish_tick()
     :resends => comparison.run(method).final_tally().resent.size
@@ -37,14 +39,14 @@ pub view WindowCharts() {
 
 view Chart(cost: Cost, trials: List<Trial>) {
   live highest = trials
-      .flat_map(trial => Method.all.map(method => cost.under(trial.comparison, method)))
+      .flat_map(trial => Method.all.filter_map(method => cost.under(trial.comparison, method)))
       .max()
     else 0
 
   <div class="chart {cost.name}" role="group" aria-label={cost.title}>
     <small>{cost.title}</small>
     for trial in trials {
-      readings = Method.all.map(method => "{method.title} {cost.under(trial.comparison, method)}")
+      readings = Method.all.map(method => reading(method, cost.under(trial.comparison, method)))
       <button
         class="plain"
         aria-label="{cost.title} with window {trial.window}: {readings.join(", ")}"
@@ -52,14 +54,19 @@ view Chart(cost: Cost, trials: List<Trial>) {
         on.click={changes.set_window(trial.window)}
       >
         for method in Method.all {
-          amount = cost.under(trial.comparison, method)
           <span class="bar">
-            {amount}
-            <i class={method.name} style.--share={F64(amount) / F64(max(@highest, 1))}></i>
+            if cost.under(trial.comparison, method) is some(amount) {
+              {amount}
+              <i class={method.name} style.--share={F64(amount) / F64(max(@highest, 1))}></i>
+            }
           </span>
         }
         <span class="size">{trial.window}</span>
       </button>
     }
   </div>
+}
+
+fn reading(method: Method, amount: Int?) -> Text {
+  if amount is some(figure) { "{method.title} {figure}" } else { "{method.title} stopped" }
 }
