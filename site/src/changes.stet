@@ -5,7 +5,7 @@ import ./lab
 import ./playback
 import ./rules/link { Mishap, Trip }
 import ./rules/scenario { Scenario, most_mishaps }
-import ./rules/settings { Timeout, WindowSize }
+import ./rules/settings { Bits, Timeout, WindowSize }
 
 // A loss is twice as likely as a delay.
 const random_mishaps: List<Mishap> = [:lost, :lost, :delayed(4)]
@@ -46,6 +46,9 @@ pub fn set_window(window: WindowSize) {
 pub fn set_timeout(timeout: Timeout) {
   start_over(Scenario { ..lab.scenario, timeout }, field: "timeout")
 }
+
+// Unlike a drag along a slider, each choice is its own step for Back.
+pub fn set_bits(bits: Bits?) { start_over(Scenario { ..lab.scenario, bits }) }
 
 pub fn clear_mishaps() { start_over(Scenario { ..lab.scenario, mishaps: Map() }) }
 

@@ -16,6 +16,7 @@ fn scenario_in_address() -> Scenario {
     router.query("window") else "",
     router.query("timeout") else "",
     router.query("mishaps") else "",
+    bits: router.query("bits") else "",
   )
 }
 
@@ -25,8 +26,12 @@ pub fn read_address() { @scenario = scenario_in_address() }
 pub fn set(next: Scenario, field: Str = "") {
   @scenario = next
   mishaps = address.write_mishaps(next.mishaps)
-  router.step(
-    "?message={next.message}&window={next.window}&timeout={next.timeout}&mishaps={mishaps}",
-    name: field,
-  )
+  Scenario { message, window, timeout, .. } = next
+  target: Href = if next.bits is some(bits) {
+    "?message={message}&window={window}&timeout={timeout}&bits={bits}&mishaps={mishaps}"
+  } else {
+    "?message={message}&window={window}&timeout={timeout}&mishaps={mishaps}"
+  }
+
+  router.step(target, name: field)
 }

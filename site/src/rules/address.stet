@@ -1,7 +1,7 @@
 // A scenario as it's kept in the page's address.
 import ./link { Delay, Leg, Mishap, Mishaps, Trip }
 import ./scenario { Scenario, longest_typed, most_mishaps }
-import ./settings { Timeout, WindowSize }
+import ./settings { Bits, Timeout, WindowSize }
 
 // Each unit that the field counts takes at most three bytes.
 const most_message_bytes = 3 * longest_typed
@@ -49,7 +49,13 @@ proof fn replacing_with_nothing_filters(text: [u8], unwanted: u8) {
 }
 
 // A link may have been edited or cut short, so any part that can't be read is left out.
-pub fn read_scenario(message: Str, window: Str, timeout: Str, mishaps: Str) -> Scenario {
+pub fn read_scenario(
+  message: Str,
+  window: Str,
+  timeout: Str,
+  mishaps: Str,
+  bits: Str = "",
+) -> Scenario {
   claim fits_field(result.message)
   claim if fits_field(message) { result.message == message }
 
@@ -71,12 +77,19 @@ pub fn read_scenario(message: Str, window: Str, timeout: Str, mishaps: Str) -> S
     if timeout == "{ticks}" { result.timeout == ticks }
   }
 
+  claim every width: Bits {
+    if bits == "{width}" { result.bits == width }
+  }
+
+  claim if result.bits is some(width) { bits.to_int() == width }
+
   one_line = message.replace("\n", "").replace("\r", "")
   proof replacing_with_nothing_filters(message, '\n')
   proof replacing_with_nothing_filters(message.bytes.replace("\n", ""), '\r')
   var scenario = Scenario { message: one_line.first_bytes(most_message_bytes) }
   if window.to_int() is some(n) and WindowSize.of(n) is some(size) { scenario.window = size }
   if timeout.to_int() is some(n) and Timeout.of(n) is some(ticks) { scenario.timeout = ticks }
+  if bits.to_int() is some(n) { scenario.bits = Bits.of(n) }
   for part in mishaps.split('.') {
     if read_mishap(part) is some((trip, mishap)) { _ = scenario.set_mishap(trip, mishap) }
   }

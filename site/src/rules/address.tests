@@ -46,3 +46,7 @@ test "a link's message keeps as much of its beginning as fits, less its line bre
 
   expect read_scenario(text, "", "", "").message == expected
 }
+
+test "a link's numbers are unlimited unless it has 1 to 4 bits" {
+  expect read_scenario("hi", "", "", "", bits: each("", "0", "5", "x", "-1", "2.0")).bits is none
+}

@@ -1,10 +1,13 @@
-// The fields for the message, the window and the timeout.
+// The fields for the message, the window, the timeout and the sequence numbers.
 import ../changes
 import ../display/words
 import ../lab
 import ../rules/link { round_trip_ticks }
+import ../rules/numbering
 import ../rules/scenario { longest_typed, most_letters }
-import ../rules/settings { largest_window, longest_timeout, shortest_timeout }
+import ../rules/settings {
+  Bits, Method, largest_window, longest_timeout, most_bits, shortest_timeout,
+}
 
 pub view Setup() {
   // The sliders need the arrow keys, which would otherwise step the clock.
@@ -52,5 +55,39 @@ pub view Setup() {
         on.input={changes.set_timeout(value)}
       />
     </div>
+    <div>
+      <label for="bits">"Sequence numbers"</label>
+      <select
+        id="bits"
+        aria-describedby="safe-windows"
+        value={lab.scenario.bits}
+        on.change={changes.set_bits(value)}
+      >
+        <option value="">"Unlimited"</option>
+        for bits in 1..=most_bits {
+          <option value={bits}>{bits.with_noun("bit", "bits")}</option>
+        }
+      </select>
+      <div id="safe-windows">
+        if lab.scenario.bits is some(bits) {
+          <SafeWindows bits={bits}/>
+        } else {
+          <small>"Any window is safe."</small>
+        }
+      </div>
+    </div>
   </section>
+}
+
+view SafeWindows(bits: Bits) {
+  live sizes =
+    Method.all.map(method => "{method.in_sentence} {numbering.largest_safe_window(method, bits)}")
+  live endangered = Method.all
+    .filter(method => not numbering.is_safe(lab.scenario.settings(method)))
+    .map(method => method.in_sentence)
+
+  <small>"Safe windows: {@sizes.join(", ")}"</small>
+  if not @endangered.is_empty() {
+    <small class="warning" role="alert">"Unsafe window for {@endangered.join(" and ")}"</small>
+  }
 }

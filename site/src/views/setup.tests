@@ -60,3 +60,42 @@ test "each slider has its value beside it, with a warning if the timer can't out
   tab.type("Timeout", "7")
   expect tab.texts(css(".setup .warning")) == ["7 ticks (a round trip is 8)"]
 }
+
+test "the safe windows are beside the bits, with a warning for each method that's over its own" {
+  tab = open_tab("/")
+  notes = css("#safe-windows small")
+  expect tab.texts(css("#bits option")) == ["Unlimited", "1 bit", "2 bits", "3 bits", "4 bits"]
+  expect tab.texts(notes) == ["Any window is safe."]
+  tab.type("Sequence numbers", "3 bits")
+  expect tab.texts(notes) == ["Safe windows: go-back-N 7, selective repeat 4"]
+  tab.type("Sequence numbers", "2 bits")
+  expect tab.texts(notes) == [
+    "Safe windows: go-back-N 3, selective repeat 2",
+    "Unsafe window for go-back-N and selective repeat",
+  ]
+  tab.type("Window size", "3")
+  expect tab.texts(css(".setup .warning")) == ["Unsafe window for selective repeat"]
+  tab.type("Window size", "2")
+  expect tab.texts(css(".setup .warning")) == []
+}
+
+test "choosing bits keeps the rest and replays from the start, and Back undoes each choice" {
+  tab = open_tab("/")
+  tab.type("Sequence numbers", "2 bits")
+  expect tab.value("Time") == "0" and tab.is_visible("Pause")
+  tab.type("Sequence numbers", "3 bits")
+  expect tab.address().ends_with("storm&window=4&timeout=10&bits=3&mishaps=packet-2-1-lost")
+  tab.type("Sequence numbers", "Unlimited")
+  expect tab.address().ends_with("storm&window=4&timeout=10&mishaps=packet-2-1-lost")
+  for bits in ["3", "2", ""] {
+    tab.back()
+    expect tab.value("Sequence numbers") == bits
+  }
+}
+
+test "a link's bits outlast every other change" {
+  tab = open_tab("/?message=abc&bits=4&mishaps=packet-1-1-lost")
+  for field in ["Message", "Window size", "Timeout"] { tab.type(field, "7") }
+  for button in ["Surprise me", "Clear"] { tab.click(button) }
+  expect tab.value("Sequence numbers") == "4"
+}
