@@ -1,5 +1,6 @@
 // What the two ends' buffers show.
 import ../rules/exchange { Exchange }
+import ../rules/numbering
 import ../rules/receiver
 import ../rules/sender { Sender, Slot }
 
@@ -14,7 +15,7 @@ pub table CellState | meaning: Str {
   delivered         | "delivered"
 }
 
-pub data Cell { key number: Size, letter: Text, state: CellState }
+pub data Cell { key number: Size, carried: Size, letter: Text, state: CellState }
 
 // There's a cell for each packet. Those in the window run from `start` to just before `end`.
 pub data Buffer { cells: List<Cell>, start: Int, end: Int }
@@ -32,6 +33,7 @@ pub fn of_sender(exchange: Exchange) -> Buffer {
   sender = exchange.sender
   cells = List.filled_by(sender.slots.size, number => Cell {
     number,
+    carried: numbering.carried(number, sender.settings.bits),
     letter: exchange.letters[number],
     state: state_of(sender.slots[number]),
   })
@@ -41,12 +43,13 @@ pub fn of_sender(exchange: Exchange) -> Buffer {
 }
 
 fn received_cell(exchange: Exchange, number: Size) -> Cell {
+  carried = numbering.carried(number, exchange.receiver.settings.bits)
   if exchange.receiver.delivered.get(number) is some(letter) {
-    Cell { number, letter, state: :delivered }
+    Cell { number, carried, letter, state: :delivered }
   } else if exchange.receiver.held.get(number) is some(letter) {
-    Cell { number, letter, state: :held }
+    Cell { number, carried, letter, state: :held }
   } else {
-    Cell { number, letter: "", state: :missing }
+    Cell { number, carried, letter: "", state: :missing }
   }
 }
 

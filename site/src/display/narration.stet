@@ -4,7 +4,8 @@ import ../rules/link { Flight }
 import ../rules/receiver { Outcome }
 import ../rules/run { Run }
 import ../rules/sender { Sender }
-import ./words
+import ../rules/settings { Bits }
+import ./words { numbered }
 
 pub type Tone = routine | loss | recovery | finish
 pub data Sentence { text: Text, tone: Tone = :routine }
@@ -42,14 +43,15 @@ fn has_just_filled_window(frame: Exchange) -> Bool {
 
 // `before` is the sender as it was when the event's tick began.
 fn describe(event: Event, before: Sender) -> Sentence {
+  bits = before.settings.bits
   match event {
-    :sent(flight) => describe_send(flight)
+    :sent(flight) => describe_send(flight, bits)
     :lost(flight) => Sentence {
-      text: "{words.flight_name(flight)} is lost, and neither end is told.",
+      text: "{words.flight_name(flight, bits: bits)} is lost, and neither end is told.",
       tone: :loss,
     }
     :received(flight, outcome, reply) => Sentence {
-      text: describe_arrival(flight.trip.number, outcome, reply),
+      text: describe_arrival(flight.trip.number, outcome, reply, bits),
     }
     :acknowledged(number, effect) => Sentence { text: describe_ack(number, effect, before) }
     :timed_out(numbers) => Sentence { text: describe_timeout(numbers, before), tone: :recovery }
@@ -57,15 +59,16 @@ fn describe(event: Event, before: Sender) -> Sentence {
   }
 }
 
-fn describe_send(flight: Flight) -> Sentence {
+fn describe_send(flight: Flight, bits: Bits?) -> Sentence {
+  name = "Packet {numbered(flight.trip.number, bits)}"
   if flight.is_resend() {
-    Sentence { text: "Packet {flight.trip.number} is resent.", tone: :recovery }
+    Sentence { text: "{name} is resent.", tone: :recovery }
   } else {
-    Sentence { text: "Packet {flight.trip.number} is sent." }
+    Sentence { text: "{name} is sent." }
   }
 }
 
-fn describe_arrival(number: Int, outcome: Outcome, reply: Size?) -> Text {
+fn describe_arrival(number: Size, outcome: Outcome, reply: Size?, bits: Bits?) -> Text {
   fate = match outcome {
     :delivered(1) => "arrives in order and is delivered"
     :delivered(count) => "fills the gap, so {count} letters are delivered at once"
@@ -74,36 +77,44 @@ fn describe_arrival(number: Int, outcome: Outcome, reply: Size?) -> Text {
     :duplicate => "arrives again and is dropped"
   }
 
-  answer = if reply is some(ack) { "ACK {ack} goes back" } else { "There's nothing to ACK yet" }
-  "Packet {number} {fate}. {answer}."
+  answer = if reply is some(ack) {
+    "ACK {numbered(ack, bits)} goes back"
+  } else {
+    "There's nothing to ACK yet"
+  }
+
+  "Packet {numbered(number, bits)} {fate}. {answer}."
 }
 
-fn describe_ack(number: Int, effect: AckEffect, before: Sender) -> Text {
+fn describe_ack(number: Size, effect: AckEffect, before: Sender) -> Text {
+  name = "ACK {numbered(number, before.settings.bits)}"
   match effect {
     // ACKs are heard before anything is sent, so a packet that leaves at this tick isn't out yet.
     :slid(distance) if before.settings.method == :go_back_n and number + 1 < before.next =>
-      "ACK {number} slides the window by {distance}. The timer starts again."
-    :slid(distance) => "ACK {number} slides the window by {distance}."
-    :marked => "ACK {number} stops its packet's timer, but an older packet holds the window back."
-    :ignored => "ACK {number} tells the sender nothing new."
+      "{name} slides the window by {distance}. The timer starts again."
+    :slid(distance) => "{name} slides the window by {distance}."
+    :marked => "{name} stops its packet's timer, but an older packet holds the window back."
+    :ignored => "{name} tells the sender nothing new."
   }
 }
 
 fn describe_timeout(numbers: [Size], before: Sender) -> Text {
+  bits = before.settings.bits
   unreached = numbers.filter(number => before.slots[number].status == :overdue)
   match (before.settings.method, numbers) {
     (:go_back_n, _) if not unreached.is_empty() =>
-      "Timeout! The sender is starting over without having reached {list_packets(unreached)}."
-    (:go_back_n, [first, .., last]) =>
-      "Timeout! The sender goes back to resend packets {first} to {last}."
-    else => "Timeout! Packet {numbers[0]} still has no ACK."
+      "Timeout! The sender is starting over without having reached {list_packets(unreached, bits)}."
+    (:go_back_n, [first, .., last]) => "Timeout! The sender goes back to resend "
+      + "packets {numbered(first, bits)} to {numbered(last, bits)}."
+    else => "Timeout! Packet {numbered(numbers[0], bits)} still has no ACK."
   }
 }
 
-fn list_packets(numbers: [Size]) -> Text {
-  last = numbers[numbers.size - 1]
-  others = numbers[..numbers.size - 1].map(number => "{number}")
+fn list_packets(numbers: [Size], bits: Bits?) -> Text {
+  last = numbered(numbers[numbers.size - 1], bits)
+  others = numbers[..numbers.size - 1].map(number => numbered(number, bits))
   if others.is_empty() { "packet {last}" } else { "packets {others.join(", ")} and {last}" }
 }
 
-expect list_packets([5, 6, 7]) == "packets 5, 6 and 7"
+expect list_packets([5, 6, 7], none) == "packets 5, 6 and 7"
+expect list_packets([7, 8], 3) == "packets 7 and 8 (number 0)"

@@ -1,5 +1,7 @@
 // What the page calls things.
 import ../rules/link { Flight, Mishap, Trip }
+import ../rules/numbering
+import ../rules/settings { Bits }
 
 // A space would look like an empty packet.
 pub fn visible(letter: Str) -> Text {
@@ -8,18 +10,24 @@ pub fn visible(letter: Str) -> Text {
 
 pub fn ticks(count: Int) -> Text { count.with_noun("tick", "ticks") }
 
-pub fn trip_name(trip: Trip) -> Text {
+// A packet's place in the message, with the number that it carries if that differs.
+pub fn numbered(number: Size, bits: Bits?) -> Text {
+  carried = numbering.carried(number, bits)
+  if carried == number { "{number}" } else { "{number} (number {carried})" }
+}
+
+pub fn trip_name(trip: Trip, bits: Bits? = none) -> Text {
   copy_note = if trip.attempt > 1 { " (copy {trip.attempt})" } else { "" }
   match trip.leg {
-    :packet => "Packet {trip.number}{copy_note}"
-    :ack => "Reply to packet {trip.number}{copy_note}"
+    :packet => "Packet {numbered(trip.number, bits)}{copy_note}"
+    :ack => "Reply to packet {numbered(trip.number, bits)}{copy_note}"
   }
 }
 
-pub fn flight_name(flight: Flight) -> Text {
+pub fn flight_name(flight: Flight, bits: Bits? = none) -> Text {
   match flight.cargo {
-    :letter(_) => trip_name(flight.trip)
-    :ack(number) => "ACK {number}"
+    :letter(_) => trip_name(flight.trip, bits: bits)
+    :ack(number) => "ACK {numbered(number, bits)}"
   }
 }
 
@@ -30,7 +38,7 @@ pub fn mishap_name(mishap: Mishap) -> Text {
   }
 }
 
-pub fn flight_description(flight: Flight) -> Text {
+pub fn flight_description(flight: Flight, bits: Bits?) -> Text {
   fate = if flight.mishap is some(mishap) { ", {mishap_name(mishap)}" } else { "" }
-  "{flight_name(flight)} at tick {flight.departs}{fate}"
+  "{flight_name(flight, bits: bits)} at tick {flight.departs}{fate}"
 }

@@ -93,3 +93,17 @@ test "a packet that leaves just after the ACK wasn't left unacknowledged by it" 
   tab = open_tab("/?message=ab&window=1")
   expect told_at(tab, :go_back_n, 8) == "ACK 0 slides the window by 1. Packet 1 is sent."
 }
+
+test "the commentary counts from the message's start, and adds a carried number that differs" {
+  tab = open_tab("/?message=abcdefghijk&bits=3&mishaps=packet-9-1-lost")
+  expect told_at(tab, :go_back_n, 2) == "Packet 2 is sent."
+  expect told_at(tab, :go_back_n, 17).ends_with("Packet 9 (number 1) is sent.")
+  expect told_at(tab, :go_back_n, 19).contains("Packet 9 (number 1) is lost")
+  expect told_at(tab, :go_back_n, 22)
+    == "Packet 10 (number 2) arrives out of order and is discarded. ACK 8 (number 0) goes back."
+  expect told_at(tab, :go_back_n, 26) == "ACK 8 (number 0) tells the sender nothing new."
+  expect told_at(tab, :go_back_n, 34)
+    == "Timeout! The sender goes back to resend packets 9 (number 1) to 10 (number 2). "
+      + "Packet 9 (number 1) is resent."
+  expect told_at(tab, :selective_repeat, 27).starts_with("Timeout! Packet 9 (number 1) still has")
+}

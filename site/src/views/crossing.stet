@@ -3,8 +3,10 @@ import icons { Icon }
 import widgets/floating { Anchor }
 import ../display/geometry { Point, Rung, point_on }
 import ../display/words
+import ../lab
 import ../playback
 import ../rules/link { Flight }
+import ../rules/numbering
 import ../rules/settings { Method }
 import ./mishap_menu { MishapMenu }
 
@@ -72,20 +74,21 @@ view Head(flight: Flight, place: Point) {
 
 view Tag(method: Method, flight: Flight, place: Point, on.pick: Anchor) {
   live trip = flight.trip
+  live carried = numbering.carried(flight.number(), lab.scenario.bits)
   live id: HtmlName = "flight-{method.name}-{@trip.leg.name}-{@trip.number}-{@trip.attempt}"
 
   <button
     id={@id}
     class="plain tag"
     aria-haspopup="menu"
-    aria-label="{method.title}: {words.flight_description(flight)}"
+    aria-label="{method.title}: {words.flight_description(flight, lab.scenario.bits)}"
     style.--across="{place.x}%"
     style.top="{place.y}px"
     on.click={on.pick(:element("#{@id}"))}
   >
     match flight.cargo {
-      :letter(letter) => { "{@trip.number} " <b>{words.visible(letter)}</b> }
-      :ack(number) => "ACK {number}"
+      :letter(letter) => { "{@carried} " <b>{words.visible(letter)}</b> }
+      :ack(_) => "ACK {@carried}"
     }
   </button>
 }

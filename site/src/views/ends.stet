@@ -44,7 +44,7 @@ view Strip(contents: Buffer, timers: List<Timer> = []) {
     for cell in contents.cells {
       <span
         class="cell {cell.state.name}"
-        data-number={cell.number}
+        data-number={cell.carried}
         data-tip="Packet {cell.number}: {cell.state.meaning}"
       >
         if cell.state != :missing { {words.visible(cell.letter)} }

@@ -73,3 +73,26 @@ test "the first of four ACKs that are lost together can still be picked" {
   tab.type("Time", "16")
   expect pick(tab, "#flight-selective_repeat-ack-2-1") == ["Reply to packet 2"]
 }
+
+fn open_storm(bits: Str) -> BrowserTab {
+  tab = open_tab("/?message=Packet%20storm&bits={bits}&mishaps=packet-2-1-lost")
+  tab.click("Skip to the end")
+  tab
+}
+
+const ninth_tags = css("#flight-go_back_n-packet-9-1, #flight-go_back_n-ack-9-1")
+
+test "with 3 bits, the tags and the sender's buffer wrap, and both methods finish as before" {
+  tab = open_storm("3")
+  expect tab.texts(ninth_tags) == ["1 o", "ACK 1"]
+  expect tab.texts(css(".ticks [aria-pressed=true] .bar")) == ["44", "37"]
+  numbers = List.filled_by(12, at => {
+    tab.attribute(css(".go_back_n .sender .cell:nth-child({at + 1})"), "data-number") else ""
+  })
+
+  expect numbers.join(" ") == "0 1 2 3 4 5 6 7 0 1 2 3"
+}
+
+test "a link's invalid bits leave the numbers unlimited" {
+  expect open_storm(each("0", "5", "x")).texts(ninth_tags) == ["9 o", "ACK 9"]
+}

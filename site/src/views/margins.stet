@@ -34,7 +34,7 @@ view Snapshot(row: Row) {
   >
     for cell in row.cells {
       <span class="cell {cell.state.name}">
-        if cell.state is :held | :delivered { {words.visible(cell.letter)} } else { {cell.number} }
+        if cell.state is :held | :delivered { {words.visible(cell.letter)} } else { {cell.carried} }
       </span>
     }
     if not row.note.is_empty() { <span class="note">{row.note}</span> }

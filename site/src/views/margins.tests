@@ -47,3 +47,10 @@ test "a packet that's discarded as another is delivered is still noted" {
   tab.click("Skip to the end")
   expect row_at(tab, ".go_back_n .receiving", 7) == "f discarded"
 }
+
+test "the margins show the numbers that the packets carry" {
+  tab = open_tab("/?message=abcdefghijk&bits=3")
+  tab.click("Skip to the end")
+  expect row_at(tab, ".go_back_n .sending", 17) == "6 7 0 1"
+  expect row_at(tab, ".selective_repeat .receiving", 14) == "g 7 0 1"
+}

@@ -4,15 +4,19 @@ import widgets/floating { Anchor }
 import widgets/menus
 import ../changes
 import ../display/words
+import ../lab
 import ../rules/link { Delay, Flight, Mishap }
 
 const delays: List<Delay> = [2, 4, 8]
 
 pub view MishapMenu(flight: Flight, anchor: Anchor, on.close) {
-  <menus.ContextMenu anchor={anchor} popup_label={words.flight_name(flight)} on.close={on.close()}>
+  live bits = lab.scenario.bits
+  live name = words.flight_name(flight, bits: @bits)
+
+  <menus.ContextMenu anchor={anchor} popup_label={@name} on.close={on.close()}>
     <div class="subject" aria-hidden="true">
-      <b>{words.flight_name(flight)}</b>
-      if flight.trip.leg == :ack { <small>{words.trip_name(flight.trip)}</small> }
+      <b>{@name}</b>
+      if flight.trip.leg == :ack { <small>{words.trip_name(flight.trip, bits: @bits)}</small> }
     </div>
     <Choice flight={flight} mishap={:lost}><Icon name={icons.x}/>"Lose it"</Choice>
     for delay in delays {

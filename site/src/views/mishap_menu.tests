@@ -68,3 +68,15 @@ test "the menu has a tick by what happens to the flight now" {
     tab.press("escape")
   }
 }
+
+test "a tag's menu adds the carried number, and its mishap counts from the message's start" {
+  tab = open_tab("/?message=abcd&window=1&bits=1")
+  tab.type("Time", "21")
+  tab.click("Go-back-N: ACK 2 (number 0) at tick 20")
+  expect tab.texts(css(".subject > *")) == ["ACK 2 (number 0)", "Reply to packet 2 (number 0)"]
+  tab.press("escape")
+  tab.click("Go-back-N: Packet 2 (number 0) at tick 16")
+  expect tab.texts(css(".subject")) == ["Packet 2 (number 0)"]
+  tab.click("Lose it")
+  expect tab.texts(css(".mishaps li span")) == ["Packet 2 is lost"]
+}
