@@ -14,6 +14,7 @@
   --resend: light-dark(#b45a00, #ffb454);
   --lost: light-dark(#cf2440, #ff7b8e);
   --held: light-dark(#7d3fc9, #c8a2ff);
+  --mix-up: #ffd83d;
 }
 
 .app {

@@ -1,13 +1,14 @@
 // Says in words what has just happened under one method, and why.
-import ../rules/exchange { AckEffect, Event, Exchange }
+import ../rules/exchange { AckEffect, Event, Exchange, MixUp }
 import ../rules/link { Flight }
+import ../rules/numbering
 import ../rules/receiver { Outcome }
 import ../rules/run { Run }
 import ../rules/sender { Sender }
-import ../rules/settings { Bits }
+import ../rules/settings { Bits, Settings }
 import ./words { numbered }
 
-pub type Tone = routine | loss | recovery | finish
+pub type Tone = routine | loss | recovery | finish | stop
 pub data Sentence { text: Text, tone: Tone = :routine }
 pub data Story { tick: Int, sentences: List<Sentence> }
 
@@ -17,7 +18,7 @@ pub fn latest(run: Run, message: Str, tick: Int) -> Story? {
   frame = try run.frames.last_where(frame => frame.now <= tick and not frame.events.is_empty())
   before = run.frames.get(frame.now - 1)?.sender else Sender(run.settings, frame.letters.size)
   var sentences = frame.events.map(event => describe(event, before))
-  if frame.sender.is_done() {
+  if frame.sender.is_done() and frame.mix_up is none {
     sentences.push(Sentence { text: describe_finish(frame, message), tone: :finish })
   } else if has_just_filled_window(frame) {
     sentences.push(Sentence { text: "The window is now full, so the sender has to wait." })
@@ -55,7 +56,10 @@ fn describe(event: Event, before: Sender) -> Sentence {
     }
     :acknowledged(number, effect) => Sentence { text: describe_ack(number, effect, before) }
     :timed_out(numbers) => Sentence { text: describe_timeout(numbers, before), tone: :recovery }
-    :mixed_up(_) => Sentence { text: "Mix-up! The run stops." }
+    :mixed_up(mix_up) => Sentence {
+      text: "Mix-up! {describe_mix_up(mix_up, before)} {blame(before.settings)}",
+      tone: :stop,
+    }
   }
 }
 
@@ -108,6 +112,22 @@ fn describe_timeout(numbers: [Size], before: Sender) -> Text {
       + "packets {numbered(first, bits)} to {numbered(last, bits)}."
     else => "Timeout! Packet {numbered(numbers[0], bits)} still has no ACK."
   }
+}
+
+fn describe_mix_up(mix_up: MixUp, before: Sender) -> Text {
+  MixUp { flight, taken_for } = mix_up
+  mistake = match flight.trip.leg {
+    :packet =>
+      "The receiver takes {words.trip_name(flight.trip).lower_ascii()} for packet {taken_for}"
+    :ack => "The sender takes ACK {flight.number()} for ACK {taken_for}"
+  }
+
+  aside = if taken_for < before.slots.size { "" } else { ", which the message doesn't have" }
+  "{mistake}{aside}, as both carry number {numbering.carried(taken_for, before.settings.bits)}."
+}
+
+fn blame(settings: Settings) -> Text {
+  if numbering.is_safe(settings) { "A delay is to blame." } else { "The window is too large." }
 }
 
 fn list_packets(numbers: [Size], bits: Bits?) -> Text {

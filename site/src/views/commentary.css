@@ -14,3 +14,7 @@
 .loss { color: var(--lost); font-weight: 600; }
 .recovery { color: var(--resend); font-weight: 600; }
 .finish { color: var(--ack); font-weight: 600; }
+.stop { background: color-mix(in srgb, var(--mix-up) 30%, transparent); font-weight: 600; }
+
+/* A mix-up is told last, so it mustn't be below the fold. The words don't change after it. */
+.commentary:has(.stop) { height: auto; min-height: calc(3lh + 0.8rem); }

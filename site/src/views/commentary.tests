@@ -107,3 +107,50 @@ test "the commentary counts from the message's start, and adds a carried number 
       + "Packet 9 (number 1) is resent."
   expect told_at(tab, :selective_repeat, 27).starts_with("Timeout! Packet 9 (number 1) still has")
 }
+
+fn expect_mix_up(tab: BrowserTab, method: Method, tick: Int, mistake: Str, cause: Str) {
+  expect not told_at(tab, method, tick - 1).contains("Mix-up")
+  expect told_at(tab, method, tick) == "Mix-up! {mistake} {cause}"
+}
+
+const blames_window = "The window is too large."
+const blames_delay = "A delay is to blame."
+const zero_for_four = "The receiver takes packet 0 (copy 2) for packet 4, as both carry number 0."
+
+test "a mix-up is blamed on an unsafe window, and stays told while the other method plays on" {
+  losses = "ack-0-1-lost.ack-1-1-lost.ack-2-1-lost"
+  tab = open_tab("/?message=Encore&window=3&bits=2&mishaps={losses}")
+  expect_mix_up(tab, :selective_repeat, 14, zero_for_four, blames_window)
+  expect told_at(tab, :selective_repeat, 28).starts_with("Mix-up!")
+  expect tab.texts(css(".when")) == ["Tick 28", "Tick 14"]
+}
+
+test "with a safe window a mix-up is blamed on a delay, even after the sender has finished" {
+  (message, aside) = each(("Boo!", ""), ("ab", ", which the message doesn't have"))
+  tab = open_tab("/?message={message}&window=1&bits=1&mishaps=ack-0-1-4.packet-0-2-8")
+  mistake = "The receiver takes packet 0 (copy 2) for packet 2{aside}, as both carry number 0."
+  for method in Method.all {
+    expect told_at(tab, method, 20).contains("whole message") == (message == "ab")
+    expect_mix_up(tab, method, 22, mistake, blames_delay)
+  }
+}
+
+test "each end takes an arrival for the first match" {
+  tab = open_tab("/")
+  for (bits, taken_for) in [("2 bits", 5), ("1 bit", 3)] {
+    tab.type("Sequence numbers", bits)
+    mistake = "The sender takes ACK 1 for ACK {taken_for}, as both carry number 1."
+    expect_mix_up(tab, :go_back_n, 11, mistake, blames_window)
+  }
+
+  four_for_two = "The receiver takes packet 4 for packet 2, as both carry number 0."
+  expect_mix_up(tab, :selective_repeat, 12, four_for_two, blames_window)
+}
+
+test "each method's mix-up is blamed by its own safe size" {
+  tab = open_tab("/?message=abcdef&window=3&bits=2&mishaps=ack-0-1-4")
+  mistake = "The sender takes ACK 0 for ACK 4, as both carry number 0."
+  expect_mix_up(tab, :go_back_n, 12, mistake, blames_delay)
+  expect_mix_up(tab, :selective_repeat, 14, zero_for_four, blames_window)
+  expect tab.texts(css(".delivered-text")) == ["“abc”", "“abc”"]
+}
