@@ -24,6 +24,11 @@ pub live tick = @time.floor().to_int_clamped(0, @last_tick)
 pub live furthest_tick = @furthest.floor().to_int_clamped(0, @last_tick)
 pub live is_at_end = @tick == @last_tick
 
+// A run that has stopped stays frozen while the other plays on.
+pub fn time_in(method: Method, moment: F64) -> F64 {
+  min(moment, F64(lab.comparison.run(method).last_tick()))
+}
+
 // A scenario opens once both methods have begun to resend, when there's most to compare.
 fn opening_tick() -> Int {
   Method.all.filter_map(method => lab.comparison.run(method).timeout_ticks().first()).max() else 0

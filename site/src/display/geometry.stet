@@ -51,6 +51,13 @@ pub fn Rung.label_point(self) -> Point {
   Point { ..point, y: point.y + @label_drop }
 }
 
+// A frozen flight's label can lie well below the last tick.
+pub fn ladder_height(rungs: [Rung], last_tick: Int) -> F64 {
+  var height = y_of(F64(last_tick + 2))
+  for rung in rungs { height = max(height, rung.label_point().y + label_height) }
+  height
+}
+
 // How far apart two labels are, in labels, on a phone. There, one takes 30% of the gap, and
 // crossing.css keeps its middle between 20% and 82%.
 fn distance(a: Point, b: Point) -> F64 {

@@ -57,6 +57,13 @@
 .lost .head:not(.moving) { background: none; font-size: 22px; }
 .lost .head :global(svg) { max-width: none; stroke-width: 3.5; }
 
+.head.mixed-up { z-index: 3; font-size: 22px; }
+
+/* It goes in the margin, below the last row. */
+.caption { position: absolute; top: 16px; color: var(--foreground); font-size: 11px; white-space: nowrap; }
+.packet .caption { left: 10px; }
+.ack .caption { right: 10px; }
+
 /* Between rails that are close together, the clamp keeps a tag off the timeouts' alarms. */
 .tag {
   position: absolute;

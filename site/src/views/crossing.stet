@@ -9,16 +9,18 @@ import ../rules/link { Flight }
 import ../rules/numbering
 import ../rules/settings { Method }
 import ./mishap_menu { MishapMenu }
+import ./mix_up_mark { MixUpMark }
 
 pub view Crossing(method: Method, rung: Rung) {
   var menu_at: Anchor? = none
 
   live flight = rung.flight
-  live crossed = geometry.progress(@flight, playback.time)
+  live crossed = geometry.progress(@flight, playback.time_in(method, playback.time))
   live is_rewound = playback.tick < @flight.departs
 
   // The tag is in its place from the start, so the faint trace reaches at least that far.
-  live seen = max(geometry.progress(@flight, playback.furthest), rung.label_share)
+  live seen =
+    max(geometry.progress(@flight, playback.time_in(method, playback.furthest)), rung.label_share)
 
   fn open_menu(anchor: Anchor) {
     playback.pause()
@@ -44,7 +46,7 @@ pub view Crossing(method: Method, rung: Rung) {
         end={point_on(@flight, @seen)}
       />
       if not @is_rewound {
-        <Head flight={@flight} place={point_on(@flight, @crossed)}/>
+        <Head method={method} flight={@flight} place={point_on(@flight, @crossed)}/>
       }
     </div>
     <Tag method={method} flight={@flight} place={rung.label_point()} on.pick={open_menu(value)}/>
@@ -62,13 +64,25 @@ view Lines(start: Point, head: Point, end: Point) {
   </svg>
 }
 
-// This is the flight itself while it moves, and then the dot or the cross where it ended.
-view Head(flight: Flight, place: Point) {
-  live is_moving = playback.tick < flight.ends()
+// This is the flight itself while it moves, and then the dot, cross or mix-up where it ended.
+view Head(method: Method, flight: Flight, place: Point) {
+  live is_mixed_up = lab.comparison.run(method).at(playback.tick).mix_up?.flight == flight
+  live is_frozen = lab.comparison.run(method).freezes(flight)
+  live is_moving = (playback.tick < flight.ends() or @is_frozen) and not @is_mixed_up
 
-  <span class="head" class.moving={@is_moving} style.left="{place.x}%" style.top="{place.y}px">
+  <span
+    class="head"
+    class.moving={@is_moving}
+    class.mixed-up={@is_mixed_up}
+    style.left="{place.x}%"
+    style.top="{place.y}px"
+  >
     if @is_moving and flight.cargo is :letter(letter) { {words.visible(letter)} }
     if not @is_moving and flight.is_lost() { <Icon name={icons.x}/> }
+    if @is_mixed_up {
+      <MixUpMark/>
+      <b class="caption">"mix-up"</b>
+    }
   </span>
 }
 

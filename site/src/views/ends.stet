@@ -27,7 +27,11 @@ pub view Ends(method: Method) {
     <dl>
       <dt>"Sender" <small class="in-use">"{@outstanding} of {lab.scenario.window} out"</small></dt>
       <dd class="sender">
-        <Strip contents={buffer.of_sender(@exchange)} timers={buffer.timers(@exchange.sender)}/>
+        <Strip
+          contents={buffer.of_sender(@exchange)}
+          timers={buffer.timers(@exchange.sender)}
+          time={playback.time_in(method, playback.time)}
+        />
       </dd>
       <dt>"Receiver"</dt>
       <dd class="receiver"><Strip contents={buffer.of_receiver(@exchange)}/></dd>
@@ -37,7 +41,7 @@ pub view Ends(method: Method) {
   </section>
 }
 
-view Strip(contents: Buffer, timers: List<Timer> = []) {
+view Strip(contents: Buffer, timers: List<Timer> = [], time: F64 = 0.0) {
   live cell_percent = 100.0 / F64(max(contents.cells.size, 1))
 
   <div class="strip" style.max-width="{contents.cells.size * 32}px">
@@ -63,12 +67,12 @@ view Strip(contents: Buffer, timers: List<Timer> = []) {
         style.left="{F64(timer.number) * @cell_percent}%"
         style.width="{@cell_percent}%"
       >
-        <span style.width="{percent_left(timer)}%"></span>
+        <span style.width="{percent_left(timer, time)}%"></span>
       </span>
     }
   </div>
 }
 
-fn percent_left(timer: Timer) -> F64 {
-  100.0 - 100.0 * (playback.time - F64(timer.started)) / F64(lab.scenario.timeout)
+fn percent_left(timer: Timer, time: F64) -> F64 {
+  100.0 - 100.0 * (time - F64(timer.started)) / F64(lab.scenario.timeout)
 }

@@ -13,7 +13,7 @@ pub view Ladder(method: Method) {
   <section
     class="ladder {method.name}"
     aria-label="{method.title} ladder"
-    style.height="{y_of(F64(playback.last_tick + 2))}px"
+    style.min-height="{geometry.ladder_height(@rungs, playback.last_tick)}px"
     style.--window={lab.scenario.window}
   >
     <div class="ruler" aria-hidden="true">

@@ -26,6 +26,7 @@ select { width: auto; }
 .landmarks i { position: absolute; width: 6px; height: 6px; translate: -50%; }
 .loss { rotate: 45deg; background: var(--lost); }
 .alarm { border-radius: 50%; background: var(--resend); }
+.stop { display: grid; place-content: center; font-size: 13px; }
 
 @media (width < 740px) {
   .transport { display: grid; grid-template-columns: 1fr auto; gap: 0.5rem; padding: 0.5rem; }

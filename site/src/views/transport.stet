@@ -4,6 +4,7 @@ import ../display/words
 import ../lab
 import ../playback { Speed }
 import ../rules/settings { Method }
+import ./mix_up_mark { MixUpMark }
 
 pub view Transport() {
   <div class="transport" role="group" aria-label="Playback">
@@ -76,12 +77,12 @@ view Timeline() {
   </div>
 }
 
-// One method's losses and timeouts, which are the moments worth rewinding to.
+// One method's losses, timeouts and mix-up, which are the moments worth rewinding to.
 view Landmarks(method: Method) {
   live run = lab.comparison.run(method)
 
   <div class="landmarks {method.name}" aria-hidden="true">
-    for flight in @run.flights if flight.is_lost() key flight.trip {
+    for flight in @run.flights if flight.is_lost() and not @run.freezes(flight) key flight.trip {
       <i
         class="loss"
         style.left="{percent_of(flight.ends())}%"
@@ -94,6 +95,15 @@ view Landmarks(method: Method) {
         style.left="{percent_of(tick)}%"
         data-tip="{method.title}: timeout at tick {tick}"
       ></i>
+    }
+    if @run.stops() {
+      <i
+        class="stop"
+        style.left="{percent_of(@run.last_tick())}%"
+        data-tip="{method.title}: mix-up at tick {@run.last_tick()}"
+      >
+        <MixUpMark/>
+      </i>
     }
   </div>
 }
