@@ -1,11 +1,24 @@
-// How the two methods compare, once both have finished.
+// How the two methods compare, once both have finished or stopped.
 import fields
 import ../rules/run { Run }
 import ../rules/scenario { Comparison, Scenario }
+import ../rules/settings { Method }
 import ./words
 import ../rules/link { Trip }
 
-pub fn on_resends(comparison: Comparison) -> Text {
+// Resends are compared only if both methods finish.
+pub fn headline(comparison: Comparison) -> Text {
+  stops = Method.all.filter_map(method => on_stop(comparison.run(method)))
+  if stops.is_empty() { on_resends(comparison) } else { stops.join(" ") }
+}
+
+fn on_stop(run: Run) -> Text? {
+  if not run.stops() { return none }
+  letters = run.last_frame().receiver.delivered.size.with_noun("letter", "letters")
+  "{run.settings.method.title} {ending(run)}, with {letters} delivered."
+}
+
+fn on_resends(comparison: Comparison) -> Text {
   by_going_back = comparison.go_back_n.final_tally().resent.size
   by_selecting = comparison.selective_repeat.final_tally().resent.size
   if by_going_back != by_selecting {
@@ -49,7 +62,6 @@ pub fn on_luck(comparison: Comparison) -> Text? {
 }
 
 // Luck is mentioned exactly when a mishap is on a trip that just one method makes.
-// makes.
 pub proof fn luck_is_told_when_it_differs(scenario: Scenario) {
   spec comparison = scenario.compare()
   claim (on_luck(comparison) is not none) == any trip, _ in scenario.mishaps {

@@ -15,7 +15,7 @@ pub view Report() {
   <section class="report" aria-label="Report">
     <header>
       <hgroup>
-        <h2>{verdict.on_resends(lab.comparison)}</h2>
+        <h2>{verdict.headline(lab.comparison)}</h2>
         <p>
           if verdict.on_time(lab.comparison) is some(time) { <span>{time}</span> }
           " Rewind or scroll up, and click a packet to change the story."

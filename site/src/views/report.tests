@@ -50,11 +50,13 @@ test "every extra copy is reported, and is needless once any earlier copy got th
   expect tab.texts(css(".go_back_n .resend .tag")) == ["0 a", "0 a"]
 }
 
-fn report_on_abcd(mishaps: Str) -> BrowserTab {
-  tab = open_tab("/?message=abcd&mishaps={mishaps}")
+fn report_on(address: Str) -> BrowserTab {
+  tab = open_tab(address)
   tab.click("Skip to the end")
   tab
 }
+
+fn report_on_abcd(mishaps: Str) -> BrowserTab { report_on("/?message=abcd&mishaps={mishaps}") }
 
 // The two methods' figures in the row that has this name.
 fn row(tab: BrowserTab, name: Str) -> List<Text> {
@@ -141,4 +143,69 @@ test "the report stays as it was left, through replays and changes of scenario" 
     tab.click("Skip to the end")
     expect tab.is_visible(css(".report")) and tab.count(css(".report table")) == tables
   }
+}
+
+test "the verdict tells of a stop and compares nothing, until there are enough numbers" {
+  losses = "ack-0-1-lost.ack-1-1-lost.ack-2-1-lost"
+  tab = report_on("/?message=Encore&window=3&bits=2&mishaps={losses}")
+  expect verdict_of(tab) == ["Selective repeat stopped at tick 14, with 3 letters delivered."]
+  expect tab.texts(css(".delivered-text")) == ["“Encore”", "“Enc”"]
+  expect row(tab, "Packets sent in all") == ["9", "6"]
+  expect row(tab, "Timeouts") == ["1", "3"]
+  expect row(tab, "All acknowledged at") == ["tick 28", "stopped at tick 14"]
+  tab.type("Sequence numbers", "3 bits")
+  tab.click("Skip to the end")
+  expect verdict_of(tab) == ["Each method resent 3 packets.", "They finished together."]
+  expect row(tab, "All acknowledged at") == ["tick 28", "tick 28"]
+  tab.back()
+  expect tab.value("Sequence numbers") == "2"
+}
+
+const stale_copy = "window=1&mishaps=ack-0-1-4.packet-0-2-8"
+
+test "a stale copy stops both methods, even if their senders have every ACK" {
+  (message, delivered) = each(("Boo!", "“Bo”"), ("ab", "“ab”"))
+  tab = report_on("/?message={message}&bits=1&{stale_copy}")
+  expect verdict_of(tab) == [
+    "Go-back-N stopped at tick 22, with 2 letters delivered. "
+      + "Selective repeat stopped at tick 22, with 2 letters delivered.",
+  ]
+  expect tab.texts(css(".delivered-text")) == [delivered, delivered]
+  expect row(tab, "Packets sent in all") == List.filled(2, if message == "ab" { "3" } else { "4" })
+  expect row(tab, "All acknowledged at") == List.filled(2, "stopped at tick 22")
+}
+
+test "a second bit makes the stale copy harmless" {
+  tab = report_on("/?message=Boo!&bits=2&{stale_copy}")
+  expect row(tab, "All acknowledged at") == ["tick 36", "tick 36"]
+}
+
+const storm = "/?message=Packet%20storm&mishaps=packet-2-1-lost"
+
+test "a stopped method's figures count up to the stop" {
+  tab = report_on("{storm}&bits=2")
+  expect verdict_of(tab) == ["Go-back-N stopped at tick 11, with 2 letters delivered."]
+  expect tab.texts(css(".report td:nth-child(2)"))
+    == ["nothing", "0", "1", "0", "6", "stopped at tick 11", "1"]
+  expect row(tab, "All acknowledged at")[1] == "tick 37"
+}
+
+test "a timer that's due later in the mix-up's tick never runs out" {
+  tab = report_on("{storm}&bits=1")
+  expect tab.texts(css(".report td:nth-child(3)"))
+    == ["nothing", "0", "0", "0", "6", "stopped at tick 12", "1"]
+  expect tab.texts(css(".delivered-text")) == ["“Pa”", "“Pa”"]
+}
+
+test "a method doesn't meet a mishap on what it would have sent after its stop" {
+  tab = report_on("{storm}.packet-11-1-lost&bits=2")
+  expect row(tab, "Mishaps met") == ["1", "2"]
+  expect tab.texts(css(".luck"))
+    == ["Their luck differed: 0 mishaps struck only go-back-N, and 1 struck only selective repeat."]
+}
+
+test "an unsafe window does no harm on a clean link" {
+  tab = report_on("/?message=abcdefghijklmnopqrstuvwx&window=8&bits=1")
+  expect tab.is_visible("Unsafe window for go-back-N and selective repeat")
+  expect row(tab, "All acknowledged at") == ["tick 31", "tick 31"]
 }

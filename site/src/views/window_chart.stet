@@ -3,6 +3,7 @@ import ../changes
 import ../lab
 import ../rules/scenario { Comparison, Scenario }
 import ../rules/settings { Method, WindowSize, largest_window }
+import ./mix_up_mark { MixUpMark }
 
 table Cost | title: Str {
   ticks    | "Ticks to finish"
@@ -58,6 +59,8 @@ view Chart(cost: Cost, trials: List<Trial>) {
             if cost.under(trial.comparison, method) is some(amount) {
               {amount}
               <i class={method.name} style.--share={F64(amount) / F64(max(@highest, 1))}></i>
+            } else {
+              <span class="stopped"><MixUpMark/></span>
             }
           </span>
         }

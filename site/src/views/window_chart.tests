@@ -54,3 +54,28 @@ test "every bar is as high as its own figure, on its chart's scale, or else a ha
     }
   }
 }
+
+test "a run that stops has a mark in place of its bar, and its window can still be chosen" {
+  losses = "ack-0-1-lost.ack-1-1-lost.ack-2-1-lost"
+  tab = open_tab("/?message=Encore&window=3&bits=2&mishaps={losses}")
+  tab.click("Skip to the end")
+  expect tab.texts(css(".ticks .bar:nth-child(1)"))
+    == ["78", "36", "28", "", "20", "13", "13", "13"]
+  expect tab.texts(css(".ticks .bar:nth-child(2)")) == ["78", "45", "", "", "", "", "", ""]
+  for cost in Cost.all {
+    expect tab.count(css(".{cost.name} .mix-up-mark")) == 7
+    expect tab.count(css(".{cost.name} .bar i")) == 9
+  }
+
+  tab.click("Ticks to finish with window 4: Go-back-N stopped, Selective repeat stopped")
+  expect tab.value("Window size") == "4" and tab.value("Sequence numbers") == "2"
+}
+
+test "a run that stops doesn't count toward the scale" {
+  // Go-back-N resends 3 packets with this window, and with a window of 5 it stops after
+  // resending 5.
+  losses = "ack-0-1-lost.ack-1-1-lost.ack-2-1-lost"
+  tab = open_tab("/?message=Encore&window=3&timeout=8&bits=2&mishaps={losses}")
+  tab.click("Skip to the end")
+  expect tab.attribute(css(".resends [aria-pressed=true] .go_back_n"), "style") == "--share: 1;"
+}
