@@ -1,14 +1,16 @@
-// Ready-made scenarios, each of which shows one difference between the methods.
+// Ready-made scenarios, each of which makes one point about the methods.
 import ./link { Leg, Mishap, Mishaps, Trip }
 import ./scenario { Scenario }
 
-pub table Lesson | title: Str {
-  lost_packet    | "Lost packet"
-  lost_ack       | "Lost ACK"
-  late_packet    | "Late packet"
-  hasty_timer    | "Hasty timer"
-  wide_window    | "Wide window"
-  stop_and_wait  | "Stop and wait"
+pub table Lesson  | title: Str {
+  lost_packet     | "Lost packet"
+  lost_ack        | "Lost ACK"
+  late_packet     | "Late packet"
+  hasty_timer     | "Hasty timer"
+  wide_window     | "Wide window"
+  stop_and_wait   | "Stop and wait"
+  too_few_numbers | "Too few numbers"
+  stale_copy      | "Stale copy"
 }
 
 pub fn Lesson.scenario(self) -> Scenario {
@@ -23,6 +25,16 @@ pub fn Lesson.scenario(self) -> Scenario {
       mishaps: only(:packet, 3, :lost),
     }
     :stop_and_wait => Scenario { message: "Over", window: 1, mishaps: only(:packet, 1, :lost) }
+    :too_few_numbers => {
+      var mishaps = Mishaps()
+      for number in 0..3 { mishaps[Trip { leg: :ack, number }] = :lost }
+      Scenario { message: "Encore", window: 3, bits: 2, mishaps }
+    }
+    :stale_copy => {
+      var mishaps = only(:ack, 0, :delayed(4))
+      mishaps[Trip { leg: :packet, number: 0, attempt: 2 }] = :delayed(8)
+      Scenario { message: "Boo!", window: 1, bits: 1, mishaps }
+    }
   }
 }
 
@@ -46,5 +58,9 @@ pub fn Lesson.moral(self) -> Text {
       "A window of 8 keeps the link busy, " + "but now one loss costs go-back-N eight packets."
     :stop_and_wait =>
       "With a window of 1, the two methods are the same: " + "send a packet, and wait for its ACK."
+    :too_few_numbers => "Selective repeat takes a resent packet 0 for packet 4. "
+      + "Its window is safe only up to half of the numbers."
+    :stale_copy => "The window is safe, but a late copy finds its number due again. "
+      + "So real networks limit how long a packet can live."
   }
 }

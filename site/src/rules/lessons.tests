@@ -16,3 +16,11 @@ test "stop and wait draws the same ladder under both methods" {
   comparison = Lesson.stop_and_wait.scenario().compare()
   expect comparison.go_back_n.flights == comparison.selective_repeat.flights
 }
+
+// What each method's mix-up takes its arrival for.
+fn mistakes(lesson: Lesson) -> List<Size?> {
+  Method.all.map(method => lesson.scenario().run(method).mix_up()?.taken_for)
+}
+
+expect mistakes(:too_few_numbers) == [none, 4]
+expect mistakes(:stale_copy) == [2, 2]

@@ -13,3 +13,5 @@ p { margin: 0.3rem 0 0.6rem; }
 .key { display: grid; grid-template-columns: 1fr 1fr; gap: 0.4rem; margin: 0; padding: 0; }
 .key li { display: flex; align-items: center; gap: 0.5rem; margin: 0; }
 .cell { width: 22px; height: 22px; }
+.marked { display: flex; align-items: center; gap: 0.5rem; }
+.marked span { font-size: 22px; }

@@ -4,6 +4,7 @@ import widgets/shortcuts
 import ../display/buffer { CellState }
 import ../keys
 import ../rules/link { crossing_ticks }
+import ./mix_up_mark { MixUpMark }
 
 pub view Help(on.close) {
   <dialog.Dialog class="help" aria-label="How it works" on.close={on.close()}>
@@ -18,7 +19,7 @@ pub view Help(on.close) {
         <h3>"The link"</h3>
         <p>
           "The sender can send one packet a tick, and a crossing takes {crossing_ticks} ticks. "
-          "An ACK that comes just as a timer runs out is in time. Packet numbers are never reused."
+          "An ACK that comes just as a timer runs out is in time."
         </p>
         <p>
           "A mishap strikes the same copy of the same packet under both methods. "
@@ -27,6 +28,7 @@ pub view Help(on.close) {
         </p>
         <shortcuts.Sheet commands={keys.commands}/>
       </section>
+      <Numbers/>
     </div>
   </dialog.Dialog>
 }
@@ -67,5 +69,34 @@ view Drawing() {
         <li><span class="cell {state.name}" aria-hidden="true">"3"</span>{state.meaning}</li>
       }
     </ul>
+  </section>
+}
+
+view Numbers() {
+  <section>
+    <h3>"Sequence numbers"</h3>
+    <p>
+      "With k bits, packet n and ACK n carry n modulo 2" <sup>"k"</sup>
+      ", and each end goes by that number alone. Tags and buffers show it, while sentences count "
+      "packets from the message's start."
+    </p>
+    <p class="marked">
+      <span><MixUpMark/></span>
+      "This marks a mix-up: an end took a packet or an ACK for another with the same number. "
+      "That method's run stops there."
+    </p>
+  </section>
+  <section>
+    <h3>"Safe windows"</h3>
+    <p>
+      "If every ACK is lost, the receiver's window moves just past the sender's, and the two mustn't "
+      "share a number. Go-back-N's receiver waits for one packet, so its largest safe window is 2"
+      <sup>"k"</sup> " − 1. Selective repeat's waits for a whole window, so it gets half of the "
+      "numbers, 2" <sup>"k−1"</sup> "."
+    </p>
+    <p>
+      "Even then, a delayed packet or ACK can arrive when its number has come round again. "
+      "That's why real networks also limit how long a packet can live."
+    </p>
   </section>
 }

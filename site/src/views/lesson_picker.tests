@@ -15,3 +15,26 @@ test "a classic case sets everything up, and its moral goes once that's changed"
   tab.type("Window size", "1")
   expect not tab.is_visible(css(".moral"))
 }
+
+test "the two cases on sequence numbers set their bits" {
+  tab = open_tab("/")
+  tab.click("Too few numbers")
+  expect tab.address()
+    == "/?message=Encore&window=3&timeout=10&bits=2&mishaps=ack-0-1-lost.ack-1-1-lost.ack-2-1-lost"
+  expect tab.has_text(css(".moral"), "half of the numbers")
+  expect tab.texts(css(".setup .warning")) == ["Unsafe window for selective repeat"]
+  tab.click("Stale copy")
+  expect tab.value("Message") == "Boo!"
+  expect tab.address().ends_with("&window=1&timeout=10&bits=1&mishaps=ack-0-1-4.packet-0-2-8")
+  expect tab.has_text(css(".moral"), "how long a packet can live")
+  expect tab.texts(css(".setup .warning")) == []
+}
+
+test "the other six make the numbers unlimited" {
+  tab = open_tab("/")
+  for lesson in Lesson.all[..6] {
+    tab.click("Stale copy")
+    tab.click(lesson.title)
+    expect tab.value("Sequence numbers") == ""
+  }
+}
