@@ -127,7 +127,8 @@ fn describe_mix_up(mix_up: MixUp, before: Sender) -> Text {
 }
 
 fn blame(settings: Settings) -> Text {
-  if numbering.is_safe(settings) { "A delay is to blame." } else { "The window is too large." }
+  cause = if numbering.is_safe(settings) { "a delay" } else { "too large a window" }
+  "The run stops, and {cause} is to blame."
 }
 
 fn list_packets(numbers: [Size], bits: Bits?) -> Text {

@@ -113,8 +113,8 @@ fn expect_mix_up(tab: BrowserTab, method: Method, tick: Int, mistake: Str, cause
   expect told_at(tab, method, tick) == "Mix-up! {mistake} {cause}"
 }
 
-const blames_window = "The window is too large."
-const blames_delay = "A delay is to blame."
+const blames_window = "The run stops, and too large a window is to blame."
+const blames_delay = "The run stops, and a delay is to blame."
 const zero_for_four = "The receiver takes packet 0 (copy 2) for packet 4, as both carry number 0."
 
 test "a mix-up is blamed on an unsafe window, and stays told while the other method plays on" {

@@ -31,3 +31,4 @@ button:is(:hover, [aria-pressed="true"]) { background: color-mix(in srgb, var(--
 .bar i { display: block; height: max(1px, var(--share) * 60px); border-radius: 3px 3px 0 0; }
 .size { grid-column: 1 / -1; font: 700 12px/1.6 var(--mono); }
 .stopped { display: grid; justify-content: center; font-size: 13px; }
+header .stopped { display: inline-grid; }

@@ -33,6 +33,9 @@ pub view WindowCharts() {
     <header>
       <h3>"The same mishaps at each window size"</h3>
       for method in Method.all { <small><i class={method.name}></i>{method.title}</small> }
+      if @trials.any(trial => Method.all.any(method => trial.comparison.run(method).stops())) {
+        <small><span class="stopped"><MixUpMark/></span>" Stopped"</small>
+      }
     </header>
     for cost in Cost.all { <Chart cost={cost} trials={@trials}/> }
   </div>

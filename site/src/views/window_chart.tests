@@ -67,6 +67,7 @@ test "a run that stops has a mark in place of its bar, and its window can still 
     expect tab.count(css(".{cost.name} .bar i")) == 9
   }
 
+  expect tab.texts(css(".charts header small:has(.mix-up-mark)")) == ["Stopped"]
   tab.click("Ticks to finish with window 4: Go-back-N stopped, Selective repeat stopped")
   expect tab.value("Window size") == "4" and tab.value("Sequence numbers") == "2"
 }
