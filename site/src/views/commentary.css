@@ -16,5 +16,5 @@
 .finish { color: var(--ack); font-weight: 600; }
 .stop { background: color-mix(in srgb, var(--mix-up) 30%, transparent); font-weight: 600; }
 
-/* A mix-up is told last, so it mustn't be below the fold. The words don't change after it. */
-.commentary:has(.stop) { height: auto; min-height: calc(3lh + 0.8rem); }
+/* A mix-up is told last, so the box grows to show it. The words don't change after it. */
+.commentary:has(.stop) { height: auto; min-height: calc(3lh + 0.8rem); max-height: calc(6lh + 0.8rem); }

@@ -154,3 +154,11 @@ test "each method's mix-up is blamed by its own safe size" {
   expect_mix_up(tab, :selective_repeat, 14, zero_for_four, blames_window)
   expect tab.texts(css(".delivered-text")) == ["“abc”", "“abc”"]
 }
+
+test "the narrowest phone shows the whole of a mix-up's commentary" {
+  tab = open_tab("/?message=ab&window=1&bits=1&mishaps=ack-0-1-4.packet-0-2-8")
+  tab.resize(320, 680)
+  tab.click("Skip to the end")
+  (frame, text) = (tab.bounding_box(css(".commentary")), tab.bounding_box(css(".commentary .stop")))
+  expect text.y + text.height <= frame.y + frame.height
+}

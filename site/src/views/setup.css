@@ -16,3 +16,7 @@ input[type="range"] { height: 1.5rem; min-height: 0; }
 #message { margin-top: 0.25rem; font-family: var(--mono); }
 #bits { width: auto; height: 1.75rem; min-height: 0; padding-block: 0; }
 #safe-windows { display: grid; flex: 1 0 100%; margin-top: 0.15rem; }
+
+@media (height < 760px) {
+  .setup { gap: 0.1rem; }
+}

@@ -31,4 +31,13 @@ hgroup p { font-size: 0.85rem; line-height: 1.35; }
 .controls :global(h2) { margin: 0; font-size: 0.85rem; letter-spacing: 0; }
 .extras { display: flex; gap: 4px; margin-top: auto; }
 .extras button { flex: 1; }
-.done { width: 100%; }
+
+/* It gets the focus, and would otherwise open a short phone's sheet scrolled past the message. */
+.done { position: sticky; bottom: -1.25rem; width: 100%; }
+.controls :global(:is(button, input, select)) { scroll-margin-bottom: 4.5rem; }
+
+/* On a short laptop, this fits any classic case without scrolling. */
+@media (height < 760px) {
+  .sidebar { gap: 0.3rem; padding-block: 0.4rem; }
+  .sidebar .controls { gap: 0.3rem; }
+}

@@ -1,4 +1,5 @@
-import test_tabs { BrowserTab, open_tab, wait }
+import test_tabs { BrowserTab, css, open_tab, wait }
+import ../rules/lessons { Lesson }
 
 with test_tabs
 
@@ -49,4 +50,31 @@ test "a look at the sheet leaves the clock where it was, even after an earlier c
   wait(2s)
   tab.press("escape")
   expect tab.value("Time") == "9" and tab.is_visible("Play")
+}
+
+fn are_on_screen(tab: BrowserTab, selector: Str, height: F64) -> Bool {
+  boxes = tab.bounding_boxes(css(selector))
+  not boxes.is_empty() and boxes.all(box => box.y >= 0.0 and box.y + box.height <= height)
+}
+
+test "on a laptop, every classic case's controls fit without scrolling" {
+  set_time_limit(2m)
+  tab = open_tab("/")
+  tab.resize(1366, 680)
+  for lesson in Lesson.all {
+    tab.click(lesson.title)
+    expect are_on_screen(tab, ".sidebar :is(h1, button, input, select)", 680.0)
+  }
+}
+
+test "a short phone's sheet opens at its top, and scrolls to the last control" {
+  tab = open_sheet("/")
+  for button in ["Too few numbers", "Done"] { tab.click(button) }
+  tab.resize(320, 568)
+  tab.click("Set up")
+  wait(1s)
+  expect are_on_screen(tab, "#message, #bits, .done", 568.0)
+  expect not tab.overflows_horizontally(css("dialog"))
+  tab.scroll_by(css("dialog"), 0.0, 1000.0)
+  expect are_on_screen(tab, ".extras button", tab.bounding_box("Done").y)
 }

@@ -28,6 +28,9 @@ select { width: auto; }
 .alarm { border-radius: 50%; background: var(--resend); }
 .stop { display: grid; place-content: center; font-size: 13px; }
 
+/* The mark is larger than its place, and mustn't get in the way of dragging the thumb. */
+.stop > :global(*) { pointer-events: none; }
+
 @media (width < 740px) {
   .transport { display: grid; grid-template-columns: 1fr auto; gap: 0.5rem; padding: 0.5rem; }
   .timeline, .clock { order: -1; }
