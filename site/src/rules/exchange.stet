@@ -50,6 +50,17 @@ pub type Exchange {
   claim every flight in @in_flight {
     flight.departs <= @now and (flight.trip.leg == :packet) == (flight.cargo is :letter(_))
   }
+  // A copy is on the link just once, as itself or as its reply.
+  claim every j, later in @in_flight {
+    every i in 0..j { not is_same_copy(@in_flight[i].trip, later.trip) }
+  }
+  claim every flight in @in_flight { was_sent(flight.trip, @sender) }
+
+spec fn is_same_copy(a: Trip, b: Trip) -> Bool { a.number == b.number and a.attempt == b.attempt }
+
+spec fn was_sent(trip: Trip, sender: Sender) -> Bool {
+  trip.number < sender.next and trip.attempt <= sender.slots[trip.number].attempts
+}
 
 // A packet carries its own letter, and an ACK tells the truth, however late either one is.
 spec fn is_genuine(flight: Flight, letters: [Text], sent_count: Int, receiver: Receiver) -> Bool {
@@ -77,7 +88,7 @@ pub fn Exchange.new(take letters: List<Text>, settings: Settings, mishaps: Misha
 
 // Arrivals come before timers, so an ACK that comes at the last moment is still in time.
 pub fn Exchange.tick(edit self, mishaps: Mishaps) {
-  require @mix_up is none
+  proved require @mix_up is none
   claim @letters == old @letters and @sender.settings == old @sender.settings
   claim @now == old @now + 1
 
@@ -129,13 +140,14 @@ pub fn Exchange.delivered_text(self) -> Text {
 
 // Flights that end at the same tick are taken in the order in which they left, up to any mix-up.
 fn Exchange.land_flights(edit self, mishaps: Mishaps) {
+  proved require @mix_up is none
   claim @now == old @now and @letters == old @letters and @sender.settings == old @sender.settings
   claim @sender.next == old @sender.next and @sender.base >= old @sender.base
   claim @sender.shared_timer_start
     == if @sender.base > old @sender.base { @now } else { old @sender.shared_timer_start }
   claim every n, slot in old @sender.slots {
     is_heard = any flight in old @in_flight {
-      flight.acknowledges(n, @sender.settings.method, @now)
+      flight.acknowledges(n, @sender.settings.method, @now) and not @in_flight.has(flight)
     }
 
     @sender.slots[n] == if is_heard { Slot { ..slot, status: :acknowledged } } else { slot }
@@ -143,7 +155,7 @@ fn Exchange.land_flights(edit self, mishaps: Mishaps) {
 
   claim step.packets_come_by_link(old self, self)
   claim every flight in old @in_flight { flight.ends() <= @now or @in_flight.has(flight) }
-  claim every flight in @in_flight { flight.ends() > @now }
+  claim @mix_up is not none or every flight in @in_flight { flight.ends() > @now }
   claim every flight in @in_flight {
     (old @in_flight).has(flight) or is_new_ack(flight, @now, mishaps)
   }
@@ -153,6 +165,7 @@ fn Exchange.land_flights(edit self, mishaps: Mishaps) {
 
   now = @now
   while @in_flight.find_where(flight => flight.ends() <= now) is some(index) {
+    invariant @mix_up is none
     invariant @now == now and @letters == old @letters and @sender.settings == old @sender.settings
     invariant @sender.next == old @sender.next and @sender.base >= old @sender.base
     invariant @sender.shared_timer_start
@@ -160,7 +173,9 @@ fn Exchange.land_flights(edit self, mishaps: Mishaps) {
     invariant every n, slot in old @sender.slots {
       @sender.slots[n] == slot
         or (@sender.slots[n] == Slot { ..slot, status: :acknowledged }
-          and any flight in old @in_flight { flight.acknowledges(n, @sender.settings.method, now) })
+          and any flight in old @in_flight {
+            flight.acknowledges(n, @sender.settings.method, now) and not @in_flight.has(flight)
+          })
     }
 
     invariant step.packets_come_by_link(old self, self)
@@ -185,6 +200,9 @@ fn Exchange.land_flights(edit self, mishaps: Mishaps) {
     }
 
     flight = @in_flight.remove(index)
+
+    // The link held it only once.
+    prove not @in_flight.has(flight) and (old @in_flight).has(flight)
     match flight.cargo {
       _ if flight.is_lost() => @events.push(:lost(flight))
       :letter(letter) => @receive_packet(flight, letter, mishaps)
@@ -211,6 +229,8 @@ spec fn is_new_ack(flight: Flight, now: Int, mishaps: Mishaps) -> Bool {
 
 fn Exchange.receive_packet(edit self, flight: Flight, letter: Str, mishaps: Mishaps) {
   proved require flight.trip.number < @sender.next and letter == @letters[flight.trip.number]
+  proved require was_sent(flight.trip, @sender)
+  proved require every other in @in_flight { not is_same_copy(other.trip, flight.trip) }
   claim @now == old @now and @letters == old @letters and identical(@sender, old @sender)
   claim every other in old @in_flight { @in_flight.has(other) }
   claim every other in @in_flight {

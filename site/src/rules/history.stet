@@ -6,13 +6,22 @@ import ./step
 
 part proofs/history
 
-// At every tick, the link holds just those of the run's flights that have left and not yet ended.
+// At every tick, the link holds just those of the run's flights that have left, and that haven't
+// yet ended or are frozen.
 pub proof fn flights_match_the_link(run: Run, tick: Int, flight: Flight) {
   require 0 <= tick < run.frames.size
   claim run.frames[tick].in_flight.has(flight)
-    == (run.flights.has(flight) and flight.departs <= tick < flight.ends())
+    == (run.flights.has(flight)
+      and flight.departs <= tick
+      and (tick < flight.ends() or run.freezes(flight)))
 
+  only_a_stop_freezes(run, flight)
   if tick > 0 { flights_match_the_link(run, tick - 1, flight) }
+}
+
+// A stop freezes nothing that was due before its tick.
+pub proof fn only_a_stop_freezes(run: Run, flight: Flight) {
+  claim if run.freezes(flight) { run.stops() and flight.ends() >= run.last_tick() }
 }
 
 spec fn copies_by(flights: [Flight], tick: Int, number: Int) -> Int {
@@ -36,20 +45,31 @@ pub proof fn flights_match_the_sender(run: Run, tick: Int, number: Int) {
 pub proof fn receives_only_what_arrives(run: Run, tick: Int, number: Size) {
   require 0 <= tick < run.frames.size
   claim if run.frames[tick].receiver.has(number) {
-    any flight in run.flights { flight.brings(number, tick) }
+    any flight in run.flights { flight.brings(number, tick) and not run.freezes(flight) }
   }
 
   if tick > 0 {
     receives_only_what_arrives(run, tick - 1, number)
-    prove every flight in run.frames[tick - 1].in_flight { run.flights.has(flight) } by {
+    prove every flight in run.frames[tick - 1].in_flight {
+      run.flights.has(flight)
+        and (run.frames[tick].in_flight.has(flight) or not run.freezes(flight))
+    } by {
       flights_match_the_link(run, tick - 1, flight)
+      flights_match_the_link(run, tick, flight)
+    }
+
+    prove step.packets_come_by_link(run.frames[tick - 1], run.frames[tick])
+    prove every flight in run.flights {
+      if flight.brings(number, tick - 1) { flight.brings(number, tick) }
     }
   }
 }
 
-// An ACK that covers this packet has reached the sender by this tick.
+// An ACK that covers this packet has reached the sender by this tick, and before any stop.
 pub spec fn is_acknowledged(run: Run, number: Int, tick: Int) -> Bool {
-  any flight in run.flights { flight.acknowledges(number, run.settings.method, tick) }
+  any flight in run.flights {
+    flight.acknowledges(number, run.settings.method, tick) and not run.freezes(flight)
+  }
 }
 
 // The sender's buffer says that a packet is acknowledged just when the ladder does.
@@ -61,15 +81,17 @@ pub proof fn acks_match_the_sender(run: Run, tick: Int, number: Int) {
   if tick > 0 {
     acks_match_the_sender(run, tick - 1, number)
     prove every flight: Flight {
-      run.frames[tick - 1].in_flight.has(flight)
-        == (run.flights.has(flight) and flight.departs < tick <= flight.ends())
+      (run.frames[tick - 1].in_flight.has(flight) and not run.frames[tick].in_flight.has(flight))
+        == (run.flights.has(flight) and flight.ends() == tick and not run.freezes(flight))
     } by {
       flights_match_the_link(run, tick - 1, flight)
+      flights_match_the_link(run, tick, flight)
     }
 
     // An ACK came either at this tick or before it. Without this step, the search is a long one.
     spec is_heard = any flight in run.frames[tick - 1].in_flight {
       flight.acknowledges(number, run.settings.method, tick)
+        and not run.frames[tick].in_flight.has(flight)
     }
 
     prove is_acknowledged(run, number, tick) == (is_heard or is_acknowledged(run, number, tick - 1))

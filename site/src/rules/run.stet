@@ -15,6 +15,7 @@ pub type Run {
   claim not @frames.is_empty() and step.is_start(@frames[0])
   claim every tick, frame in @frames { frame.now == tick and frame.sender.settings == @settings }
   claim every tick in 1..@frames.size { step.follows(@frames[tick - 1], @frames[tick]) }
+  claim @frames[@frames.size - 1].is_over()
   // The flights are exactly what went on the link.
   claim every flight: Flight { @flights.has(flight) == was_launched(flight, @frames) }
   claim @flights.size == @frames.sum(launch_count)
@@ -35,7 +36,6 @@ pub fn Run.new(letters: List<Text>, settings: Settings, mishaps: Mishaps) -> Run
     frame.letters == letters and frame.sender.settings == settings
   }
 
-  claim result.frames[result.frames.size - 1].is_over()
   claim result.stops() or result.last_frame().receiver.delivered == letters
   claim every flight in result.flights { flight.mishap == mishaps.get(flight.trip) }
 

@@ -7,6 +7,7 @@ import ./sender { Slot }
 // At tick 0 nothing has happened, except that the first packet has left, if there is one.
 pub spec fn is_start(exchange: Exchange) -> Bool {
   exchange.now == 0
+    and exchange.mix_up is none
     and exchange.sender.shared_timer_start == 0
     and (every n: Size { not exchange.receiver.has(n) })
     and (every flight in exchange.in_flight { flight.trip == Trip { leg: :packet, number: 0 } })
@@ -41,33 +42,42 @@ pub spec fn sends_are_told(exchange: Exchange) -> Bool {
 }
 
 pub spec fn clock_moves_on(before: Exchange, after: Exchange) -> Bool {
-  after.now == before.now + 1
+  before.mix_up is none
+    and after.now == before.now + 1
     and after.letters == before.letters
     and after.sender.settings == before.sender.settings
 }
 
-// A flight is on the link from the tick at which it departs until the one at which it ends.
+// A flight is on the link from the tick at which it departs until the one at which it ends, unless
+// a mix-up freezes it first.
 pub spec fn link_is_faithful(before: Exchange, after: Exchange) -> Bool {
   (every flight in before.in_flight { flight.ends() <= after.now or after.in_flight.has(flight) })
     and every flight in after.in_flight {
-      flight.ends() > after.now and (flight.departs == after.now or before.in_flight.has(flight))
+      (flight.ends() > after.now or after.mix_up is not none)
+        and (flight.departs == after.now or before.in_flight.has(flight))
     }
 }
 
-// The receiver gains a packet only when a copy of it arrives.
+// The receiver gains a packet only when a copy of it arrives and is taken off the link.
 pub spec fn packets_come_by_link(before: Exchange, after: Exchange) -> Bool {
   every n: Size {
     if after.receiver.has(n) and not before.receiver.has(n) {
-      any flight in before.in_flight { flight.brings(n, after.now) }
+      any flight in before.in_flight {
+        flight.brings(n, after.now) and not after.in_flight.has(flight)
+      }
     }
   }
 }
 
-// A packet is acknowledged just when an ACK that covers it arrives, and then it stays so.
+// A packet is acknowledged just when an ACK that covers it arrives and is taken off the link, and
+// then it stays so.
 pub spec fn acks_are_heard(before: Exchange, after: Exchange) -> Bool {
   method = after.sender.settings.method
   every n, slot in after.sender.slots {
-    is_heard = any flight in before.in_flight { flight.acknowledges(n, method, after.now) }
+    is_heard = any flight in before.in_flight {
+      flight.acknowledges(n, method, after.now) and not after.in_flight.has(flight)
+    }
+
     (slot.status == :acknowledged)
       == (is_heard or before.sender.slots.get(n)?.status == :acknowledged)
   }
@@ -103,15 +113,16 @@ pub spec fn resends_are_called_for(before: Exchange, after: Exchange) -> Bool {
     was_overdue = before.sender.slots.get(n)?.status == :overdue
     is_owed = slot.status != :acknowledged and (was_overdue or times_out(before, after, n))
     if sends(after, n) {
-      slot.status == :waiting and (is_owed or n == before.sender.next)
+      after.mix_up is none and slot.status == :waiting and (is_owed or n == before.sender.next)
     } else {
       (slot.status == :overdue) == is_owed
     }
   }
 }
 
-// An ACK that slides go-back-N's window at the last moment saves the packets behind it too.
+// An ACK that slides go-back-N's window at the last moment saves the packets behind it too. No
+// timer runs out after a mix-up.
 pub spec fn times_out(before: Exchange, after: Exchange, number: Int) -> Bool {
   is_saved = after.sender.settings.method == :go_back_n and after.sender.base != before.sender.base
-  before.sender.rule_calls_for(number, after.now) and not is_saved
+  before.sender.rule_calls_for(number, after.now) and not is_saved and after.mix_up is none
 }
