@@ -1,5 +1,5 @@
 // Both ends and the link between them, at one tick of the clock.
-import ./link { Flight, Mishaps, Trip, are_in_order }
+import ./link { Flight, Leg, Mishaps, Trip, are_in_order }
 import ./numbering
 import ./receiver { Outcome, Receiver }
 import ./sender { Sender, Slot }
@@ -42,6 +42,18 @@ pub type Exchange {
   claim every n, slot in @sender.slots {
     if slot.status == :acknowledged { @receiver.has(n) }
   }
+  // It stops only at an arrival that's taken for another.
+  claim if @mix_up is some(mix_up) {
+    @in_flight.has(mix_up.flight)
+      and mix_up.flight.has_arrived(@now)
+      and is_mistaken(
+        @sender,
+        @receiver,
+        mix_up.flight.trip.leg,
+        mix_up.flight.number(),
+        mix_up.taken_for,
+      )
+  }
   // The rest is what keeps those true.
   claim @sender.slots.size == @letters.size and @sender.settings == @receiver.settings
   claim @receiver.delivered.size <= @sender.next
@@ -55,6 +67,30 @@ pub type Exchange {
     every i in 0..j { not is_same_copy(@in_flight[i].trip, later.trip) }
   }
   claim every flight in @in_flight { was_sent(flight.trip, @sender) }
+
+// The first packet in the end's range that shares this packet's or ACK's number is another one.
+pub spec fn is_mistaken(
+  sender: Sender,
+  receiver: Receiver,
+  leg: Leg,
+  number: Int,
+  other: Int,
+) -> Bool {
+  Settings { method, window, bits, .. } = sender.settings
+  start: Int = if leg == :ack { sender.base } else { receiver.delivered.size }
+  end: Int = if leg == :ack {
+    sender.next
+  } else if method == :go_back_n {
+    start + 1
+  } else {
+    start + window
+  }
+
+  other != number
+    and start <= other < end
+    and numbering.are_alike(number, other, bits)
+    and every earlier in start..other { not numbering.are_alike(number, earlier, bits) }
+}
 
 spec fn is_same_copy(a: Trip, b: Trip) -> Bool { a.number == b.number and a.attempt == b.attempt }
 
@@ -213,6 +249,14 @@ fn Exchange.land_flights(edit self, mishaps: Mishaps) {
 
 // The mix-up that there would be if this flight ended now. Each end sees only the carried number.
 fn Exchange.mistake(self, flight: Flight) -> MixUp? {
+  claim if result is some(mix_up) { mix_up.flight == flight }
+  claim every other: Size {
+    (result?.taken_for == other)
+      == (not flight.is_lost()
+        and is_mistaken(@sender, @receiver, flight.trip.leg, flight.number(), other))
+  }
+
+  proof numbering.alike_packets_share_a_number(flight.number(), @sender.settings.bits)
   if flight.is_lost() { return none }
   carried = numbering.carried(flight.number(), @sender.settings.bits)
   taken_for = try match flight.trip.leg {
@@ -227,8 +271,14 @@ spec fn is_new_ack(flight: Flight, now: Int, mishaps: Mishaps) -> Bool {
   flight.trip.leg == :ack and flight.departs == now and flight.mishap == mishaps.get(flight.trip)
 }
 
+// Neither this nor `receive_ack` can be given a wrong match, or anything after one.
 fn Exchange.receive_packet(edit self, flight: Flight, letter: Str, mishaps: Mishaps) {
+  proved require @mix_up is none
   proved require flight.trip.number < @sender.next and letter == @letters[flight.trip.number]
+  proved require every other: Size {
+    not is_mistaken(@sender, @receiver, :packet, flight.trip.number, other)
+  }
+
   proved require was_sent(flight.trip, @sender)
   proved require every other in @in_flight { not is_same_copy(other.trip, flight.trip) }
   claim @now == old @now and @letters == old @letters and identical(@sender, old @sender)
@@ -246,6 +296,8 @@ fn Exchange.receive_packet(edit self, flight: Flight, letter: Str, mishaps: Mish
 }
 
 fn Exchange.receive_ack(edit self, number: Size) {
+  proved require @mix_up is none
+  proved require every other: Size { not is_mistaken(@sender, @receiver, :ack, number, other) }
   proved require @receiver.has(number)
   proved require if @sender.settings.method == :go_back_n { number < @receiver.delivered.size }
   claim identical(self, Exchange { ..old self, sender: @sender, events: @events })

@@ -84,6 +84,7 @@ pub fn Scenario.run(self, method: Method) -> Run {
 
   // A run that delivered nothing would keep those too.
   claim result.stops() or result.last_frame().receiver.delivered == @letters()
+  claim if @bits is none { not result.stops() }
 
   Run(@letters(), @settings(method), @mishaps)
 }
