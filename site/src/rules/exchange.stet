@@ -141,6 +141,8 @@ pub fn Exchange.tick(edit self, mishaps: Mishaps) {
 
   claim step.link_is_faithful(old self, self)
   claim step.packets_come_by_link(old self, self)
+  claim step.packets_are_kept(old self, self)
+  claim step.acks_are_fresh(old self, self)
   claim step.acks_are_heard(old self, self)
   claim step.copies_are_counted(old self, self)
   claim step.timers_restart_by_rule(old self, self)
@@ -190,6 +192,8 @@ fn Exchange.land_flights(edit self, mishaps: Mishaps) {
   }
 
   claim step.packets_come_by_link(old self, self)
+  claim step.packets_are_kept(old self, self)
+  claim step.acks_are_fresh(old self, self)
   claim every flight in old @in_flight { flight.ends() <= @now or @in_flight.has(flight) }
   claim @mix_up is not none or every flight in @in_flight { flight.ends() > @now }
   claim every flight in @in_flight {
@@ -201,7 +205,7 @@ fn Exchange.land_flights(edit self, mishaps: Mishaps) {
 
   now = @now
   while @in_flight.find_where(flight => flight.ends() <= now) is some(index) {
-    invariant @mix_up is none
+    invariant @mix_up is none and @receiver.delivered.size >= old @receiver.delivered.size
     invariant @now == now and @letters == old @letters and @sender.settings == old @sender.settings
     invariant @sender.next == old @sender.next and @sender.base >= old @sender.base
     invariant @sender.shared_timer_start
@@ -215,6 +219,8 @@ fn Exchange.land_flights(edit self, mishaps: Mishaps) {
     }
 
     invariant step.packets_come_by_link(old self, self)
+    invariant step.packets_are_kept(old self, self)
+    invariant step.acks_are_fresh(old self, self)
     invariant every flight in old @in_flight { flight.ends() <= now or @in_flight.has(flight) }
     invariant every flight in old @in_flight {
       @in_flight.has(flight) or every n, slot in @sender.slots {

@@ -20,6 +20,8 @@ pub spec fn follows(before: Exchange, after: Exchange) -> Bool {
   clock_moves_on(before, after)
     and link_is_faithful(before, after)
     and packets_come_by_link(before, after)
+    and packets_are_kept(before, after)
+    and acks_are_fresh(before, after)
     and acks_are_heard(before, after)
     and copies_are_counted(before, after)
     and timers_restart_by_rule(before, after)
@@ -64,6 +66,25 @@ pub spec fn packets_come_by_link(before: Exchange, after: Exchange) -> Bool {
     if after.receiver.has(n) and not before.receiver.has(n) {
       any flight in before.in_flight {
         flight.brings(n, after.now) and not after.in_flight.has(flight)
+      }
+    }
+  }
+}
+
+pub spec fn packets_are_kept(before: Exchange, after: Exchange) -> Bool {
+  every n: Size {
+    if before.receiver.has(n) { after.receiver.has(n) }
+  }
+}
+
+// Go-back-N's new ACKs cover all that had been delivered. Selective repeat's are for packets that
+// have just arrived.
+pub spec fn acks_are_fresh(before: Exchange, after: Exchange) -> Bool {
+  every flight in after.in_flight {
+    if flight.cargo is :ack(number) and not before.in_flight.has(flight) {
+      match after.sender.settings.method {
+        :go_back_n => number + 1 >= before.receiver.delivered.size
+        :selective_repeat => any packet in before.in_flight { packet.brings(number, after.now) }
       }
     }
   }
