@@ -55,7 +55,6 @@ pub proof fn receives_only_what_arrives(run: Run, tick: Int, number: Size) {
         and (run.frames[tick].in_flight.has(flight) or not run.freezes(flight))
     } by {
       flights_match_the_link(run, tick - 1, flight)
-      flights_match_the_link(run, tick, flight)
     }
 
     prove step.packets_come_by_link(run.frames[tick - 1], run.frames[tick])
@@ -85,7 +84,6 @@ pub proof fn acks_match_the_sender(run: Run, tick: Int, number: Int) {
         == (run.flights.has(flight) and flight.ends() == tick and not run.freezes(flight))
     } by {
       flights_match_the_link(run, tick - 1, flight)
-      flights_match_the_link(run, tick, flight)
     }
 
     // An ACK came either at this tick or before it. Without this step, the search is a long one.

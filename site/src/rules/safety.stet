@@ -53,7 +53,6 @@ proof fn never_goes_back_a_window(run: Run, earlier: Flight, later: Flight) {
 
   if earlier.trip.number >= later.trip.number + run.settings.window {
     history.sends_only_within_window(run, earlier, later.trip.number)
-    prove history.is_acknowledged(run, later.trip.number, later.departs)
     history.acks_match_the_sender(run, later.departs, later.trip.number)
     prove step.sends(run.frames[later.departs], later.trip.number)
   }

@@ -73,7 +73,5 @@ proof fn timeout_means_stall(run: Run, alarm: Int, number: Int) {
   acks_match_the_sender(run, alarm, oldest)
   spec start = alarm - run.settings.timeout
   prove run.frames[start].sender.base == oldest
-  prove every n in 0..oldest { is_acknowledged(run, n, start) } by {
-    acks_match_the_sender(run, start, n)
-  }
+  prove every n in 0..oldest { is_acknowledged(run, n, start) }
 }
