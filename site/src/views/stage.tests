@@ -36,9 +36,10 @@ fn captions(scenario: Scenario, expected: Record, tick: Int) -> List<Text> {
 }
 
 fn tag(scenario: Scenario, line: Line) -> Text {
+  carried = if scenario.bits is some(bits) { line.number % 2.pow(bits) } else { line.number }
   match line.trip.leg {
-    :packet => "{line.number} {Char(scenario.message[line.number])}"
-    :ack => "ACK {line.number}"
+    :packet => "{carried} {Char(scenario.message[line.number])}"
+    :ack => "ACK {carried}"
   }
 }
 
@@ -60,6 +61,8 @@ test "through a storm of mishaps, the page shows what the textbook says at every
   settings = each(
     Settings { method: :go_back_n, window: 5, timeout: 7 },
     Settings { method: :selective_repeat, window: 3, timeout: 9 },
+    Settings { method: :go_back_n, window: 5, timeout: 7, bits: 2 },
+    Settings { method: :selective_repeat, window: 3, timeout: 9, bits: 2 },
   )
 
   scenario = Sample { count: 8, settings, clicks: 12, seed: 1 }.scenario()
@@ -68,6 +71,8 @@ test "through a storm of mishaps, the page shows what the textbook says at every
   tab = open_tab("/?message={scenario.message}&mishaps={address.write_mishaps(scenario.mishaps)}")
   tab.type("Window size", "{settings.window}")
   tab.type("Timeout", "{settings.timeout}")
+  if settings.bits is some(bits) { tab.type("Sequence numbers", "{bits} bits") }
+  expect (expected.stop is none) == (settings.bits is none)
   for tick in reverse 0..expected.snapshots.size {
     tab.type("Time", "{tick}")
     expect tab.texts(css("{lane} :is(.tally span, .in-use, .delivered-text)"))
