@@ -11,7 +11,8 @@ only in Chromium.
 
 ## Using it
 
-1. Type a message, and choose a window size and a timeout. Or pick one of six classic cases.
+1. Type a message, and choose a window size, a timeout and how many bits a sequence number has. Or
+   pick one of eight classic cases.
 2. Play, step or rewind. Each method's ladder grows, with both ends' buffers beside and above it,
    and a commentary below.
 3. Click any packet or ACK to lose it, delay it or let it through. Both methods replay from there.
@@ -70,23 +71,34 @@ The brief leaves these open, and they're settled as follows.
   neither resends nor time. Its figures and luck count up to the stop. In the charts, a run that
   stops has a mark in place of its bar, and doesn't count toward the scale.
 
+These were left open, and are settled as follows.
+
+- A method has met a mishap once it has sent what the mishap is on, even if that then freezes. But a
+  loss that was still to come gets no cross, and no mark on the time bar.
+- A tag's name for screen readers adds the carried number, as its menu does.
+- Each choice of bits is its own step for Back, and a link with unlimited numbers has no `bits`.
+- The buffers have cells only for the message, so a receiver's window isn't drawn past its end.
+
 ## What's proved
 
-These hold for both methods, at every tick, and for any message, window, timeout and mishaps.
+These hold for both methods, at every tick, and for any message, window, timeout, bits and mishaps.
+A packet or ACK that a stop freezes, including the mixed-up one, doesn't count as having come.
 
 | Rule | Where |
 |-|-|
-| The delivered text is an exact beginning of the typed message, with nothing doubled or out of order. Once the sender has every ACK, and so when a run ends, it's the whole message, or its first 24 letters. | `Scenario.run`, `Scenario.letters`, `Exchange.delivered_text` |
+| The delivered text is an exact beginning of the typed message, with nothing doubled or out of order. Once the sender has every ACK, and so when a run ends without a mix-up, it's the whole message, or its first 24 letters. | `Scenario.run`, `Scenario.letters`, `Exchange.delivered_text` |
 | The sender never has more unacknowledged packets than the chosen window. A packet leaves only once ACKs have come for all those that are a window or more before it, and none is more than a window ahead of what's been delivered. | `Scenario.run`, `sends_only_within_window`, `sender_stays_close` |
 | A packet is resent only if no ACK for it has come, and its timer has run out since its last copy left. For selective repeat, a whole timeout has passed since that copy. For go-back-N, a whole timeout went by in which the window didn't slide and its oldest packet wasn't sent. | `resends_only_after_timeout` |
-| A timer starts again just when "The model" says, and an ACK that comes at the last moment is in time. | `Exchange.tick`, `rules/step.stet` |
+| A timer starts again just when "The model" says, and an ACK that comes at the last moment is in time. After a mix-up, no timer runs out and no packet is sent. | `Exchange.tick`, `rules/step.stet` |
 | The sender takes a packet as acknowledged just when an ACK for it has come, and never believes that one has arrived when it hasn't. | `acks_match_the_sender`, `Exchange` |
-| Both runs use the chosen window and timeout, and each packet or ACK is given just the mishap that was chosen for it. | `Scenario.compare` |
+| A run stops only at an arrival that its end matches wrongly, and never with unlimited numbers. Neither end takes in a wrong match, or anything after one. | `Exchange`, `is_mistaken`, `Exchange.receive_packet`, `Exchange.receive_ack`, `Scenario.run` |
+| With a safe window and no delays, a run never stops, whatever is lost. So a method that stops with a safe window has met a delay. | `rules/safety.stet` |
+| Both runs use the chosen window, timeout and bits, and each packet or ACK is given just the mishap that was chosen for it. | `Scenario.compare` |
 | A packet or ACK that's lost never reaches the other end, and no other does before its crossing and its delay are over. | `receives_only_what_arrives`, `acks_match_the_sender` |
 | A run starts at tick 0, and each frame is one tick after the last. Its list of flights, which the ladder and the report use, is exactly what went on the link, in order of time. | `Run`, `flights_match_the_link`, `flights_match_the_sender` |
 | The counts of packets sent, resent and needlessly resent are right for that list. Every copy after the first is a resend, and it's needless if any earlier copy wasn't lost. | `Run.tally`, `Run.final_tally`, `resends_are_the_repeats` |
 | The verdict has a word on luck exactly when some mishap is on a packet or ACK that one method sends and the other doesn't. | `luck_is_told_when_it_differs` |
-| A scenario that's read from a link's parts has its window and timeout if they're valid, and at most 60 mishaps. Its message is always a beginning of the link's text, less its line breaks. That's all of it if it fits in 600 bytes, and otherwise its first 597 to 600. | `read_scenario` |
+| A scenario that's read from a link's parts has its window, timeout and bits if they're valid, no bits that the link doesn't give, and at most 60 mishaps. Its message is always a beginning of the link's text, less its line breaks. That's all of it if it fits in 600 bytes, and otherwise its first 597 to 600. | `read_scenario` |
 
 The proofs start at a `Scenario` and stop at a `Run`, its counts and whether luck differed. None says
 what a control does or what a view draws. No rule is left to a check at run time.
@@ -97,7 +109,10 @@ what a control does or what a view draws. No rule is left to a check at run time
   in a packet as soon as it arrives, which packet goes next and which ACK answers it. So too the
   report's discards, timeouts and finishing tick. Every packet, ACK and figure is compared with
   separate textbook models, in `rules/model.tests`. That covers every window and timeout, up to 24
-  letters and 60 mishaps, and a packet that's lost 60 times.
+  letters and 60 mishaps, and a packet that's lost 60 times. With 1 to 4 bits, so is where a run
+  stops, and what was taken for what.
+- That until it stops, a run is tick for tick what it would be with unlimited numbers. That the safe
+  sizes are no smaller than those given above.
 - How many mishaps each method met, and how many it alone met. When the commentary says that a timer
   starts again or that go-back-N is starting over, and the packets that it names. These are compared
   with the models on generated scenarios.
@@ -105,9 +120,9 @@ what a control does or what a view draws. No rule is left to a check at run time
   figure but never less than a pixel.
 - Where one letter ends and the next begins, writing a link, and reading its mishaps.
 - That each control changes its own part of the scenario, and no other.
-- All that the page shows: the ladders, buffers, commentary, report, charts and each classic case's
-  moral. Page tests read these back, and compare them with answers that were worked out by hand.
-  For two runs with many mishaps, they also compare the page with the models at every tick.
+- All that the page shows: the ladders, buffers, commentary, report, charts, warnings, marks and
+  morals. Page tests read these back, and compare them with answers that were worked out by hand.
+  For four runs, two of which stop, they also compare the page with the models at every tick.
   They don't read every detail, so a slip in the drawing can still pass.
 - That the receiver's margin accounts for every packet that arrives, and that every tag's middle can
   be clicked, on generated ladders. On a crowded one, a tag may overlap others or sit below its line.
@@ -119,7 +134,7 @@ It's all in site/src.
 | | |
 |-|-|
 | `rules/` | The sender, the receiver, the link and whole runs, with their claims. Start at `exchange.stet`. |
-| `rules/step.stet`, `rules/history.stet` | What one tick may do, and what follows for a whole run. Only proofs use them. |
+| `rules/step.stet`, `rules/history.stet`, `rules/safety.stet` | What one tick may do, and what follows for a whole run. Only proofs use them. |
 | `display/` | Plain functions that turn a run into positions, cells and words. |
 | `lab`, `playback`, `changes` | The scenario, the clock, and the changes that move both. |
 | `views/` | The markup, with each file's styles and page tests beside it. |
