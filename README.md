@@ -16,6 +16,7 @@ only in Chromium.
 2. Play, step or rewind. Each method's ladder grows, with both ends' buffers beside and above it,
    and a commentary below.
 3. Click any packet or ACK to lose it, delay it or let it through. Both methods replay from there.
+   "Narrow window", beside the clock, slows both senders from the tick that the clock shows.
 4. At the end, a report says what each had to send again, and what other window sizes would cost.
    It counts the mishaps that each method met, and says that their luck differed if any struck just
    one. It starts open, can be folded down to its verdict, and stays as it's left until a reload.
@@ -78,6 +79,34 @@ These were left open, and are settled as follows.
 - A tag's name for screen readers adds the carried number, as its menu does.
 - Each choice of bits is its own step for Back, and a link with unlimited numbers has no `bits`.
 - The buffers have cells only for the message, so a receiver's window isn't drawn past its end.
+
+### Narrowing the window
+
+- A scenario can narrow the sender's window once, at one tick, under both methods. That comes after
+  the tick's arrivals and timers, and before its sending. The sender's buffer, margin and "2 of 2
+  out" show the window that it has. The receiver's window, the timers, the warning about safe
+  windows and the blame for a mix-up all go by the chosen window.
+- It does nothing to a run that has ended, or whose chosen window is no larger than the new size.
+  The charts apply it at each window size.
+- A second narrowing replaces the first, and the replay starts at the earlier of their ticks. It's
+  listed with the mishaps, but never counted as one. Clear and the classic cases remove it, and
+  changing a setting keeps it. A link has `narrow=8-3`: the tick, from 0 up, and the size, from 1
+  to 7. Anything else there is ignored.
+
+**For the owner: what if packets are already out beyond the new size?** Taking that size at once
+would show "4 of 2 out", and the brief says that the sender never exceeds its window. So there, and
+only there, the window closes by stages. It still reaches to the last unacknowledged packet, and
+draws in as ACKs come: "4 of 4 out", "3 of 3 out", "2 of 2 out". New packets go by the new size from
+the narrowing's own tick, and those that are out are timed and resent as ever. The commentary tells
+each stage.
+
+These were left open too, and are settled as follows.
+
+- A run has ended once it stops or its link falls silent. So a narrowing at its very last tick does
+  nothing, but one that comes while a spare copy is still crossing is shown.
+- The clock pauses while the control's menu is open. Each narrowing is its own step for Back.
+- Erasing a narrowing replays from its tick, unless both runs end before that.
+- A link's tick and size are plain digits, and a tick that doesn't fit in an Int is ignored.
 
 ## What's proved
 
