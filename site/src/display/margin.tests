@@ -17,7 +17,7 @@ test "the letters marked as delivered down the margin spell the message, up to a
   scenario = sample.scenario()
   rows = receiver_rows(scenario.run(sample.settings.method))
   delivered = rows.flat_map(row => row.cells.filter(cell => cell.state == :delivered))
-  expected = textbook(sample.count, sample.settings, scenario.mishaps)
+  expected = textbook(sample.count, sample.settings, scenario.mishaps, sample.narrowing)
   last = expected.snapshots.last() else panic("there's always a tick 0")
   count = if expected.stop is none { sample.count } else { last.delivered }
   expect delivered.map(cell => cell.letter).join("") == scenario.message.first_bytes(count)
@@ -34,7 +34,7 @@ fn packets_in(note: Str) -> Int {
 test "each packet that arrives is in its tick's row, as kept or as refused" (drawn: Sample) {
   sample = drawn.each_numbering()
   scenario = sample.scenario()
-  expected = textbook(sample.count, sample.settings, scenario.mishaps)
+  expected = textbook(sample.count, sample.settings, scenario.mishaps, sample.narrowing)
   packets = expected.lines.filter(line => line.trip.leg == :packet)
 
   var shown = List<Int>()

@@ -56,6 +56,7 @@ fn describe(event: Event, before: Sender) -> Sentence {
     }
     :acknowledged(number, effect) => Sentence { text: describe_ack(number, effect, before) }
     :timed_out(numbers) => Sentence { text: describe_timeout(numbers, before), tone: :recovery }
+    :narrowed(window, goal) => Sentence { text: describe_narrowing(window, goal, before) }
     :mixed_up(mix_up) => Sentence {
       text: "Mix-up! {describe_mix_up(mix_up, before)} {blame(before.settings)}",
       tone: :stop,
@@ -111,6 +112,16 @@ fn describe_timeout(numbers: [Size], before: Sender) -> Text {
     (:go_back_n, [first, .., last]) => "Timeout! The sender goes back to resend "
       + "packets {numbered(first, bits)} to {numbered(last, bits)}."
     else => "Timeout! Packet {numbered(numbers[0], bits)} still has no ACK."
+  }
+}
+
+fn describe_narrowing(window: Int, goal: Int, before: Sender) -> Text {
+  if window == goal {
+    "The window narrows to {goal}."
+  } else if window < before.window {
+    "The window narrows to {window}, and will reach {goal} as ACKs come."
+  } else {
+    "The window will narrow to {goal} as ACKs come, since it has to cover what's already out."
   }
 }
 

@@ -1,7 +1,8 @@
 import ../rules/model { Record, textbook }
+import ../rules/narrowing { NarrowSize, Narrowing, Tick }
 import ../rules/samples { Sample }
 import ../rules/scenario { Scenario }
-import ../rules/settings { Settings }
+import ../rules/settings { Method, Settings }
 
 test "the message is called whole just when all that was typed is acknowledged" (
   drawn: Sample,
@@ -50,7 +51,7 @@ test "a timeout is called starting over just when resends are still owed, and na
   settings = each(sample.settings, Settings { ..sample.settings, window: 8, timeout: 5 })
   scenario = Sample { ..sample, settings }.scenario()
   run = scenario.run(settings.method)
-  expected = textbook(sample.count, settings, scenario.mishaps)
+  expected = textbook(sample.count, settings, scenario.mishaps, sample.narrowing)
   var since = 0
   for tick in expected.timeouts {
     owed =
@@ -73,7 +74,7 @@ test "go-back-N's timer is said to start again at just the slides that leave a p
   sample = drawn.each_numbering()
   scenario = sample.scenario()
   run = scenario.run(sample.settings.method)
-  lines = textbook(sample.count, sample.settings, scenario.mishaps).lines
+  lines = textbook(sample.count, sample.settings, scenario.mishaps, sample.narrowing).lines
   var highest_ack = -1
   for tick in 0..=run.last_tick() {
     var restarting = List<Int>()
@@ -91,4 +92,29 @@ test "go-back-N's timer is said to start again at just the slides that leave a p
     said = sentences_with("timer starts again", run, scenario, tick)
     expect said.map(text => numbers_in(text)[0]) == restarting
   }
+}
+
+// All that's said of narrowing in a run of "Packet storm", with the tick of each sentence.
+fn told_of_narrowing(method: Method, tick: Tick, size: NarrowSize) -> List<Text> {
+  scenario = Scenario { message: "Packet storm", narrowing: Narrowing { tick, size } }
+  run = scenario.run(method)
+  run.frames.flat_map(frame => {
+    sentences_with("narrow", run, scenario, frame.now).map(text => "{frame.now}: {text}")
+  })
+}
+
+test "a narrowing is told once if it fits, and stage by stage if more is out" (method: Method) {
+  expect told_of_narrowing(method, 2, 2) == ["2: The window narrows to 2."]
+  expect told_of_narrowing(method, 5, 2) == [
+    "5: The window will narrow to 2 as ACKs come, since it has to cover what's already out.",
+    "8: The window narrows to 3, and will reach 2 as ACKs come.",
+    "9: The window narrows to 2.",
+  ]
+  expect told_of_narrowing(method, 2, 1)
+    == ["2: The window narrows to 2, and will reach 1 as ACKs come.", "8: The window narrows to 1."]
+}
+
+test "a narrowing that does nothing isn't told" (method: Method) {
+  for tick in [27, 99] { expect told_of_narrowing(method, tick, 1) == [] }
+  for size in [4, 6] { expect told_of_narrowing(method, 2, size) == [] }
 }

@@ -5,7 +5,12 @@ import ../rules/settings { Method, Settings }
 
 // The mishaps that are on something that this method sends, by the textbook.
 fn met_by(method: Method, sample: Sample, scenario: Scenario) -> List<Trip> {
-  lines = textbook(sample.count, Settings { ..sample.settings, method }, scenario.mishaps).lines
+  lines = textbook(
+    sample.count,
+    Settings { ..sample.settings, method },
+    scenario.mishaps,
+    sample.narrowing,
+  ).lines
   scenario.mishaps.keys().filter(trip => lines.any(line => line.trip == trip))
 }
 

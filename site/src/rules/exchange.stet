@@ -1,9 +1,10 @@
 // Both ends and the link between them, at one tick of the clock.
 import ./link { Flight, Leg, Mishaps, Trip, are_in_order }
+import ./narrowing { Narrowing }
 import ./numbering
 import ./receiver { Outcome, Receiver }
 import ./sender { Sender, Slot }
-import ./settings { Settings }
+import ./settings { Settings, WindowSize }
 import ./step
 
 // A claim says nothing about a call that panics.
@@ -21,6 +22,7 @@ pub type Event =
   | received(flight: Flight, outcome: Outcome, reply: Size?)
   | acknowledged(number: Size, effect: AckEffect)
   | timed_out(numbers: List<Size>)
+  | narrowed(window: WindowSize, goal: WindowSize)
   | mixed_up(MixUp)
 
 pub type Exchange {
@@ -110,7 +112,12 @@ spec fn is_genuine(flight: Flight, letters: [Text], sent_count: Int, receiver: R
 }
 
 // The exchange at tick 0, when the first packet has just left.
-pub fn Exchange.new(take letters: List<Text>, settings: Settings, mishaps: Mishaps) -> Exchange {
+pub fn Exchange.new(
+  take letters: List<Text>,
+  settings: Settings,
+  mishaps: Mishaps,
+  narrowing: Narrowing? = none,
+) -> Exchange {
   claim result.letters == letters and result.sender.settings == settings and result.now == 0
   claim step.is_start(result) and step.sends_are_told(result)
   claim every flight in result.in_flight { flight.mishap == mishaps.get(flight.trip) }
@@ -118,12 +125,13 @@ pub fn Exchange.new(take letters: List<Text>, settings: Settings, mishaps: Misha
 
   sender = Sender(settings, letters.size)
   var exchange = Exchange { letters, sender, receiver: Receiver(settings) }
+  exchange.narrow(narrowing)
   exchange.transmit(mishaps)
   exchange
 }
 
 // Arrivals come before timers, so an ACK that comes at the last moment is still in time.
-pub fn Exchange.tick(edit self, mishaps: Mishaps) {
+pub fn Exchange.tick(edit self, mishaps: Mishaps, narrowing: Narrowing? = none) {
   proved require @mix_up is none
   claim @letters == old @letters and @sender.settings == old @sender.settings
   claim @now == old @now + 1
@@ -160,6 +168,7 @@ pub fn Exchange.tick(edit self, mishaps: Mishaps) {
   @land_flights(mishaps)
   if @mix_up is not none { return }
   @check_timers()
+  @narrow(narrowing)
   @transmit(mishaps)
 }
 
@@ -325,6 +334,15 @@ fn Exchange.receive_ack(edit self, number: Size) {
 fn Exchange.check_timers(edit self) {
   expired = @sender.check_timers(@now)
   if not expired.is_empty() { @events.push(:timed_out(expired)) }
+}
+
+// A window that can't close all the way at the narrowing's tick goes on closing at later ones.
+fn Exchange.narrow(edit self, narrowing: Narrowing?) {
+  Narrowing { tick, size } = narrowing else return
+  window = @sender.window
+  if @now < tick or window <= size or (@now == tick and @is_over()) { return }
+  @sender.narrow(size)
+  if @now == tick or @sender.window < window { @events.push(:narrowed(@sender.window, size)) }
 }
 
 // The link takes one packet a tick.

@@ -1,5 +1,6 @@
 // Each method, written out by itself in a textbook's terms. They share no logic with the real ends.
 import ./link { Mishaps, Trip }
+import ./narrowing { Narrowing }
 import ./settings { Settings }
 
 // One line of a ladder. `number` is the one that it would carry if numbers were unlimited. It never
@@ -7,7 +8,7 @@ import ./settings { Settings }
 pub data Line { trip: Trip, number: Int, departs: Int, arrives: Int? }
 
 // What the two ends have at the end of a tick.
-pub data Snapshot { out: Int, delivered: Int }
+pub data Snapshot { out: Int, window: Int, delivered: Int }
 
 pub data Stop { trip: Trip, taken_for: Int }
 
@@ -69,18 +70,31 @@ fn Record.is_silent(self, now: Int) -> Bool {
   @lines.all(line => (line.arrives else (line.departs + 2)) <= now)
 }
 
-pub fn textbook(count: Int, settings: Settings, mishaps: Mishaps) -> Record {
+// The size that new packets go by, once this tick's arrivals and timers are over.
+fn size_at(now: Int, size: Int, narrowing: Narrowing?, has_ended: Bool) -> Int {
+  if narrowing is some(it) and it.tick == now and not has_ended { min(size, it.size) } else { size }
+}
+
+pub fn textbook(count: Int, settings: Settings, mishaps: Mishaps, narrowing: Narrowing?) -> Record {
   (window, timeout) = (settings.window, settings.timeout)
   modulus = settings.bits.map(bits => [2, 4, 8, 16][bits - 1])
   match settings.method {
-    :go_back_n => go_back_n(count, window, timeout, modulus, mishaps)
-    :selective_repeat => selective_repeat(count, window, timeout, modulus, mishaps)
+    :go_back_n => go_back_n(count, window, timeout, modulus, mishaps, narrowing)
+    :selective_repeat => selective_repeat(count, window, timeout, modulus, mishaps, narrowing)
   }
 }
 
-fn go_back_n(count: Int, window: Int, timeout: Int, modulus: Int?, mishaps: Mishaps) -> Record {
+fn go_back_n(
+  count: Int,
+  window: Int,
+  timeout: Int,
+  modulus: Int?,
+  mishaps: Mishaps,
+  narrowing: Narrowing?,
+) -> Record {
   var record = Record {}
   var base = 0, next = 0, furthest = 0, expected = 0, deadline = timeout, now = 0
+  var size = window, shown = window
   loop {
     for line in record.due(now) {
       if line.trip.leg == :packet {
@@ -99,7 +113,7 @@ fn go_back_n(count: Int, window: Int, timeout: Int, modulus: Int?, mishaps: Mish
     }
 
     if record.stop is not none {
-      record.snapshots.push(Snapshot { out: furthest - base, delivered: expected })
+      record.snapshots.push(Snapshot { out: furthest - base, window: shown, delivered: expected })
       return record
     }
 
@@ -109,13 +123,15 @@ fn go_back_n(count: Int, window: Int, timeout: Int, modulus: Int?, mishaps: Mish
       deadline = now + timeout
     }
 
-    if next < min(base + window, count) {
+    size = size_at(now, size, narrowing, base == count and record.is_silent(now))
+    shown = max(size, furthest - base)
+    if next < furthest or next < min(base + size, count) {
       record.send(now, next, mishaps)
       next += 1
       furthest = max(furthest, next)
     }
 
-    record.snapshots.push(Snapshot { out: furthest - base, delivered: expected })
+    record.snapshots.push(Snapshot { out: furthest - base, window: shown, delivered: expected })
     if base == count and record.is_silent(now) { return record }
     now += 1
   }
@@ -127,10 +143,12 @@ fn selective_repeat(
   timeout: Int,
   modulus: Int?,
   mishaps: Mishaps,
+  narrowing: Narrowing?,
 ) -> Record {
   var record = Record {}
   var deadlines = Map<Int, Int>(), received = Set<Int>()
   var next = 0, expected = 0, now = 0
+  var size = window, shown = window
   loop {
     for line in record.due(now) {
       if line.trip.leg == :packet {
@@ -146,15 +164,17 @@ fn selective_repeat(
     }
 
     if record.stop is not none {
-      record.snapshots.push(Snapshot { out: deadlines.size, delivered: expected })
+      record.snapshots.push(Snapshot { out: deadlines.size, window: shown, delivered: expected })
       return record
     }
 
     base = deadlines.keys().min() else next
+    size = size_at(now, size, narrowing, base == count and record.is_silent(now))
+    shown = max(size, (deadlines.keys().max() else base) - base + 1)
     var chosen = deadlines.keys().first_where(number => deadlines.get(number) == now)
     if chosen is not none {
       record.timeouts.push(now)
-    } else if next < min(base + window, count) {
+    } else if next < min(base + size, count) {
       chosen = next
       next += 1
     }
@@ -164,7 +184,7 @@ fn selective_repeat(
       deadlines[number] = now + timeout
     }
 
-    record.snapshots.push(Snapshot { out: deadlines.size, delivered: expected })
+    record.snapshots.push(Snapshot { out: deadlines.size, window: shown, delivered: expected })
     if base == count and record.is_silent(now) { return record }
     now += 1
   }

@@ -1,6 +1,7 @@
 // A whole exchange, worked out in advance and kept tick by tick, so that it can be rewound.
 import ./exchange { Event, Exchange, MixUp, sender_stays_close }
 import ./link { Flight, Mishaps, Trip, are_in_order }
+import ./narrowing { Narrowing }
 import ./settings { Settings }
 import ./step
 
@@ -30,7 +31,12 @@ pub spec fn launch_count(frame: Exchange) -> Int {
   frame.in_flight.count(flight => flight.departs == frame.now)
 }
 
-pub fn Run.new(letters: List<Text>, settings: Settings, mishaps: Mishaps) -> Run {
+pub fn Run.new(
+  letters: List<Text>,
+  settings: Settings,
+  mishaps: Mishaps,
+  narrowing: Narrowing? = none,
+) -> Run {
   claim result.settings == settings
   claim every frame in result.frames {
     frame.letters == letters and frame.sender.settings == settings
@@ -39,7 +45,7 @@ pub fn Run.new(letters: List<Text>, settings: Settings, mishaps: Mishaps) -> Run
   claim result.stops() or result.last_frame().receiver.delivered == letters
   claim every flight in result.flights { flight.mishap == mishaps.get(flight.trip) }
 
-  var exchange = Exchange(letters, settings, mishaps)
+  var exchange = Exchange(letters, settings, mishaps, narrowing: narrowing)
   var frames: List<Exchange> = [exchange]
 
   // Each mishap strikes one trip, so sooner or later the link runs out of them and this ends.
@@ -51,7 +57,7 @@ pub fn Run.new(letters: List<Text>, settings: Settings, mishaps: Mishaps) -> Run
       if was_launched(flight, frames) { flight.mishap == mishaps.get(flight.trip) }
     }
 
-    exchange.tick(mishaps)
+    exchange.tick(mishaps, narrowing: narrowing)
     frames.push(exchange)
   }
 

@@ -46,12 +46,21 @@ fn line_of(flight: Flight, run: Run) -> Line {
 }
 
 fn snapshot_of(frame: Exchange) -> Snapshot {
-  Snapshot { out: frame.sender.outstanding_count(), delivered: frame.receiver.delivered.size }
+  Snapshot {
+    out: frame.sender.outstanding_count(),
+    window: frame.sender.window,
+    delivered: frame.receiver.delivered.size,
+  }
 }
 
-fn expect_textbook_run(count: Int, settings: Settings, mishaps: Mishaps) {
-  run = Run(letters(count), settings, mishaps)
-  expected = textbook(count, settings, mishaps)
+fn expect_textbook_run(
+  count: Int,
+  settings: Settings,
+  mishaps: Mishaps,
+  narrowing: Narrowing? = none,
+) {
+  run = Run(letters(count), settings, mishaps, narrowing: narrowing)
+  expected = textbook(count, settings, mishaps, narrowing)
   expect run.flights.map(flight => line_of(flight, run)) == expected.lines
   expect run.mix_up().map(it => Stop { trip: it.flight.trip, taken_for: it.taken_for })
     == expected.stop
@@ -91,7 +100,12 @@ test "every packet, ACK and figure is just as the textbook says" (
 
 test "the textbook agrees on any message, with mishaps aimed at its ladder" (drawn: Sample) {
   sample = drawn.each_numbering()
-  expect_textbook_run(sample.count, sample.settings, sample.scenario().mishaps)
+  expect_textbook_run(
+    sample.count,
+    sample.settings,
+    sample.scenario().mishaps,
+    narrowing: sample.narrowing,
+  )
 }
 
 fn each_method() -> Method { each(Method.go_back_n, :selective_repeat) }
@@ -135,8 +149,10 @@ test "a mishap changes nothing that happened before its packet left" (
 test "until it stops, a run is just as it would be with unlimited numbers" (sample: Sample) {
   settings = Settings { ..sample.settings, bits: Bits.of(each(1..5)) }
   mishaps = sample.scenario().mishaps
-  run = Run(letters(sample.count), settings, mishaps)
-  unlimited = Run(letters(sample.count), Settings { ..settings, bits: none }, mishaps)
+  narrowing = sample.narrowing
+  run = Run(letters(sample.count), settings, mishaps, narrowing: narrowing)
+  unlimited =
+    Run(letters(sample.count), Settings { ..settings, bits: none }, mishaps, narrowing: narrowing)
   for tick in 0..run.last_tick() { expect run.events_at(tick) == unlimited.events_at(tick) }
 
   last_events = run.last_frame().events
@@ -155,7 +171,7 @@ test "with a safe window and no delays, no losses can stop a run" (sample: Sampl
   settings = Settings { ..sample.settings, window, bits }
   var losses = Sample { ..sample, settings: Settings { ..settings, bits: none } }.scenario().mishaps
   for _, edit mishap in losses { mishap = :lost }
-  expect not Run(letters(sample.count), settings, losses).stops()
+  expect not Run(letters(sample.count), settings, losses, narrowing: sample.narrowing).stops()
 }
 
 test "the textbook agrees on where the longest message stops, with any bits and window" {
@@ -163,4 +179,38 @@ test "the textbook agrees on where the longest message stops, with any bits and 
   settings = Settings { method: each_method(), window: each(1..9), timeout: each(5, 7, 10), bits }
   mishaps = aimed_mishaps(most_letters, settings, each(0, 4, most_mishaps), 1)
   expect_textbook_run(most_letters, settings, mishaps)
+}
+
+// A narrowing that's drawn at random seldom falls inside a run, so this picks one of its ticks.
+test "the textbook agrees on a narrowing at any tick, and until then the run is as it was" (
+  drawn: Sample,
+  pick: u16,
+) {
+  sample = Sample { ..drawn.each_numbering(), narrowing: none }
+  mishaps = sample.scenario().mishaps
+  plain = Run(letters(sample.count), sample.settings, mishaps)
+  narrowing = Narrowing { tick: pick % plain.frames.size, size: each(1, 2, 5) }
+  expect_textbook_run(sample.count, sample.settings, mishaps, narrowing: narrowing)
+  narrowed = Run(letters(sample.count), sample.settings, mishaps, narrowing: narrowing)
+  expect narrowed.frames[..narrowing.tick] == plain.frames[..narrowing.tick]
+  if narrowing.size >= sample.settings.window or narrowing.tick == plain.last_tick() {
+    expect narrowed.frames == plain.frames
+  }
+}
+
+test "the textbook agrees on every narrowing of a short run with a few mishaps" {
+  settings = Settings { method: each_method(), window: each(4, 8), timeout: each(5, 10) }
+  mishaps = aimed_mishaps(10, settings, 4, 1)
+  for tick in 0..=Run(letters(10), settings, mishaps).frames.size {
+    for size in 1..=settings.window - 1 {
+      expect_textbook_run(10, settings, mishaps, narrowing: Narrowing { tick, size })
+    }
+  }
+}
+
+test "the textbook agrees on the longest message, narrowed among the most mishaps" {
+  settings = Settings { method: each_method(), window: 8, timeout: each(5, 20) }
+  narrowing = Narrowing { tick: each(0, 7, 30), size: each(1, 7) }
+  mishaps = aimed_mishaps(most_letters, settings, most_mishaps, 1, narrowing: narrowing)
+  expect_textbook_run(most_letters, settings, mishaps, narrowing: narrowing)
 }

@@ -2,16 +2,24 @@
 import random
 import ./link { Mishaps }
 import ./model { textbook }
+import ./narrowing { Narrowing }
 import ./scenario { Scenario, most_letters, most_mishaps }
 import ./settings { Settings }
 
 // A mishap on a trip that's named at random seldom meets a late copy. So this does as a student
 // would, and picks each victim from the ladder as it is by then.
-pub fn aimed_mishaps(count: Int, settings: Settings, clicks: Int, seed: u64) -> Mishaps {
+pub fn aimed_mishaps(
+  count: Int,
+  settings: Settings,
+  clicks: Int,
+  seed: u64,
+  narrowing: Narrowing? = none,
+) -> Mishaps {
   var rng = random.new(seed)
   var mishaps = Mishaps()
   for _ in 0..clicks {
-    unharmed = textbook(count, settings, mishaps).lines.filter(line => not mishaps.has(line.trip))
+    unharmed =
+      textbook(count, settings, mishaps, narrowing).lines.filter(line => not mishaps.has(line.trip))
     if unharmed.is_empty() { break }
     victim = unharmed[rng.below(unharmed.size)].trip
     mishaps[victim] = if rng.below(2) == 0 { :lost } else { :delayed(rng.below(8) + 1) }
@@ -23,7 +31,13 @@ pub fn aimed_mishaps(count: Int, settings: Settings, clicks: Int, seed: u64) -> 
 pub type LetterCount = Int where 1 <= it <= most_letters
 pub type MishapCount = Int where 1 <= it <= most_mishaps
 
-pub data Sample { count: LetterCount, settings: Settings, clicks: MishapCount, seed: u64 }
+pub data Sample {
+  count: LetterCount,
+  settings: Settings,
+  clicks: MishapCount,
+  seed: u64,
+  narrowing: Narrowing? = none,
+}
 
 // With few bits most runs stop early, so every test is also tried with unlimited numbers.
 pub fn each_numbering(settings: Settings) -> Settings {
@@ -40,6 +54,7 @@ pub fn Sample.scenario(self) -> Scenario {
     window: @settings.window,
     timeout: @settings.timeout,
     bits: @settings.bits,
-    mishaps: aimed_mishaps(@count, @settings, @clicks, @seed),
+    mishaps: aimed_mishaps(@count, @settings, @clicks, @seed, narrowing: @narrowing),
+    narrowing: @narrowing,
   }
 }

@@ -1,6 +1,7 @@
 // All that the student chooses, and the two runs that follow from it.
 import unicode
 import ./link { Flight, Mishap, Mishaps, Trip }
+import ./narrowing { Narrowing }
 import ./run { Run }
 import ./settings { Bits, Method, Settings, Timeout, WindowSize }
 
@@ -20,6 +21,7 @@ pub data Scenario {
   timeout: Timeout = 10,
   bits: Bits? = none,
   mishaps: Mishaps = Mishaps(),
+  narrowing: Narrowing? = none,
 }
 
 // A letter is what a reader would call one, so an accent or an emoji is never split.
@@ -86,7 +88,7 @@ pub fn Scenario.run(self, method: Method) -> Run {
   claim result.stops() or result.last_frame().receiver.delivered == @letters()
   claim if @bits is none { not result.stops() }
 
-  Run(@letters(), @settings(method), @mishaps)
+  Run(@letters(), @settings(method), @mishaps, narrowing: @narrowing)
 }
 
 // Both methods under the same mishaps, and on the same clock.

@@ -1,6 +1,6 @@
 // The sending end, which decides what to send and when. Packets are numbered from 0.
 import ./numbering
-import ./settings { Settings }
+import ./settings { Settings, WindowSize }
 
 // An overdue packet has timed out, and is waiting for its turn to be sent again.
 pub type Status = unsent | waiting | overdue | acknowledged
@@ -12,6 +12,8 @@ pub fn Slot.is_outstanding(self) -> Bool { @status is :waiting | :overdue }
 
 pub type Sender {
   pub readonly settings: Settings,
+  // This is the chosen window, until it's narrowed.
+  pub readonly window: WindowSize,
   pub readonly slots: List<Slot>,
   // The window begins at `base`, the oldest packet that isn't acknowledged.
   pub readonly base: Size = 0,
@@ -22,7 +24,10 @@ pub type Sender {
 }
   claim @base <= @next <= @slots.size
   // The sender never exceeds its window.
-  claim @next - @base <= @settings.window
+  claim @next - @base <= @settings.window and @window <= @settings.window
+  claim every n, slot in @slots {
+    if slot.is_outstanding() { n < @base + @window }
+  }
   claim every n in 0..@base { @slots[n].status == :acknowledged }
   claim if @base < @slots.size { @slots[@base].status != :acknowledged }
   claim every n, slot in @slots { (slot.status == :unsent) == (n >= @next) }
@@ -31,7 +36,7 @@ pub type Sender {
   }
 
 pub fn Sender.new(settings: Settings, packet_count: Size) -> Sender {
-  Sender { settings, slots: List.filled(packet_count, Slot {}) }
+  Sender { settings, window: settings.window, slots: List.filled(packet_count, Slot {}) }
 }
 
 pub fn Sender.is_done(self) -> Bool { @base == @slots.size }
@@ -39,7 +44,7 @@ pub fn Sender.is_done(self) -> Bool { @base == @slots.size }
 // How many packets are out: sent at least once, and not yet acknowledged.
 pub fn Sender.outstanding_count(self) -> Int {
   claim result == @slots.count(slot => slot.attempts > 0 and slot.status != :acknowledged)
-  claim result <= @settings.window
+  claim result <= @window
 
   @slots.count(slot => slot.is_outstanding())
 }
@@ -61,6 +66,7 @@ pub fn Sender.identify(self, carried: Size) -> Size? {
 pub fn Sender.acknowledge(edit self, number: Size, now: Int) {
   require number < @next
   claim @settings == old @settings and @next == old @next and @slots.size == old @slots.size
+  claim @window == old @window
   claim every n, slot in old @slots {
     is_covered = n == number or (n < number and @settings.method == :go_back_n)
     @slots[n] == if is_covered { Slot { ..slot, status: :acknowledged } } else { slot }
@@ -112,15 +118,33 @@ pub fn Sender.check_timers(edit self, now: Int) -> List<Size> {
   expired
 }
 
+// A packet that's out can't be called back, so the window closes no further than the last of those.
+// It then has no room for a new one.
+pub fn Sender.narrow(edit self, size: WindowSize) {
+  require size <= @window
+  claim identical(self, Sender { ..old self, window: @window })
+  claim size <= @window <= old @window
+  claim @window == size or @ends_at_outstanding_packet()
+
+  last = @slots.find_last_where(slot => slot.is_outstanding()) else @base
+  @window = max(size, last + 1 - @base)
+}
+
+// The window couldn't be any narrower without leaving out a packet that has no ACK.
+pub spec fn Sender.ends_at_outstanding_packet(self) -> Bool {
+  @slots.get(@base + @window - 1) is some(slot) and slot.is_outstanding()
+}
+
 // The oldest overdue packet goes first, and otherwise a new one if the window has room.
 fn Sender.choose(self) -> Size? {
   if @slots.find_where(slot => slot.status == :overdue) is some(number) { return number }
-  if @next < min(@base + @settings.window, @slots.size) { @next } else { none }
+  if @next < min(@base + @window, @slots.size) { @next } else { none }
 }
 
 // Returns the number of the packet to put on the link, if there's one to send.
 pub fn Sender.send(edit self, now: Int) -> Size? {
   claim @settings == old @settings and @base == old @base and @slots.size == old @slots.size
+  claim @window == old @window
   claim if result is some(number) { (old @slots)[number].status is :unsent | :overdue }
   claim every n, slot in old @slots {
     if result == n {
@@ -136,8 +160,7 @@ pub fn Sender.send(edit self, now: Int) -> Size? {
 
   // The sender is idle only when it has to be.
   claim if result is none {
-    @next == min(@base + @settings.window, @slots.size)
-      and every slot in @slots { slot.status != :overdue }
+    @next >= min(@base + @window, @slots.size) and every slot in @slots { slot.status != :overdue }
   }
 
   number = try @choose()
@@ -150,5 +173,5 @@ pub fn Sender.send(edit self, now: Int) -> Size? {
 // This is the window rule in the student's terms. It counts packets, and ignores `base` and `next`.
 pub proof fn never_exceeds_window(sender: Sender) {
   claim sender.slots.count(slot => slot.attempts > 0 and slot.status != :acknowledged)
-    <= sender.settings.window
+    <= sender.window
 }

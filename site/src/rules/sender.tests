@@ -74,3 +74,33 @@ test "an ACK is matched from the oldest unacknowledged packet to the highest sen
   _ = sender.send(9)
   expect sender.identify(1) == 3
 }
+
+test "a narrowed window covers what's out, and lets nothing new leave until there's room" (
+  method: Method,
+) {
+  var sender = with_full_window(method)
+  for number in 0..3 {
+    sender.narrow(1)
+    expect sender.window == 3 - number and sender.send(8 + number) is none
+    sender.acknowledge(number, 8 + number)
+  }
+
+  expect sender.send(10) == 3 and sender.send(11) is none
+}
+
+test "only a packet that has no ACK holds selective repeat's window open" {
+  var sender = with_full_window(:selective_repeat)
+  sender.acknowledge(1, 9)
+  sender.narrow(1)
+  expect sender.window == 3
+  sender.acknowledge(2, 10)
+  sender.narrow(1)
+  expect sender.window == 1 and sender.send(10) is none
+}
+
+test "packets that were out at a narrowing are still resent" {
+  var sender = with_full_window(:go_back_n)
+  sender.narrow(1)
+  expect sender.check_timers(10) == [0, 1, 2]
+  for n in 0..3 { expect sender.send(10 + n) == n }
+}

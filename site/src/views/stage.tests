@@ -66,7 +66,7 @@ test "through a storm of mishaps, the page shows what the textbook says at every
   )
 
   scenario = Sample { count: 8, settings, clicks: 12, seed: 1 }.scenario()
-  expected = textbook(8, settings, scenario.mishaps)
+  expected = textbook(8, settings, scenario.mishaps, none)
   lane = ".{settings.method.name}"
   tab = open_tab("/?message={scenario.message}&mishaps={address.write_mishaps(scenario.mishaps)}")
   tab.type("Window size", "{settings.window}")
