@@ -87,3 +87,17 @@ test "random use never breaks the page" {
   tab.set_frame_rate(4)
   tab.run_random_steps(60)
 }
+
+test "a link's narrowing takes effect, and outlasts a change to any setting" {
+  tab = open_tab("/?message=Packet%20storm&narrow=8-3")
+  expect tab.is_visible("Tick 0 of 34")
+  for field in ["Message", "Window size", "Timeout"] { tab.type(field, "7") }
+  expect tab.address().ends_with("?message=7&window=7&timeout=7&mishaps=&narrow=8-3")
+  tab.type("Sequence numbers", "3 bits")
+  expect tab.address().ends_with("?message=7&window=7&timeout=7&bits=3&mishaps=&narrow=8-3")
+}
+
+test "a link with a narrowing that can't be read has none" {
+  tab = open_tab("/?message=Packet%20storm&narrow={each("2-0", "2-8", "2", "x-2")}")
+  expect tab.is_visible("Tick 0 of 27") and tab.count(css(".mishaps li")) == 0
+}

@@ -17,6 +17,7 @@ fn scenario_in_address() -> Scenario {
     router.query("timeout") else "",
     router.query("mishaps") else "",
     bits: router.query("bits") else "",
+    narrow: router.query("narrow") else "",
   )
 }
 
@@ -27,10 +28,14 @@ pub fn set(next: Scenario, field: Str = "") {
   @scenario = next
   mishaps = address.write_mishaps(next.mishaps)
   Scenario { message, window, timeout, .. } = next
-  target: Href = if next.bits is some(bits) {
+  var target: Href = if next.bits is some(bits) {
     "?message={message}&window={window}&timeout={timeout}&bits={bits}&mishaps={mishaps}"
   } else {
     "?message={message}&window={window}&timeout={timeout}&mishaps={mishaps}"
+  }
+
+  if next.narrowing is some(narrowing) {
+    target = "{target}&narrow={address.write_narrowing(narrowing)}"
   }
 
   router.step(target, name: field)

@@ -1,5 +1,6 @@
 // A scenario as it's kept in the page's address.
 import ./link { Delay, Leg, Mishap, Mishaps, Trip }
+import ./narrowing { NarrowSize, Narrowing }
 import ./scenario { Scenario, longest_typed, most_mishaps }
 import ./settings { Bits, Timeout, WindowSize }
 
@@ -30,6 +31,14 @@ fn read_mishap(text: Str) -> (Trip, Mishap)? {
   (trip, if fate == "lost" { :lost } else { :delayed(try Delay.of(try fate.to_int())) })
 }
 
+// This gives "8-3" for a narrowing to 3 at tick 8.
+pub fn write_narrowing(narrowing: Narrowing) -> Text { "{narrowing.tick}-{narrowing.size}" }
+
+fn read_narrowing(text: Str) -> Narrowing? {
+  (tick, some(size)) = text.cut('-') else return none
+  Narrowing { tick: try tick.parse_digits(10), size: try NarrowSize.of(try size.parse_digits(10)) }
+}
+
 // This is true of all that can be typed in the message's field.
 pub spec fn fits_field(message: Str) -> Bool {
   message.size <= most_message_bytes and not message.has('\n') and not message.has('\r')
@@ -55,6 +64,7 @@ pub fn read_scenario(
   timeout: Str,
   mishaps: Str,
   bits: Str = "",
+  narrow: Str = "",
 ) -> Scenario {
   claim fits_field(result.message)
   claim if fits_field(message) { result.message == message }
@@ -90,6 +100,7 @@ pub fn read_scenario(
   if window.to_int() is some(n) and WindowSize.of(n) is some(size) { scenario.window = size }
   if timeout.to_int() is some(n) and Timeout.of(n) is some(ticks) { scenario.timeout = ticks }
   if bits.to_int() is some(n) { scenario.bits = Bits.of(n) }
+  scenario.narrowing = read_narrowing(narrow)
   for part in mishaps.split('.') {
     if read_mishap(part) is some((trip, mishap)) { _ = scenario.set_mishap(trip, mishap) }
   }

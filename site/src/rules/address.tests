@@ -50,3 +50,13 @@ test "a link's message keeps as much of its beginning as fits, less its line bre
 test "a link's numbers are unlimited unless it has 1 to 4 bits" {
   expect read_scenario("hi", "", "", "", bits: each("", "0", "5", "x", "-1", "2.0")).bits is none
 }
+
+test "a narrowing reads back as it was written" (narrowing: Narrowing) {
+  expect read_scenario("hi", "", "", "", narrow: write_narrowing(narrowing)).narrowing == narrowing
+}
+
+test "a link's narrowing is a tick from 0 up and a size from 1 to 7, or else there's none" {
+  expect read_scenario("hi", "", "", "", narrow: "0-7").narrowing == Narrowing { tick: 0, size: 7 }
+  narrow = each("", "2-0", "2-8", "2", "x-2", "2-", "-2", "-1-2", "+1-2", "2-2-2", "2.0-2", "2-2 ")
+  expect read_scenario("hi", "", "", "", narrow: narrow) == Scenario { message: "hi" }
+}
