@@ -37,8 +37,8 @@ fn describe_finish(frame: Exchange, message: Str) -> Text {
 
 // Once ACKs are coming back, nearly every packet fills the window, and that isn't worth saying.
 fn has_just_filled_window(frame: Exchange) -> Bool {
-  [:sent(flight)] = frame.events else return false
-  end = frame.sender.base + frame.sender.settings.window
+  [:sent(flight)] = frame.events.filter(event => event is not :narrowed(_, _)) else return false
+  end = frame.sender.base + frame.sender.window
   not flight.is_resend() and frame.sender.next == end and end < frame.letters.size
 }
 

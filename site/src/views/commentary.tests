@@ -162,3 +162,20 @@ test "the narrowest phone shows the whole of a mix-up's commentary" {
   (frame, text) = (tab.bounding_box(css(".commentary")), tab.bounding_box(css(".commentary .stop")))
   expect text.y + text.height <= frame.y + frame.height
 }
+
+test "the commentary tells of a narrowing in its place, and of when the new window is full" {
+  method = each(Method.go_back_n, :selective_repeat)
+  (narrow, tick, told) = each(
+    ("2-2", 2, "The window narrows to 2."),
+    ("2-6", 2, "Packet 2 is sent."),
+    ("0-2", 0, "The window narrows to 2. Packet 0 is sent."),
+    ("0-2", 1, "Packet 1 is sent. The window is now full, so the sender has to wait."),
+    (
+      "2-3",
+      2,
+      "The window narrows to 3. Packet 2 is sent. The window is now full, so the sender has to wait.",
+    ),
+  )
+
+  expect told_at(open_tab("/?message=Packet%20storm&narrow={narrow}"), method, tick) == told
+}

@@ -25,7 +25,9 @@ pub view Ends(method: Method) {
     </header>
     <p class="rule muted">{rule_in_brief(method)}</p>
     <dl>
-      <dt>"Sender" <small class="in-use">"{@outstanding} of {lab.scenario.window} out"</small></dt>
+      <dt>
+        "Sender" <small class="in-use">"{@outstanding} of {@exchange.sender.window} out"</small>
+      </dt>
       <dd class="sender">
         <Strip
           contents={buffer.of_sender(@exchange)}

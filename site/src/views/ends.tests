@@ -100,3 +100,41 @@ test "a cell's tip names its packet and its state" {
   tab = open_after_the_loss()
   expect tab.attribute(css(".selective_repeat .sender .resent"), "data-tip") == "Packet 2: resent"
 }
+
+fn in_use_at(tab: BrowserTab, tick: Int) -> List<Text> {
+  tab.type("Time", "{tick}")
+  tab.texts(css(".in-use"))
+}
+
+test "a narrowing changes the sender's window from its tick on, but not the receiver's" {
+  tab = open_tab("/?message=Packet%20storm&narrow=2-2")
+  tab.set_reduced_motion(true)
+  expect in_use_at(tab, 1) == ["2 of 4 out", "2 of 4 out"]
+  expect in_use_at(tab, 2) == ["2 of 2 out", "2 of 2 out"]
+  for method in Method.all { expect framed_cells(tab, ".{method.name} .sender") == [0, 1] }
+  expect framed_cells(tab, ".selective_repeat .receiver") == [0, 1, 2, 3]
+}
+
+test "a narrowing comes after its tick's ACKs, and before its sending" {
+  tab = open_tab("/?message=Packet%20storm&narrow=8-3")
+  expect in_use_at(tab, 7) == ["4 of 4 out", "4 of 4 out"]
+  expect in_use_at(tab, 8) == ["3 of 3 out", "3 of 3 out"]
+  expect tab.texts(css(".tally span:first-child")) == ["4 sent", "4 sent"]
+  tab.type("Time", "9")
+  for method in Method.all { expect tab.is_visible("{method.title}: Packet 4 at tick 9") }
+}
+
+test "with more out than the new size, the window closes as ACKs come and is never exceeded" {
+  tab = open_tab("/?message=Packet%20storm&narrow=5-2")
+  for (tick, size) in [(5, 4), (7, 4), (8, 3), (9, 2), (10, 2)] {
+    expect in_use_at(tab, tick) == List.filled(2, "{size} of {size} out")
+  }
+
+  for method in Method.all { expect tab.is_visible("{method.title}: Packet 4 at tick 10") }
+}
+
+test "each method's window closes as far as its own unacknowledged packets allow" {
+  // Go-back-N has packets 2 to 5 out at tick 19, and selective repeat just packet 2.
+  tab = open_tab("/?message=Packet%20storm&mishaps=packet-2-1-lost&narrow=19-2")
+  expect in_use_at(tab, 19) == ["4 of 4 out", "1 of 2 out"]
+}

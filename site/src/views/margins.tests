@@ -54,3 +54,14 @@ test "the margins show the numbers that the packets carry" {
   expect row_at(tab, ".go_back_n .sending", 17) == "6 7 0 1"
   expect row_at(tab, ".selective_repeat .receiving", 14) == "g 7 0 1"
 }
+
+test "the sender's margin has a row for a narrowing, and keeps the new size" {
+  tab = open_tab("/?message=Packet%20storm&narrow=2-2")
+  tab.click("Skip to the end")
+  for method in Method.all {
+    expect [1, 2, 8].map(tick => row_at(tab, ".{method.name} .sending", tick))
+      == ["0 1 2 3", "0 1", "1 2"]
+  }
+
+  expect row_at(tab, ".selective_repeat .receiving", 4) == "P 1 2 3"
+}

@@ -1,6 +1,7 @@
 import test_tabs { BrowserTab, css, open_tab }
 import ../rules/address
 import ../rules/model { Line, Record, textbook }
+import ../rules/narrowing { Narrowing }
 import ../rules/samples { Sample }
 import ../rules/scenario { Scenario }
 import ../rules/settings { Settings }
@@ -30,7 +31,7 @@ fn captions(scenario: Scenario, expected: Record, tick: Int) -> List<Text> {
   [
     "{packets.size} sent",
     "{packets.size - Set.of(packets.map(line => line.number)).size} resent",
-    "{snapshot.out} of {scenario.window} out",
+    "{snapshot.out} of {snapshot.window} out",
     "“{scenario.message.first_bytes(snapshot.delivered)}”",
   ]
 }
@@ -56,19 +57,13 @@ fn figures(scenario: Scenario, expected: Record) -> List<Text> {
   ]
 }
 
-test "through a storm of mishaps, the page shows what the textbook says at every tick" {
-  set_time_limit(2m)
-  settings = each(
-    Settings { method: :go_back_n, window: 5, timeout: 7 },
-    Settings { method: :selective_repeat, window: 3, timeout: 9 },
-    Settings { method: :go_back_n, window: 5, timeout: 7, bits: 2 },
-    Settings { method: :selective_repeat, window: 3, timeout: 9, bits: 2 },
-  )
-
-  scenario = Sample { count: 8, settings, clicks: 12, seed: 1 }.scenario()
-  expected = textbook(8, settings, scenario.mishaps, none)
+fn expect_textbook_page(settings: Settings, narrowing: Narrowing?) {
+  scenario = Sample { count: 8, settings, clicks: 12, seed: 1, narrowing }.scenario()
+  expected = textbook(8, settings, scenario.mishaps, narrowing)
   lane = ".{settings.method.name}"
-  tab = open_tab("/?message={scenario.message}&mishaps={address.write_mishaps(scenario.mishaps)}")
+  mishaps = address.write_mishaps(scenario.mishaps)
+  narrow = narrowing.map(it => address.write_narrowing(it)) else ""
+  tab = open_tab("/?message={scenario.message}&mishaps={mishaps}&narrow={narrow}")
   tab.type("Window size", "{settings.window}")
   tab.type("Timeout", "{settings.timeout}")
   if settings.bits is some(bits) { tab.type("Sequence numbers", "{bits} bits") }
@@ -83,6 +78,24 @@ test "through a storm of mishaps, the page shows what the textbook says at every
   expect tab.texts(css("{lane} .tag")) == expected.lines.map(line => tag(scenario, line))
   expect tab.texts(css(".report td:nth-child({Int(settings.method) + 2})"))[1..]
     == figures(scenario, expected)
+}
+
+test "through a storm of mishaps, the page shows what the textbook says at every tick" {
+  set_time_limit(2m)
+  settings = each(
+    Settings { method: :go_back_n, window: 5, timeout: 7 },
+    Settings { method: :selective_repeat, window: 3, timeout: 9 },
+    Settings { method: :go_back_n, window: 5, timeout: 7, bits: 2 },
+    Settings { method: :selective_repeat, window: 3, timeout: 9, bits: 2 },
+  )
+
+  expect_textbook_page(settings, none)
+}
+
+test "the page shows what the textbook says at every tick of a storm with a narrowing" {
+  set_time_limit(2m)
+  settings = Settings { method: each(Method.go_back_n, :selective_repeat), window: 5, timeout: 9 }
+  expect_textbook_page(settings, Narrowing { tick: 6, size: 2 })
 }
 
 // These are the narrowest screens with one method, with both, and with the sidebar too.

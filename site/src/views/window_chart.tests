@@ -80,3 +80,9 @@ test "a run that stops doesn't count toward the scale" {
   tab.click("Skip to the end")
   expect tab.attribute(css(".resends [aria-pressed=true] .go_back_n"), "style") == "--share: 1;"
 }
+
+test "the charts apply a narrowing at each window size" {
+  tab = open_tab("/?message=Packet%20storm&narrow=2-2")
+  tab.click("Skip to the end")
+  expect tab.texts(css(".ticks .bar")) == List<Text>.filled(2, "96") + List<Text>.filled(14, "49")
+}
