@@ -4,6 +4,7 @@ import widgets/toasts
 import ./lab
 import ./playback
 import ./rules/link { Mishap, Trip }
+import ./rules/narrowing { NarrowSize, Narrowing }
 import ./rules/scenario { Scenario, most_mishaps }
 import ./rules/settings { Bits, Timeout, WindowSize }
 
@@ -28,6 +29,14 @@ pub fn add_random_mishap() {
   }
 
   set_mishap(trips[Random.below(trips.size)], random_mishaps[Random.below(random_mishaps.size)])
+}
+
+// It replaces any other, so the runs can change from the earlier of their ticks.
+pub fn narrow_window(size: NarrowSize) {
+  tick = playback.tick
+  start = min(tick, lab.scenario.narrowing?.tick else tick)
+  lab.set(Scenario { ..lab.scenario, narrowing: Narrowing { tick, size } })
+  playback.replay_from(start)
 }
 
 pub fn start_over(next: Scenario, field: Str = "") {

@@ -121,7 +121,7 @@ fn describe_narrowing(window: Int, goal: Int, before: Sender) -> Text {
   } else if window < before.window {
     "The window narrows to {window}, and will reach {goal} as ACKs come."
   } else {
-    "The window will narrow to {goal} as ACKs come, since it has to cover what's already out."
+    "The window will narrow to {goal} as ACKs come."
   }
 }
 

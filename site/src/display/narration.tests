@@ -106,7 +106,7 @@ fn told_of_narrowing(method: Method, tick: Tick, size: NarrowSize) -> List<Text>
 test "a narrowing is told once if it fits, and stage by stage if more is out" (method: Method) {
   expect told_of_narrowing(method, 2, 2) == ["2: The window narrows to 2."]
   expect told_of_narrowing(method, 5, 2) == [
-    "5: The window will narrow to 2 as ACKs come, since it has to cover what's already out.",
+    "5: The window will narrow to 2 as ACKs come.",
     "8: The window narrows to 3, and will reach 2 as ACKs come.",
     "9: The window narrows to 2.",
   ]

@@ -29,6 +29,7 @@ pub view Help(on.close) {
         <shortcuts.Sheet commands={keys.commands}/>
       </section>
       <Numbers/>
+      <Narrowing/>
     </div>
   </dialog.Dialog>
 }
@@ -97,6 +98,21 @@ view Numbers() {
     <p>
       "Even then, a delayed packet or ACK can arrive when its number has come round again. "
       "That's why real networks also limit how long a packet can live."
+    </p>
+  </section>
+}
+
+view Narrowing() {
+  <section>
+    <h3>"Slowing down"</h3>
+    <p>
+      "Real senders slow down when the network gets busy. “Narrow window” gives both senders a "
+      "smaller window from the tick that the clock shows. A second narrowing replaces the first. "
+      "The receivers' windows and the timers stay as they are."
+    </p>
+    <p>
+      "A packet that's out can't be called back. So if any lie beyond the new size, the window "
+      "closes as their ACKs come, and nothing new is sent until there's room."
     </p>
   </section>
 }

@@ -32,8 +32,9 @@ select { width: auto; }
 .stop > :global(*) { pointer-events: none; }
 
 @media (width < 740px) {
-  .transport { display: grid; grid-template-columns: 1fr auto; gap: 0.5rem; padding: 0.5rem; }
+  .transport { display: grid; grid-template-columns: minmax(10.5rem, 1fr) auto auto; gap: 0.5rem; padding: 0.5rem; }
+  .buttons { grid-column: span 2; }
   .timeline, .clock { order: -1; }
   .buttons .icon { width: 2rem; min-width: 0; }
-  .clock { min-width: 0; font-size: 0.72rem; }
+  .clock { width: 9ch; min-width: 0; font-size: 0.72rem; text-wrap: balance; }
 }

@@ -5,6 +5,7 @@ import ../lab
 import ../playback { Speed }
 import ../rules/settings { Method }
 import ./mix_up_mark { MixUpMark }
+import ./narrow_menu { NarrowMenu }
 
 pub view Transport() {
   <div class="transport" role="group" aria-label="Playback">
@@ -45,6 +46,7 @@ pub view Transport() {
     </div>
     <Timeline/>
     <span class="clock">"Tick {playback.tick} of {playback.last_tick}"</span>
+    <NarrowMenu/>
     <select aria-label="Speed" value={playback.speed} on.change={playback.set_speed(value)}>
       for speed in Speed.all { <option value={speed.name}>{speed.label}</option> }
     </select>

@@ -1,0 +1,114 @@
+import test_tabs { BrowserTab, css, open_tab, wait }
+
+with test_tabs
+
+const storm = "/?message=Packet%20storm"
+
+fn narrow(tab: BrowserTab, tick: Int, size: Int) {
+  tab.type("Time", "{tick}")
+  tab.click("Narrow window")
+  tab.click(size.with_noun("packet", "packets"))
+}
+
+// Go-back-N's figure in this row of the report, and then selective repeat's.
+fn reported(tab: BrowserTab, measure: Str) -> List<Text> {
+  tab.click("Skip to the end")
+  cells = tab.texts(css(".report td"))
+  at = cells.find(measure) else panic("the report has no such row")
+  cells[at + 1..at + 3]
+}
+
+fn endings(tab: BrowserTab) -> List<Text> { reported(tab, "All acknowledged at") }
+
+test "the control offers each size below the chosen window, and is disabled if there's none" {
+  tab = open_tab(storm)
+  tab.click("Narrow window")
+  expect tab.texts(css("[role=menuitem]")) == ["1 packet", "2 packets", "3 packets"]
+  tab.press("escape")
+  tab.type("Window size", "1")
+  expect tab.is_disabled("Narrow window")
+}
+
+test "a narrowing replays from the clock's tick, goes in the link, and is undone by Back" {
+  tab = open_tab(storm)
+  narrow(tab, 2, 2)
+  expect tab.is_visible("Tick 2 of 49") and tab.is_visible("Pause")
+  expect tab.address().ends_with("&narrow=2-2")
+  expect endings(tab) == ["tick 49", "tick 49"]
+  expect reported(tab, "Sent again") == ["nothing", "nothing"]
+  expect tab.is_visible("Go-back-N: Packet 2 at tick 8")
+  expect tab.is_visible("Selective repeat: Packet 2 at tick 8")
+  tab.back()
+  expect endings(tab) == ["tick 27", "tick 27"]
+}
+
+test "a second narrowing replaces the first, and replays from the earlier of their ticks" {
+  tab = open_tab("/?message=Packet%20storm&narrow=8-3")
+  expect endings(tab) == ["tick 34", "tick 34"]
+  narrow(tab, 20, 2)
+  expect tab.value("Time") == "8" and tab.address().ends_with("&mishaps=&narrow=20-2")
+  narrow(tab, 0, 1)
+  expect tab.value("Time") == "0" and endings(tab) == ["tick 96", "tick 96"]
+  tab.back()
+  expect tab.address().ends_with("&narrow=20-2")
+}
+
+test "a narrowing isn't counted among the mishaps met" {
+  tab = open_tab("/")
+  narrow(tab, 2, 2)
+  expect reported(tab, "Sent again") == ["packets 2, 3", "packet 2"]
+  expect endings(tab) == ["tick 60", "tick 59"]
+  expect reported(tab, "Mishaps met") == ["1", "1"]
+}
+
+test "a narrowing leaves the receiver's window, the warning and the blame as they were" {
+  tab = open_tab("/")
+  tab.click("Too few numbers")
+  narrow(tab, 2, 2)
+  expect tab.is_visible("Unsafe window for selective repeat")
+  expect endings(tab) == ["tick 36", "stopped at tick 14"]
+  expect reported(tab, "Packets sent in all") == ["8", "4"]
+  expect tab.texts(css(".delivered-text")) == ["“Encore”", "“En”"]
+  expect tab.texts(css(".commentary .stop")) == [
+    "Mix-up! The receiver takes packet 0 (copy 2) for packet 4, as both carry number 0. "
+      + "The run stops, and too large a window is to blame.",
+  ]
+  narrow(tab, 0, 1)
+  expect endings(tab) == ["tick 78", "tick 78"]
+  expect reported(tab, "Packets sent in all") == ["9", "9"]
+}
+
+test "the clock holds still while the menu is open, and the keyboard can choose" {
+  tab = open_tab(storm)
+  tab.set_frame_rate(4)
+  tab.type("Time", "2")
+  tab.click("Play")
+  tab.press_in("Narrow window", "enter")
+  wait(3s)
+  for key in ["right", "end", "enter"] { tab.press(key) }
+  expect tab.address().ends_with("&narrow=2-3")
+  expect tab.is_visible("Pause") and tab.is_focused("Narrow window")
+}
+
+test "the control and its longest menu are within reach on a phone and a short laptop" {
+  set_time_limit(2m)
+  (width, height) = each((320, 568), (740, 600), (1366, 680))
+  tab = open_tab("/?message=Packet%20storm&window=8")
+  tab.resize(width, height)
+  tab.type("Time", "9")
+  controls = tab.bounding_boxes(css(".transport :is(button, input, select)"))
+  for i, a in controls {
+    expect controls[..i].all(b => {
+      a.x >= b.x + b.width or b.x >= a.x + a.width or a.y >= b.y + b.height or b.y >= a.y + a.height
+    })
+  }
+
+  tab.click("Narrow window")
+  for box in controls + tab.bounding_boxes(css("[role=menuitem]")) {
+    expect box.x >= 0.0 and box.x + box.width <= F64(width)
+    expect box.y >= 0.0 and box.y + box.height <= F64(height)
+  }
+
+  tab.click("7 packets")
+  expect tab.value("Time") == "9" and tab.address().ends_with("&narrow=9-7")
+}
