@@ -39,6 +39,12 @@ pub fn narrow_window(size: NarrowSize) {
   playback.replay_from(start)
 }
 
+pub fn erase_narrowing() {
+  tick = lab.scenario.narrowing?.tick else return
+  lab.set(Scenario { ..lab.scenario, narrowing: none })
+  if tick <= playback.last_tick { playback.replay_from(tick) }
+}
+
 pub fn start_over(next: Scenario, field: Str = "") {
   lab.set(next, field: field)
   playback.replay_from(0)
@@ -59,7 +65,7 @@ pub fn set_timeout(timeout: Timeout) {
 // Unlike a drag along a slider, each choice is its own step for Back.
 pub fn set_bits(bits: Bits?) { start_over(Scenario { ..lab.scenario, bits }) }
 
-pub fn clear_mishaps() { start_over(Scenario { ..lab.scenario, mishaps: Map() }) }
+pub fn clear_mishaps() { start_over(Scenario { ..lab.scenario, mishaps: Map(), narrowing: none }) }
 
 task follow_back_and_forward {
   restart on router.url

@@ -1,4 +1,4 @@
-// The mishaps that the student has arranged.
+// The mishaps that the student has arranged, and any narrowing.
 import icons { Icon }
 import ../changes
 import ../display/words
@@ -21,7 +21,11 @@ pub view MishapList() {
       >
         <Icon name={icons.dices}/>"Surprise me"
       </button>
-      <button class="ghost small" disabled={@mishaps.is_empty()} on.click={changes.clear_mishaps()}>
+      <button
+        class="ghost small"
+        disabled={@mishaps.is_empty() and lab.scenario.narrowing is none}
+        on.click={changes.clear_mishaps()}
+      >
         "Clear"
       </button>
     </header>
@@ -42,6 +46,20 @@ pub view MishapList() {
             aria-label="Let through: {words.trip_name(trip)}"
             data-tip="Let it through"
             on.click={changes.set_mishap(trip, none)}
+          >
+            <Icon name={icons.eraser}/>
+          </button>
+        </li>
+      }
+      if lab.scenario.narrowing is some(narrowing) {
+        <li>
+          <Icon name={icons.fold_horizontal}/>
+          <div><span>"Window narrows to {narrowing.size} at tick {narrowing.tick}"</span></div>
+          <button
+            class="ghost icon small"
+            aria-label="Erase the narrowing"
+            data-tip="Erase it"
+            on.click={changes.erase_narrowing()}
           >
             <Icon name={icons.eraser}/>
           </button>

@@ -48,6 +48,7 @@ test "a second narrowing replaces the first, and replays from the earlier of the
   narrow(tab, 20, 2)
   expect tab.value("Time") == "8" and tab.address().ends_with("&mishaps=&narrow=20-2")
   narrow(tab, 0, 1)
+  expect tab.texts(css(".mishaps li span")) == ["Window narrows to 1 at tick 0"]
   expect tab.value("Time") == "0" and endings(tab) == ["tick 96", "tick 96"]
   tab.back()
   expect tab.address().ends_with("&narrow=20-2")
