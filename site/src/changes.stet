@@ -65,7 +65,9 @@ pub fn set_timeout(timeout: Timeout) {
 // Unlike a drag along a slider, each choice is its own step for Back.
 pub fn set_bits(bits: Bits?) { start_over(Scenario { ..lab.scenario, bits }) }
 
-pub fn clear_mishaps() { start_over(Scenario { ..lab.scenario, mishaps: Map(), narrowing: none }) }
+pub fn clear_mishaps() {
+  start_over(Scenario { ..lab.scenario, mishaps: Map(), narrowing: none })
+}
 
 task follow_back_and_forward {
   restart on router.url

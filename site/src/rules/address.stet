@@ -93,6 +93,10 @@ pub fn read_scenario(
 
   claim if result.bits is some(width) { bits.to_int() == width }
 
+  claim every narrowing: Narrowing {
+    if narrow == "{narrowing.tick}-{narrowing.size}" { result.narrowing == narrowing }
+  }
+
   one_line = message.replace("\n", "").replace("\r", "")
   proof replacing_with_nothing_filters(message, '\n')
   proof replacing_with_nothing_filters(message.bytes.replace("\n", ""), '\r')

@@ -119,7 +119,7 @@ pub fn Exchange.new(
   narrowing: Narrowing? = none,
 ) -> Exchange {
   claim result.letters == letters and result.sender.settings == settings and result.now == 0
-  claim step.is_start(result) and step.sends_are_told(result)
+  claim step.is_start(result) and step.sends_are_told(result) and step.obeys(result, narrowing)
   claim every flight in result.in_flight { flight.mishap == mishaps.get(flight.trip) }
   claim are_in_order(result.in_flight)
 
@@ -134,7 +134,7 @@ pub fn Exchange.new(
 pub fn Exchange.tick(edit self, mishaps: Mishaps, narrowing: Narrowing? = none) {
   proved require @mix_up is none
   claim @letters == old @letters and @sender.settings == old @sender.settings
-  claim @now == old @now + 1
+  claim @now == old @now + 1 and @sender.window <= old @sender.window
 
   // A packet is resent only if its timeout rule calls for it now, or did and it's still overdue.
   claim every flight in @in_flight {
@@ -157,6 +157,7 @@ pub fn Exchange.tick(edit self, mishaps: Mishaps, narrowing: Narrowing? = none) 
   claim step.resends_are_called_for(old self, self)
   claim if are_in_order(old @in_flight) { are_in_order(@in_flight) }
   claim step.sends_are_told(self)
+  claim if step.obeys(old self, narrowing) { step.obeys(self, narrowing) }
 
   // What leaves meets the mishap that was chosen for its trip, and no other.
   claim every flight in @in_flight {
@@ -190,6 +191,7 @@ fn Exchange.land_flights(edit self, mishaps: Mishaps) {
   proved require @mix_up is none
   claim @now == old @now and @letters == old @letters and @sender.settings == old @sender.settings
   claim @sender.next == old @sender.next and @sender.base >= old @sender.base
+  claim @sender.window == old @sender.window
   claim @sender.shared_timer_start
     == if @sender.base > old @sender.base { @now } else { old @sender.shared_timer_start }
   claim every n, slot in old @sender.slots {
@@ -217,6 +219,7 @@ fn Exchange.land_flights(edit self, mishaps: Mishaps) {
     invariant @mix_up is none and @receiver.delivered.size >= old @receiver.delivered.size
     invariant @now == now and @letters == old @letters and @sender.settings == old @sender.settings
     invariant @sender.next == old @sender.next and @sender.base >= old @sender.base
+    invariant @sender.window == old @sender.window
     invariant @sender.shared_timer_start
       == if @sender.base > old @sender.base { now } else { old @sender.shared_timer_start }
     invariant every n, slot in old @sender.slots {

@@ -1,6 +1,7 @@
 // What follows for a whole run, from the rules that each of its ticks keeps. It's said in terms of
 // `flights`, which is what the ladder draws and the report counts.
 import ./link { Flight, are_in_order }
+import ./narrowing { Narrowing }
 import ./run { Run }
 import ./step
 
@@ -97,12 +98,28 @@ pub proof fn acks_match_the_sender(run: Run, tick: Int, number: Int) {
 }
 
 // The window rule: a packet leaves only once all that are a window or more before it have their
-// ACKs.
+// ACKs. That's the window as it is then, which is never more than the chosen one.
 pub proof fn sends_only_within_window(run: Run, packet: Flight, number: Int) {
   require run.flights.has(packet) and packet.trip.leg == :packet
-  require 0 <= number <= packet.trip.number - run.settings.window
+  require 0 <= number <= packet.trip.number - run.frames[packet.departs].sender.window
   claim is_acknowledged(run, number, packet.departs)
 
+  acks_match_the_sender(run, packet.departs, number)
+}
+
+// From a narrowing's tick on, a new packet waits for the new size, even while the window is wider.
+pub proof fn new_packets_go_by_new_size(
+  run: Run,
+  narrowing: Narrowing,
+  packet: Flight,
+  number: Int,
+) {
+  require every frame in run.frames { step.obeys(frame, narrowing) }
+  require run.flights.has(packet) and packet.trip.leg == :packet and not packet.is_resend()
+  require packet.departs >= narrowing.tick and 0 <= number <= packet.trip.number - narrowing.size
+  claim is_acknowledged(run, number, packet.departs)
+
+  copies_are_remembered(run, packet.departs, packet)
   acks_match_the_sender(run, packet.departs, number)
 }
 

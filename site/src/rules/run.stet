@@ -42,6 +42,7 @@ pub fn Run.new(
     frame.letters == letters and frame.sender.settings == settings
   }
 
+  claim every frame in result.frames { step.obeys(frame, narrowing) }
   claim result.stops() or result.last_frame().receiver.delivered == letters
   claim every flight in result.flights { flight.mishap == mishaps.get(flight.trip) }
 

@@ -4,6 +4,7 @@ import ./link { Flight, Mishap, Mishaps, Trip }
 import ./narrowing { Narrowing }
 import ./run { Run }
 import ./settings { Bits, Method, Settings, Timeout, WindowSize }
+import ./step
 
 // Any more wouldn't fit across a buffer.
 pub const most_letters = 24
@@ -68,12 +69,14 @@ pub fn Scenario.settings(self, method: Method) -> Settings {
   Settings { method, window: @window, timeout: @timeout, bits: @bits }
 }
 
-// The run is of this scenario's letters, with its window, timeout, bits and mishaps.
+// The run is of this scenario's letters, with its window, timeout, bits, mishaps and narrowing.
 pub spec fn Scenario.is_played_by(self, run: Run, method: Method) -> Bool {
   run.settings == Settings { method, window: @window, timeout: @timeout, bits: @bits }
     and (every flight in run.flights { flight.mishap == @mishaps.get(flight.trip) })
     and every frame in run.frames {
-      frame.letters == @letters() and frame.sender.settings == run.settings
+      frame.letters == @letters()
+        and frame.sender.settings == run.settings
+        and step.obeys(frame, @narrowing)
     }
 }
 
@@ -82,7 +85,9 @@ pub fn Scenario.run(self, method: Method) -> Run {
 
   // These are the brief's first two rules, in terms of what the student typed and chose.
   claim every frame in result.frames { @message.starts_with(frame.delivered_text()) }
-  claim every frame in result.frames { frame.sender.outstanding_count() <= @window }
+  claim every frame in result.frames {
+    frame.sender.outstanding_count() <= frame.sender.window <= @window
+  }
 
   // A run that delivered nothing would keep those too.
   claim result.stops() or result.last_frame().receiver.delivered == @letters()

@@ -2,6 +2,7 @@
 // keep these rules, and so is each pair of neighboring frames in a run.
 import ./exchange { Exchange }
 import ./link { Flight, Trip }
+import ./narrowing { Narrowing }
 import ./sender { Slot }
 
 // At tick 0 nothing has happened, except that the first packet has left, if there is one.
@@ -48,6 +49,7 @@ pub spec fn clock_moves_on(before: Exchange, after: Exchange) -> Bool {
     and after.now == before.now + 1
     and after.letters == before.letters
     and after.sender.settings == before.sender.settings
+    and after.sender.window <= before.sender.window
 }
 
 // A flight is on the link from the tick at which it departs until the one at which it ends, unless
@@ -146,4 +148,26 @@ pub spec fn resends_are_called_for(before: Exchange, after: Exchange) -> Bool {
 pub spec fn times_out(before: Exchange, after: Exchange, number: Int) -> Bool {
   is_saved = after.sender.settings.method == :go_back_n and after.sender.base != before.sender.base
   before.sender.rule_calls_for(number, after.now) and not is_saved and after.mix_up is none
+}
+
+// The sender has the chosen window until the narrowing. From then on new packets go by the new
+// size, and the window is wider only to reach a packet that's out, or if a mix-up has cut the tick
+// short.
+pub spec fn obeys(exchange: Exchange, narrowing: Narrowing?) -> Bool {
+  sender = exchange.sender
+  chosen = sender.settings.window
+  Narrowing { tick, size } = narrowing else return sender.window == chosen
+  if exchange.now < tick or chosen <= size or (exchange.now == tick and exchange.is_over()) {
+    return sender.window == chosen
+  }
+
+  is_held_open = sender.ends_at_outstanding_packet() or exchange.mix_up is not none
+  (sender.window == size or (sender.window > size and is_held_open))
+    and every flight in exchange.in_flight {
+      if flight.trip.leg == :packet
+          and flight.trip.attempt == 1
+          and flight.departs == exchange.now {
+        flight.trip.number < sender.base + size
+      }
+    }
 }
