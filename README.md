@@ -105,29 +105,32 @@ These were left open too, and are settled as follows.
 - A run has ended once it stops or its link falls silent. So a narrowing at its very last tick does
   nothing, but one that comes while a spare copy is still crossing is shown.
 - The clock pauses while the control's menu is open. Each narrowing is its own step for Back.
-- Erasing a narrowing replays from its tick, unless both runs end before that.
+- Erasing a narrowing replays from its tick, unless both runs end before that. In a phone's sheet
+  it replays from the start, as every change there does.
 - A link's tick and size are plain digits, and a tick that doesn't fit in an Int is ignored.
 
 ## What's proved
 
-These hold for both methods, at every tick, and for any message, window, timeout, bits and mishaps.
-A packet or ACK that a stop freezes, including the mixed-up one, doesn't count as having come.
+These hold for both methods, at every tick, and for any message, window, timeout, bits, mishaps and
+narrowing. A packet or ACK that a stop freezes, including the mixed-up one, doesn't count as having
+come.
 
 | Rule | Where |
 |-|-|
 | The delivered text is an exact beginning of the typed message, with nothing doubled or out of order. Once the sender has every ACK, and so when a run ends without a mix-up, it's the whole message, or its first 24 letters. | `Scenario.run`, `Scenario.letters`, `Exchange.delivered_text` |
-| The sender never has more unacknowledged packets than the chosen window. A packet leaves only once ACKs have come for all those that are a window or more before it, and none is more than a window ahead of what's been delivered. | `Scenario.run`, `sends_only_within_window`, `sender_stays_close` |
+| The sender never has more unacknowledged packets than the window that it has at that tick, which is never more than the chosen one. A packet leaves only once ACKs have come for all those that are that window or more before it, and none is more than the chosen window ahead of what's been delivered. | `Scenario.run`, `sends_only_within_window`, `sender_stays_close` |
+| The sender has the chosen window until a narrowing's tick, and throughout if there's none, if it's no smaller or if the run has ended by then. Otherwise it has the new size from that tick on, and more only to reach its last unacknowledged packet, or at a tick that a mix-up cuts short. It never widens. From that tick, a new packet leaves only once ACKs have come for all those that are the new size or more before it. | `step.obeys`, `Scenario.run`, `Run`, `new_packets_go_by_new_size` |
 | A packet is resent only if no ACK for it has come, and its timer has run out since its last copy left. For selective repeat, a whole timeout has passed since that copy. For go-back-N, a whole timeout went by in which the window didn't slide and its oldest packet wasn't sent. | `resends_only_after_timeout` |
 | A timer starts again just when "The model" says, and an ACK that comes at the last moment is in time. After a mix-up, no timer runs out and no packet is sent. | `Exchange.tick`, `rules/step.stet` |
 | The sender takes a packet as acknowledged just when an ACK for it has come, and never believes that one has arrived when it hasn't. | `acks_match_the_sender`, `Exchange` |
 | A run stops only at an arrival that its end matches wrongly, and never with unlimited numbers. Neither end takes in a wrong match, or anything after one. | `Exchange`, `is_mistaken`, `Exchange.receive_packet`, `Exchange.receive_ack`, `Scenario.run` |
 | With a safe window and no delays, a run never stops, whatever is lost. So a method that stops with a safe window has met a delay. | `rules/safety.stet` |
-| Both runs use the chosen window, timeout and bits, and each packet or ACK is given just the mishap that was chosen for it. | `Scenario.compare` |
+| Both runs use the chosen window, timeout, bits and narrowing, and each packet or ACK is given just the mishap that was chosen for it. | `Scenario.compare` |
 | A packet or ACK that's lost never reaches the other end, and no other does before its crossing and its delay are over. | `receives_only_what_arrives`, `acks_match_the_sender` |
 | A run starts at tick 0, and each frame is one tick after the last. Its list of flights, which the ladder and the report use, is exactly what went on the link, in order of time. | `Run`, `flights_match_the_link`, `flights_match_the_sender` |
 | The counts of packets sent, resent and needlessly resent are right for that list. Every copy after the first is a resend, and it's needless if any earlier copy wasn't lost. | `Run.tally`, `Run.final_tally`, `resends_are_the_repeats` |
 | The verdict has a word on luck exactly when some mishap is on a packet or ACK that one method sends and the other doesn't. | `luck_is_told_when_it_differs` |
-| A scenario that's read from a link's parts has its window, timeout and bits if they're valid, no bits that the link doesn't give, and at most 60 mishaps. Its message is always a beginning of the link's text, less its line breaks. That's all of it if it fits in 600 bytes, and otherwise its first 597 to 600. | `read_scenario` |
+| A scenario that's read from a link's parts has its window, timeout, bits and narrowing if they're valid, no bits that the link doesn't give, and at most 60 mishaps. Its message is always a beginning of the link's text, less its line breaks. That's all of it if it fits in 600 bytes, and otherwise its first 597 to 600. | `read_scenario` |
 
 The proofs start at a `Scenario` and stop at a `Run`, its counts and whether luck differed. None says
 what a control does or what a view draws. No rule is left to a check at run time.
@@ -139,7 +142,8 @@ what a control does or what a view draws. No rule is left to a check at run time
   report's discards, timeouts and finishing tick. Every packet, ACK and figure is compared with
   separate textbook models, in `rules/model.tests`. That covers every window and timeout, up to 24
   letters and 60 mishaps, and a packet that's lost 60 times. With 1 to 4 bits, so is where a run
-  stops, and what was taken for what.
+  stops, and what was taken for what. The models narrow too, and the window is compared at each tick.
+- That until a narrowing's tick, all else about a run is also what it would be without it.
 - That until it stops, a run is tick for tick what it would be with unlimited numbers. That the safe
   sizes are no smaller than those given above.
 - How many mishaps each method met, and how many it alone met. When the commentary says that a timer
@@ -147,12 +151,13 @@ what a control does or what a view draws. No rule is left to a check at run time
   with the models on generated scenarios.
 - Folding the report, where the focus goes, and each bar's height, which is in proportion to its
   figure but never less than a pixel.
-- Where one letter ends and the next begins, writing a link, and reading its mishaps.
-- That each control changes its own part of the scenario, and no other.
+- Where one letter ends and the next begins, writing a link, reading its mishaps, and ignoring a
+  narrowing that's invalid.
+- That each control changes its own part of the scenario, and no other, and where the replay begins.
 - All that the page shows: the ladders, buffers, commentary, report, charts, warnings, marks and
   morals. Page tests read these back, and compare them with answers that were worked out by hand.
-  For four runs, two of which stop, they also compare the page with the models at every tick.
-  They don't read every detail, so a slip in the drawing can still pass.
+  For six runs, two of which stop and two of which narrow, they also compare the page with the
+  models at every tick. They don't read every detail, so a slip in the drawing can still pass.
 - That the receiver's margin accounts for every packet that arrives, and that every tag's middle can
   be clicked, on generated ladders. On a crowded one, a tag may overlap others or sit below its line.
 
