@@ -112,28 +112,32 @@ These were left open too, and are settled as follows.
 ## What's proved
 
 These hold for both methods, at every tick, and for any message, window, timeout, bits, mishaps and
-narrowing. A packet or ACK that a stop freezes, including the mixed-up one, doesn't count as having
-come.
+narrowing. The proofs are about the runs behind the page. None says what a control does, what the
+page draws, or that a run ever ends. No rule is left to a check at run time.
+
+When a mix-up stops a run, whatever is still on the link counts as never having come. That includes
+the packet or ACK that was mixed up.
 
 | Rule | Where |
 |-|-|
-| The delivered text is an exact beginning of the typed message, with nothing doubled or out of order. Once the sender has every ACK, and so when a run ends without a mix-up, it's the whole message, or its first 24 letters. | `Scenario.run`, `Scenario.letters`, `Exchange.delivered_text` |
-| The sender never has more unacknowledged packets than the window that it has at that tick, which is never more than the chosen one. A packet leaves only once ACKs have come for all those that are that window or more before it, and none is more than the chosen window ahead of what's been delivered. | `Scenario.run`, `sends_only_within_window`, `sender_stays_close` |
-| The sender has the chosen window until a narrowing's tick, and throughout if there's none, if it's no smaller or if the run has ended by then. Otherwise it has the new size from that tick on, and more only to reach its last unacknowledged packet, or at a tick that a mix-up cuts short. It never widens. From that tick, a new packet leaves only once ACKs have come for all those that are the new size or more before it. | `step.obeys`, `Scenario.run`, `Run`, `new_packets_go_by_new_size` |
-| A packet is resent only if no ACK for it has come, and its timer has run out since its last copy left. For selective repeat, a whole timeout has passed since that copy. For go-back-N, a whole timeout went by in which the window didn't slide and its oldest packet wasn't sent. | `resends_only_after_timeout` |
+| The delivered text is an exact beginning of the typed message, with nothing doubled or out of order. | `Scenario.run`, `Exchange.delivered_text` |
+| When the sender has every ACK, or a run ends without a mix-up, the whole message has been delivered, up to its first 24 letters. | `Scenario.run`, `Scenario.letters`, `Exchange.delivered_text` |
+| The sender never has more unacknowledged packets than its current window, which is never larger than the chosen one. | `Scenario.run` |
+| With a current window of w, packet n leaves only once all packets up to n − w are acknowledged. No packet is more than the chosen window ahead of what's been delivered. | `sends_only_within_window`, `sender_stays_close` |
+| The window is the chosen one until a narrowing takes effect, and it never widens. | `step.obeys`, `Scenario.run`, `Run` |
+| From a narrowing's tick, new packets keep to the new size. Those already out may exceed it, and may be resent. The window stays wider only to reach the last of them, or because a mix-up has just stopped the run. | `step.obeys`, `Scenario.run`, `new_packets_go_by_new_size` |
+| A packet is resent only if no ACK for it has come, and its timer has run out since its last copy left. For selective repeat, that's a whole timeout after that copy. For go-back-N, it's a whole timeout in which the window didn't slide and its oldest packet wasn't sent. | `resends_only_after_timeout` |
 | A timer starts again just when "The model" says, and an ACK that comes at the last moment is in time. After a mix-up, no timer runs out and no packet is sent. | `Exchange.tick`, `rules/step.stet` |
 | The sender takes a packet as acknowledged just when an ACK for it has come, and never believes that one has arrived when it hasn't. | `acks_match_the_sender`, `Exchange` |
-| A run stops only at an arrival that its end matches wrongly, and never with unlimited numbers. Neither end takes in a wrong match, or anything after one. | `Exchange`, `is_mistaken`, `Exchange.receive_packet`, `Exchange.receive_ack`, `Scenario.run` |
-| With a safe window and no delays, a run never stops, whatever is lost. So a method that stops with a safe window has met a delay. | `rules/safety.stet` |
-| Both runs use the chosen window, timeout, bits and narrowing, and each packet or ACK is given just the mishap that was chosen for it. | `Scenario.compare` |
-| A packet or ACK that's lost never reaches the other end, and no other does before its crossing and its delay are over. | `receives_only_what_arrives`, `acks_match_the_sender` |
-| A run starts at tick 0, and each frame is one tick after the last. Its list of flights, which the ladder and the report use, is exactly what went on the link, in order of time. | `Run`, `flights_match_the_link`, `flights_match_the_sender` |
-| The counts of packets sent, resent and needlessly resent are right for that list. Every copy after the first is a resend, and it's needless if any earlier copy wasn't lost. | `Run.tally`, `Run.final_tally`, `resends_are_the_repeats` |
-| The verdict has a word on luck exactly when some mishap is on a packet or ACK that one method sends and the other doesn't. | `luck_is_told_when_it_differs` |
-| A scenario that's read from a link's parts has its window, timeout, bits and narrowing if they're valid, no bits that the link doesn't give, and at most 60 mishaps. Its message is always a beginning of the link's text, less its line breaks. That's all of it if it fits in 600 bytes, and otherwise its first 597 to 600. | `read_scenario` |
-
-The proofs start at a `Scenario` and stop at a `Run`, its counts and whether luck differed. None says
-what a control does or what a view draws. No rule is left to a check at run time.
+| A run stops only at a mix-up, and never with unlimited numbers. Neither end acts on a mixed-up arrival, or on any after it. | `Exchange`, `is_mistaken`, `Exchange.receive_packet`, `Exchange.receive_ack`, `Scenario.run` |
+| If the chosen window is safe and nothing is delayed, a run never stops, whatever is lost. | `rules/safety.stet` |
+| Both runs use the chosen window, timeout, bits and narrowing. Each packet or ACK meets the mishap that's listed under its name, and no other. | `Scenario.compare` |
+| A lost packet never gives the receiver a letter, and a lost ACK never acknowledges a packet. One that isn't lost does neither until its crossing and any delay are over. | `receives_only_what_arrives`, `acks_match_the_sender` |
+| A run starts at tick 0 and skips no tick. The list of packets and ACKs that the ladder and the report use is exactly what went on the link, in order of time. | `Run`, `flights_match_the_link`, `flights_match_the_sender` |
+| The counts of packets sent, resent and needlessly resent are right. Every copy after the first is a resend, and it's needless if any earlier copy wasn't lost. | `Run.tally`, `Run.final_tally`, `resends_are_the_repeats` |
+| The verdict mentions luck exactly when some mishap is on a packet or ACK that only one method sends. | `luck_is_told_when_it_differs` |
+| A link's window, timeout, bits and narrowing are used if they're valid, and it gives at most 60 mishaps. Numbers are unlimited unless it gives bits. This covers only a link that has a `message`. Any other is ignored, and opens "Lost packet". | `read_scenario` |
+| A link's message is kept, less its line breaks. If it's over 600 bytes, its first 597 to 600 are kept. | `read_scenario` |
 
 ## What's only tested
 
@@ -143,6 +147,8 @@ what a control does or what a view draws. No rule is left to a check at run time
   separate textbook models, in `rules/model.tests`. That covers every window and timeout, up to 24
   letters and 60 mishaps, and a packet that's lost 60 times. With 1 to 4 bits, so is where a run
   stops, and what was taken for what. The models narrow too, and the window is compared at each tick.
+- That an ACK is named after the copy that it answers, which decides the mishap that it meets. That
+  a lost packet has no other effect on the receiver, such as drawing a repeated ACK.
 - That until a narrowing's tick, all else about a run is also what it would be without it.
 - That until it stops, a run is tick for tick what it would be with unlimited numbers. That the safe
   sizes are no smaller than those given above.
@@ -151,8 +157,8 @@ what a control does or what a view draws. No rule is left to a check at run time
   with the models on generated scenarios.
 - Folding the report, where the focus goes, and each bar's height, which is in proportion to its
   figure but never less than a pixel.
-- Where one letter ends and the next begins, writing a link, reading its mishaps, and ignoring a
-  narrowing that's invalid.
+- Where one letter ends and the next begins. Writing a link, splitting it into its parts, reading
+  its mishaps, and ignoring a window, timeout or narrowing that's invalid.
 - That each control changes its own part of the scenario, and no other, and where the replay begins.
 - All that the page shows: the ladders, buffers, commentary, report, charts, warnings, marks and
   morals. Page tests read these back, and compare them with answers that were worked out by hand.
