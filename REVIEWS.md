@@ -55,3 +55,55 @@ All of it was on the built page, in Chromium.
 4. **Is a three-line commentary enough?** At 390×800, open
    `?message=Packet%20storm&window=8&mishaps=packet-2-1-lost&narrow=9-2`. At selective repeat's tick
    16, "narrows to 2" can be read only by scrolling the commentary.
+
+## 2027-01-08, a second look (815a402)
+
+Two small bugs, neither of which gives a wrong figure or loses any work. This review looked where
+the first didn't, so it didn't compare the runs with a model again.
+
+### What was tried
+
+All of it was on the built page, in Chromium. Phones and touch were emulated.
+
+- 694 random clicks, taps, keys, Backs and Forwards, 170 of them on a phone. After each, at a random
+  tick, the page was just what a fresh load of its link draws. Each tag's menu changed its own trip.
+- 120 random scenarios with 1 to 4 bits, at 740 px, where the two ladders are narrowest. All 13,837
+  tags could be hit in the middle, and none of the 58 mix-ups was cut off in the commentary.
+- 451 quick changes to a slider and then Back, typing after a reload, Ctrl+Z after a classic case,
+  leaving the site and coming back, and double clicks on a tag, an eraser and a bar.
+- The shortcuts inside the help, the phone's sheet, its tabs and the report's table.
+- Dark mode, high contrast, a 24 px default font, turning a tablet, and the accessibility tree.
+- A processor slowed four times. With 24 letters and 60 losses, skipping to the end took 6.4 s, and
+  the replay ran at 4 frames a second. At full speed, that was 1.4 s and 16 frames.
+
+### Bugs
+
+1. **A rewind, a replay or Back drops the focus if it's on the report's table.** It's minor, and
+   needs no mouse or menu, unlike the first review's.
+   - Input: open the page, click "Lost ACK" and skip to the end. Tab from "Fold" to the table. Press
+     Home or P, or go Back.
+   - Right answer: the play button has the focus. The table is a stop for Tab, and README.md says
+     that the play button gets the focus from a control that's removed. It does from "Fold".
+   - What happened: nothing has the focus (`document.activeElement` is the body).
+2. **Not every change in a phone's sheet replays.** It's harmless, since these changes alter neither
+   run, so it may be the sentence that should change.
+   - Input: at 390×800, open `?message=Packet%20storm&mishaps=packet-2-2-lost` and skip to the end.
+     Tap "Set up", erase the mishap, and tap "Done". Erasing `narrow=99-1` does the same.
+   - Right answer: a replay from tick 0. README.md says of the sheet that it "replays from the start,
+     as every change there does".
+   - What happened: the clock stays at "Tick 27 of 27".
+
+### For the owner to decide
+
+1. **Should the buffers be readable without color?** With forced colors, as in Windows' high
+   contrast, the opening page draws every cell of a sender alike, whether it's unsent, awaiting an
+   ACK, timed out, resent or acknowledged. Timer bars, moving ACKs and the time bar's marks vanish.
+   In the charts, only the chosen window has bars, and its figures are white on pale gray. No cell's
+   state is in the accessibility tree either. The commentary and the report's table still read well.
+2. **Should numbers run together on a small phone?** At 360×740, skip to the end of the opening
+   page. "Ticks to finish" has "106106" over window 1, and no gap between one window's bars and the
+   next's. With 24 letters, the sender's buffer is numbered "1011121314151617181920212223".
+3. **Is "Resends of a packet that wasn't lost" the right name?** Open
+   `?message=Packet%20storm&mishaps=packet-2-1-lost.packet-3-2-lost`. Go-back-N's figure is 7, of 8
+   resends, though the student lost two packets and each was resent. Packet 3's third copy counts
+   because its first arrived and was discarded. That's README.md's rule, but the page doesn't give it.
