@@ -21,6 +21,10 @@ only in Chromium.
    It counts the mishaps that each method met, and says that their luck differed if any struck just
    one. It starts open, can be folded down to its verdict, and stays as it's left until a reload.
 
+A click on a moving packet opens its own menu, even where it meets an ACK's dot, a cross or an alarm.
+The alarm is still drawn over it. There are two limits: a tag stays on top of everything, and where
+two packets coincide, either may get the click. A mix-up's mark lies over the packets that it freezes.
+
 Go-back-N's commentary says that its timer starts again when an ACK slides the window and leaves a
 sent packet unacknowledged. If it times out while it still owes resends, the commentary says that
 it's starting over, and names the packets that it hadn't reached.
@@ -166,6 +170,7 @@ the packet or ACK that was mixed up.
   models at every tick. They don't read every detail, so a slip in the drawing can still pass.
 - That the receiver's margin accounts for every packet that arrives, and that every tag's middle can
   be clicked, on generated ladders. On a crowded one, a tag may overlap others or sit below its line.
+- That a moving packet gets a click on its middle, at every tick of three crowded runs.
 
 ## The code
 

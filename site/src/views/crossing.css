@@ -32,7 +32,7 @@
 
 .head {
   position: absolute;
-  z-index: 1;
+  z-index: var(--dot-layer);
   display: grid;
   place-content: center;
   width: 8px;
@@ -46,6 +46,7 @@
 .head.moving { box-shadow: 0 0 0 4px color-mix(in srgb, var(--ink) 22%, transparent); }
 
 .packet .head.moving {
+  z-index: var(--packet-layer);
   width: 20px;
   height: 20px;
   border: 2px solid var(--ink);
@@ -57,7 +58,7 @@
 .lost .head:not(.moving) { background: none; font-size: 22px; }
 .lost .head :global(svg) { max-width: none; stroke-width: 3.5; }
 
-.head.mixed-up { z-index: 3; font-size: 22px; }
+.head.mixed-up { z-index: var(--sign-layer); font-size: 22px; }
 
 /* It goes in the margin, below the last row. */
 .caption { position: absolute; top: 16px; color: var(--foreground); font-size: 11px; white-space: nowrap; }
@@ -68,7 +69,7 @@
 .tag {
   position: absolute;
   left: clamp(27px, var(--across), 100% - 24px);
-  z-index: 2;
+  z-index: var(--tag-layer);
   translate: -50% -50%;
   min-height: 0;
   padding: 0 5px;

@@ -1,4 +1,12 @@
 .ladder {
+  /* What lies over what, from the bottom up. A click goes to the highest thing that takes one. */
+  --dot-layer: 1;
+  --alarm-tip-layer: 2;
+  --packet-layer: 3;
+  --sign-layer: 4;
+  --tag-layer: 5;
+  --heading-layer: 6;
+
   display: flex;
   container-type: inline-size;
 }
@@ -25,7 +33,7 @@
 .rail-names {
   position: sticky;
   top: 0;
-  z-index: 3;
+  z-index: var(--heading-layer);
   display: flex;
   justify-content: space-between;
   pointer-events: none;

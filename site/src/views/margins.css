@@ -33,7 +33,7 @@
 .timeout::before {
   content: "";
   position: absolute;
-  z-index: 1;
+  z-index: var(--dot-layer);
   inset: 0;
   border-radius: 3px;
   background: var(--resend);
@@ -41,16 +41,22 @@
 
 .timeout span {
   position: absolute;
-  z-index: 2;
+  z-index: var(--alarm-tip-layer);
   top: 100%;
   left: 50%;
-  display: grid;
-  place-content: center;
   width: 20px;
   height: 20px;
   translate: -50% -50%;
   border-radius: 50%;
+}
+
+/* A resend leaves from here. The alarm is seen over it, but lets a click through. */
+.timeout .bell {
+  z-index: var(--sign-layer);
+  display: grid;
+  place-content: center;
   background: var(--resend);
   color: var(--paper);
   font-size: 13px;
+  pointer-events: none;
 }

@@ -51,6 +51,7 @@ view Timeout(tick: Int) {
     style.top="{@top}px"
     style.height="{y_of(F64(tick)) - @top}px"
   >
-    <span data-tip="Timeout at tick {tick}"><Icon name={icons.alarm_clock}/></span>
+    <span data-tip="Timeout at tick {tick}"></span>
+    <span class="bell"><Icon name={icons.alarm_clock}/></span>
   </div>
 }

@@ -1,4 +1,4 @@
-import test_tabs { BrowserTab, css, open_tab }
+import test_tabs { BrowserTab, css, open_tab, role, wait }
 
 with test_tabs
 
@@ -32,6 +32,13 @@ test "the page opens at the first timeout, whose bar is as long as the chosen on
   expect tab.attribute(css(".go_back_n .timeout"), "style") == "top: 22px; height: 264px;"
   tab.click("Skip to the end")
   expect tab.count(css(".go_back_n .timeout")) == 2
+}
+
+test "an alarm's tip gives its tick" {
+  tab = open_tab("/")
+  tab.point_at(css(".selective_repeat .timeout [data-tip]"), 10.0, 10.0)
+  wait(1s)
+  expect tab.texts(role(:tooltip)) == ["Timeout at tick 12"]
 }
 
 test "a timeout gets a row, though the window hasn't moved" {
