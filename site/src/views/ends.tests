@@ -138,3 +138,39 @@ test "each method's window closes as far as its own unacknowledged packets allow
   tab = open_tab("/?message=Packet%20storm&mishaps=packet-2-1-lost&narrow=19-2")
   expect in_use_at(tab, 19) == ["4 of 4 out", "1 of 2 out"]
 }
+
+// What a screen reader is told of each cell in this buffer.
+fn spoken(tab: BrowserTab, strip: Str) -> List<Text> {
+  List.filled_by(tab.count(css("{strip} .cell")), at => {
+    tab.name_of(css("{strip} [role=img]:nth-child({at + 1})"))
+  })
+}
+
+test "a screen reader finds each cell's packet and state" {
+  tab = open_tab("/")
+  expect spoken(tab, ".go_back_n .sender") == [
+    "Packet 0: acknowledged, letter P",
+    "Packet 1: acknowledged, letter a",
+    "Packet 2: resent, letter c",
+    "Packet 3: timed out, letter k",
+    "Packet 4: timed out, letter e",
+    "Packet 5: timed out, letter t",
+    "Packet 6: not sent, space",
+    "Packet 7: not sent, letter s",
+    "Packet 8: not sent, letter t",
+    "Packet 9: not sent, letter o",
+    "Packet 10: not sent, letter r",
+    "Packet 11: not sent, letter m",
+  ]
+  tab.type("Time", "13")
+  expect spoken(tab, ".selective_repeat .sender")[4..6]
+    == ["Packet 4: awaiting ACK, letter e", "Packet 5: awaiting ACK, letter t"]
+  expect spoken(tab, ".selective_repeat .receiver")[..6] == [
+    "Packet 0: delivered, letter P",
+    "Packet 1: delivered, letter a",
+    "Packet 2: not received",
+    "Packet 3: held, letter k",
+    "Packet 4: held, letter e",
+    "Packet 5: held, letter t",
+  ]
+}
