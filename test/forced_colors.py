@@ -2,6 +2,7 @@
 """Checks by its pixels that the page can be read with forced colors, light and dark."""
 
 import itertools
+import multiprocessing
 import statistics
 import sys
 
@@ -53,16 +54,20 @@ def picture(element, of_text=False):
 def mark_contrast(element):
     """How well what the element paints stands out from what's behind it."""
     shown = picture(element)
-    on(element, "it.style.opacity = 0")
+    on(element, "it.style.visibility = 'hidden'")
     behind = picture(element)
-    on(element, "it.style.opacity = ''")
+    on(element, "it.style.visibility = ''")
     backdrop = statistics.mode(behind)
-    return max((contrast(a, backdrop) for a, b in zip(shown, behind) if a != b), default=1)
+    return max(min(contrast(a, b), contrast(a, backdrop)) for a, b in zip(shown, behind))
 
 
 def text_contrast(element):
     pixels = picture(element, of_text=True)
     return contrast(min(pixels), max(pixels))
+
+
+def stands_out(element, has_text):
+    return text_contrast(element) >= TEXT_CONTRAST if has_text else mark_contrast(element) >= MARK_CONTRAST
 
 
 def looks(element, classes):
@@ -100,6 +105,7 @@ def check_opening_page():
     expect_marks(".landmarks .loss", 2)
     expect_marks(".landmarks .alarm", 2)
     expect_marks(".timeout svg", 2)
+    expect_marks(".timeout", 2)
 
     tab.click("Skip to the end")
     expect_marks(".ticks .bar i", 16)
@@ -111,10 +117,79 @@ def check_opening_page():
         expect(text_contrast(figure) >= TEXT_CONTRAST, "a figure of window 4 can't be read")
 
 
-with Tab() as tab:
-    for scheme in ["light", "dark"]:
+STYLE = """const style = getComputedStyle(it)
+    return ['color', 'background', 'border', 'box-shadow'].map(name => style.getPropertyValue(name))"""
+
+
+def check_key():
+    """The key tells each end's states apart, and every cell looks as the key shows it."""
+    tab.open()
+    tab.click("How it works")
+    key = {on(cell, "return it.classList[1]"): on(cell, STYLE) for cell in matches(".key .cell")}
+    expect(list(key) == SENDER_STATES + RECEIVER_STATES, "the key has other states")
+    pictures = looks((".key .cell", 0), list(key))
+    for states in [SENDER_STATES, RECEIVER_STATES]:
+        expect_unlike((".key .cell", 0), pictures, states)
+    tab.click("Close")
+    for tick in [13, 19]:
+        tab.seek(tick)
+        for state, style in key.items():
+            styles = [on(cell, STYLE) for cell in matches(f".stage .cell.{state}")]
+            expect(all(it == style for it in styles), f"{state} isn't as the key shows it")
+
+
+# Each is a link, and the buttons to press. Between them, they draw all that the page can.
+SCENES = [
+    ("", []),
+    ("", ["Go-back-N: Packet 5 at tick 9"]),
+    ("", ["How it works"]),
+    ("?message=abcdef&timeout=6&mishaps=packet-1-1-4.ack-0-1-lost&narrow=3-2", ["Narrow window"]),
+    ("?message=Encore&window=3&bits=2&mishaps=ack-0-1-lost.ack-1-1-lost.ack-2-1-lost", ["Skip to the end"]),
+]
+
+# Elements are of a kind if they, their parents and any ACK that they're in have the same classes.
+KINDS = """() => {
+    const name = it => [it.localName, ...it.classList, it.ariaPressed].filter(Boolean).join('.')
+    const kind = it => [it.closest('.ack'), it.parentElement, it].filter(Boolean).map(name).join(' ')
+    const root = document.querySelector('dialog, [role=menu]') ?? document.body
+    return [...document.querySelectorAll('*')].flatMap((it, index) => {
+        const has_text = [...it.childNodes].some(node => node.nodeType == Node.TEXT_NODE && node.data.trim())
+        const is_mark = it.localName == 'svg' || !it.closest('svg') && (!it.childElementCount || it.matches('.timeout'))
+        const is_drawn = root.contains(it) && it.checkVisibility() && !it.closest('.sr-only, select, :disabled')
+        return is_drawn && (has_text || is_mark) ? [[kind(it), index, has_text]] : []
+    })
+}"""
+
+
+def check_everything():
+    """Whatever stands out in the usual colors also does with forced ones."""
+    seen = set()
+    for query, labels in SCENES:
+        tab.open(query)
+        for label in labels:
+            tab.click(label)
+        kinds = {kind: (("*", index), has_text) for kind, index, has_text in tab.run(KINDS) if kind not in seen}
+        seen.update(kinds)
+        weak = [kind for kind, sample in kinds.items() if not stands_out(*sample)]
+        tab.set_colors(scheme, is_forced=False)
+        for kind in weak:
+            expect(not stands_out(*kinds[kind]), f"forced colors hide {kind}")
+        tab.set_colors(scheme, is_forced=True)
+
+
+def check(chosen_scheme):
+    """Each scheme has a process of its own, to halve the time."""
+    global scheme, tab
+    scheme = chosen_scheme
+    with Tab() as tab:
         tab.resize(1366, 680, pixel_ratio=2)
         tab.set_colors(scheme, is_forced=True)
         check_opening_page()
+        check_key()
+        check_everything()
+    return faults
 
-sys.exit("\n".join(faults) or None)
+
+if __name__ == "__main__":
+    with multiprocessing.Pool(2, maxtasksperchild=1) as pool:
+        sys.exit("\n".join(sum(pool.map(check, ["light", "dark"]), [])) or None)

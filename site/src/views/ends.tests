@@ -1,4 +1,5 @@
 import test_tabs { BrowserTab, css, open_tab }
+import ../display/buffer { CellState }
 
 with test_tabs
 
@@ -173,4 +174,31 @@ test "a screen reader finds each cell's packet and state" {
     "Packet 4: held, letter e",
     "Packet 5: held, letter t",
   ]
+}
+
+test "at every tick, each cell tells a screen reader the state that it shows" {
+  set_time_limit(2m)
+  tab = open_tab("/?message=abc&timeout=5&mishaps=packet-0-1-lost")
+  var told = Set<CellState>()
+  for tick in 0..=13 {
+    tab.type("Time", "{tick}")
+    counts = CellState.all.map(state => {
+      tab.count(css(".ends .{state.name}[role=img][aria-label*=': {state.meaning}']"))
+    })
+
+    expect counts.sum() == tab.count(css(".ends .cell"))
+    for at, state in CellState.all {
+      if counts[at] > 0 { told.add(state) }
+    }
+  }
+
+  expect told.size == CellState.all.size
+}
+
+test "no cell is hidden from a screen reader, or announced as it changes" {
+  tab = open_tab("/")
+  tab.click("Play")
+  around = "[aria-hidden], [aria-live], [role=alert], [role=status], [role=log], output"
+  expect tab.count(css(".ends .cell")) == 48
+  expect tab.count(css(".ends .cell:is({around}, :is({around}) *)")) == 0
 }
