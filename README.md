@@ -32,6 +32,9 @@ it's starting over, and names the packets that it hadn't reached.
 If a replay, a rewind or Back removes or disables the control that has the focus, the play button
 gets it, unless a phone's sheet is in the way. The focus otherwise stays put.
 
+A screen reader can read each buffer cell's packet, state and letter. Cells are never announced as
+they change.
+
 The scenario is kept in the address, so a link shares it and Back undoes a change. "How it works"
 has a key to the drawing, and the keyboard's shortcuts. A phone shows one method at a time.
 A link's message loses any line breaks, and all past 600 bytes, since the field couldn't hold them.
@@ -80,7 +83,7 @@ These were left open, and are settled as follows.
 
 - A method has met a mishap once it has sent what the mishap is on, even if that then freezes. But a
   loss that was still to come gets no cross, and no mark on the time bar.
-- A tag's name for screen readers adds the carried number, as its menu does.
+- A tag's or a cell's name for screen readers adds the carried number, as a tag's menu does.
 - Each choice of bits is its own step for Back, and a link with unlimited numbers has no `bits`.
 - The buffers have cells only for the message, so a receiver's window isn't drawn past its end.
 

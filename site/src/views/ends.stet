@@ -1,5 +1,5 @@
 // One method's two ends as they are now, drawn above its ladder.
-import ../display/buffer { Buffer, Timer }
+import ../display/buffer { Buffer, Cell, Timer }
 import ../display/words
 import ../lab
 import ../playback
@@ -50,6 +50,8 @@ view Strip(contents: Buffer, timers: List<Timer> = [], time: F64 = 0.0) {
     for cell in contents.cells {
       <span
         class="cell {cell.state.name}"
+        role="img"
+        aria-label={description(cell)}
         data-number={cell.carried}
         data-tip="Packet {cell.number}: {cell.state.meaning}"
       >
@@ -73,6 +75,12 @@ view Strip(contents: Buffer, timers: List<Timer> = [], time: F64 = 0.0) {
       </span>
     }
   </div>
+}
+
+fn description(cell: Cell) -> Text {
+  state = "Packet {words.numbered(cell.number, lab.scenario.bits)}: {cell.state.meaning}"
+  if cell.state == :missing { return state }
+  if cell.letter.is_blank() { "{state}, space" } else { "{state}, letter {cell.letter}" }
 }
 
 fn percent_left(timer: Timer, time: F64) -> F64 {

@@ -202,3 +202,9 @@ test "no cell is hidden from a screen reader, or announced as it changes" {
   expect tab.count(css(".ends .cell")) == 48
   expect tab.count(css(".ends .cell:is({around}, :is({around}) *)")) == 0
 }
+
+test "a cell's name for screen readers adds the number that it carries" {
+  tab = open_tab("/?message=abc&window=1&bits=1")
+  expect spoken(tab, ".go_back_n .receiver")
+    == ["Packet 0: not received", "Packet 1: not received", "Packet 2 (number 0): not received"]
+}
