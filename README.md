@@ -6,7 +6,7 @@ only in Chromium.
 
     stet run --watch                 # serves it, and prints the address
     stet prove --thorough
-    stet test --thorough --scripts   # needs Node 22.15 or later, and Chromium
+    stet test --thorough --scripts   # needs Node 22.15 or later, Python 3 and Chromium
     stet release                     # writes the site to site/dist
 
 ## Using it
@@ -32,6 +32,9 @@ it's starting over, and names the packets that it hadn't reached.
 If a replay, a rewind or Back removes or disables the control that has the focus, the play button
 gets it, unless a phone's sheet is in the way. The focus otherwise stays put.
 
+With forced colors, as in Windows' high contrast, a cell shows its state by its fill and its bands,
+just as in the key. On the time bar a loss is then a diamond and a timeout a ring. In the charts,
+go-back-N's bars are solid, selective repeat's are hollow, and the chosen window has a thick frame.
 A screen reader can read each buffer cell's packet, state and letter. Cells are never announced as
 they change.
 
@@ -173,11 +176,13 @@ the packet or ACK that was mixed up.
   models at every tick. They don't read every detail, so a slip in the drawing can still pass.
 - That the receiver's margin accounts for every packet that arrives, and that every tag's middle can
   be clicked, on generated ladders. On a crowded one, a tag may overlap others or sit below its line.
+- That the page can be read with forced colors, light and dark. `test/forced_colors.py` checks its
+  pixels, under Chromium's emulation. Cells' names are tested, but not with a real screen reader.
 - That a moving packet gets a click on its middle, at every tick of three crowded runs.
 
 ## The code
 
-It's all in site/src.
+It's all in site/src, but for the scripts in test/, which look at the built page in Chromium.
 
 | | |
 |-|-|

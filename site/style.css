@@ -63,5 +63,15 @@
 .cell.resent { background: var(--resend); color: var(--paper); }
 .cell.held { background: var(--held); color: var(--paper); }
 
+/* Here a state is told by its fill and its bands. A narrow cell has no room for marks at its sides. */
+@media (forced-colors: active) {
+  .cell { forced-color-adjust: none; }
+  .cell:is(.unsent, .missing, .overdue) { border-color: CanvasText; background: Canvas; color: CanvasText; }
+  .cell:is(.waiting, .resent, .held) { border-color: CanvasText; background: CanvasText; color: Canvas; }
+  .cell:is(.acknowledged, .delivered) { background: Canvas; color: CanvasText; }
+  .cell:is(.overdue, .resent) { box-shadow: inset 0 2px, inset 0 -2px; }
+  .cell:is(.acknowledged, .delivered, .held) { box-shadow: inset 0 -2px; }
+}
+
 /* Toasts stay clear of the playback controls. */
 .toasts { --toasts-inset: auto 1rem 4.5rem auto; }

@@ -93,7 +93,7 @@ def expect_marks(selector, count):
     expect(seen == count, f"{seen} of {count} show, of {selector}")
 
 
-def check_opening_page():
+def check_cells_and_marks():
     tab.open()
     for cell in [(".ends .sender .cell", 8), (".sending .cell", 20)]:
         expect_unlike(cell, looks(cell, SENDER_STATES + RECEIVER_STATES), SENDER_STATES)
@@ -115,6 +115,11 @@ def check_opening_page():
         expect_unlike(bar, looks(bar, methods), methods)
     for figure in matches(".ticks [aria-pressed=true] > span"):
         expect(text_contrast(figure) >= TEXT_CONTRAST, "a figure of window 4 can't be read")
+
+    # Nothing is resent here, so each of these bars is a hairline.
+    tab.open("?message=a")
+    tab.click("Skip to the end")
+    expect_marks(".resends .bar i", 16)
 
 
 STYLE = """const style = getComputedStyle(it)
@@ -184,7 +189,7 @@ def check(chosen_scheme):
     with Tab() as tab:
         tab.resize(1366, 680, pixel_ratio=2)
         tab.set_colors(scheme, is_forced=True)
-        check_opening_page()
+        check_cells_and_marks()
         check_key()
         check_everything()
     return faults

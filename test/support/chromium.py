@@ -76,7 +76,12 @@ class Tab:
         return answer["result"].get("value")
 
     def settle(self):
-        self.run("async () => { for (const _ of [1, 2, 3]) await new Promise(requestAnimationFrame) }")
+        self.run(
+            """async () => {
+                for (const _ of [1, 2, 3]) await new Promise(requestAnimationFrame)
+                await Promise.allSettled(document.getAnimations().map(it => it.finished))
+            }"""
+        )
 
     def open(self, query=""):
         self.send("Page.navigate", url=f"http://127.0.0.1:{self.server.server_port}/{query}")

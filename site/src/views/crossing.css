@@ -88,3 +88,8 @@
   color: var(--ink);
   font: 600 10px/16px var(--font-sans);
 }
+
+@media (forced-colors: active) {
+  .head { background: CanvasText; }
+  .ack .head.moving { outline: 1px solid CanvasText; outline-offset: 2px; }
+}

@@ -63,3 +63,8 @@ dd { margin: 0; }
   .ends { padding-block: 0.3rem 0.2rem; }
   .rule { display: none; }
 }
+
+@media (forced-colors: active) {
+  .sender .cell::before { color: CanvasText; }
+  .timer span { background: CanvasText; }
+}

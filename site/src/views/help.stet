@@ -59,7 +59,7 @@ view Drawing() {
     <p>
       "Time runs downward. Packets cross from left to right, and acknowledgments (ACKs) come back. "
       "A cross is a loss, and a dashed line is a delay. "
-      "An orange bar on the sender's rail is a timer that ran out."
+      "A thick bar on the sender's rail, ending in an alarm, is a timer that ran out."
     </p>
     <p>
       "Beside each rail is that end's window, whenever it changes. Above are the whole buffers as "

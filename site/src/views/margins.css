@@ -60,3 +60,10 @@
   font-size: 13px;
   pointer-events: none;
 }
+
+@media (forced-colors: active) {
+  .timeout::before { background: CanvasText; }
+
+  /* This keeps a number clear of its cell's bands. */
+  .cell { height: 20px; }
+}

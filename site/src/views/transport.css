@@ -38,3 +38,8 @@ select { width: auto; }
   .buttons .icon { width: 2rem; min-width: 0; }
   .clock { width: 9ch; min-width: 0; font-size: 0.72rem; text-wrap: balance; }
 }
+
+@media (forced-colors: active) {
+  .loss { background: CanvasText; }
+  .alarm { border: 1.5px solid CanvasText; }
+}

@@ -32,3 +32,12 @@ button:is(:hover, [aria-pressed="true"]) { background: color-mix(in srgb, var(--
 .size { grid-column: 1 / -1; font: 700 12px/1.6 var(--mono); }
 .stopped { display: grid; justify-content: center; font-size: 13px; }
 header .stopped { display: inline-grid; }
+
+/* One method's bars are solid and the other's hollow, and the chosen window has a thick frame. */
+@media (forced-colors: active) {
+  /* The browser puts a plate behind each figure, which would cover a hairline that wasn't raised. */
+  i { position: relative; forced-color-adjust: none; }
+  .go_back_n { background: CanvasText; }
+  .selective_repeat { background: Canvas; box-shadow: inset 0 0 0 1px CanvasText; }
+  button[aria-pressed="true"] { background: Canvas; color: CanvasText; box-shadow: 0 0 0 2px Highlight; }
+}
