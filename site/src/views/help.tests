@@ -14,3 +14,9 @@ test "the help mentions the control that narrows the window" with test_tabs {
   tab.click("How it works")
   expect tab.has_text(css("dialog"), "“Narrow window” gives both senders a smaller window")
 }
+
+test "the help says which copies the report counts as not lost" with test_tabs {
+  tab = open_tab("/")
+  tab.click("How it works")
+  expect tab.has_text(css("dialog"), "A copy that's discarded or late counts as not lost.")
+}

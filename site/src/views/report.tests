@@ -65,6 +65,14 @@ fn row(tab: BrowserTab, name: Str) -> List<Text> {
   cells[at + 1..at + 3]
 }
 
+test "the row of needless resends is named for what it counts" {
+  // Both copies that are lost get resent, but packet 3's first had arrived and been discarded.
+  name = "Resends when an earlier copy wasn't lost"
+  tab = report_on("/?message=Packet%20storm&mishaps=packet-2-1-lost.packet-3-2-lost")
+  expect row(tab, name) == ["7", "0"]
+  expect row(report_on("/"), name) == ["3", "0"]
+}
+
 test "the report says that a mishap struck only go-back-N" {
   tab = report_on_abcd("packet-0-1-lost.packet-1-2-lost")
   expect row(tab, "All acknowledged at") == ["tick 38", "tick 18"]
