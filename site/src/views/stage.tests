@@ -44,16 +44,17 @@ fn tag(scenario: Scenario, line: Line) -> Text {
   }
 }
 
-// The report's column, below its list of what was sent again.
+// The report's rows, below its list of what was sent again. Each name says what its figure counts.
 fn figures(scenario: Scenario, expected: Record) -> List<Text> {
   last_tick = expected.snapshots.size - 1
+  ending = if expected.finish is some(tick) { "tick {tick}" } else { "stopped at tick {last_tick}" }
   [
-    "{expected.needless}",
-    "{expected.discarded}",
-    "{expected.timeouts.size}",
-    "{expected.lines.count(line => line.trip.leg == :packet)}",
-    if expected.finish is some(tick) { "tick {tick}" } else { "stopped at tick {last_tick}" },
-    "{expected.lines.count(line => scenario.mishaps.has(line.trip))}",
+    "Resends when an earlier copy wasn't lost: {expected.needless}",
+    "Discarded as out of order: {expected.discarded}",
+    "Timeouts: {expected.timeouts.size}",
+    "Packets sent in all: {expected.lines.count(line => line.trip.leg == :packet)}",
+    "All acknowledged at: {ending}",
+    "Mishaps met: {expected.lines.count(line => scenario.mishaps.has(line.trip))}",
   ]
 }
 
@@ -76,7 +77,9 @@ fn expect_textbook_page(settings: Settings, narrowing: Narrowing?) {
 
   tab.click("Skip to the end")
   expect tab.texts(css("{lane} .tag")) == expected.lines.map(line => tag(scenario, line))
-  expect tab.texts(css(".report td:nth-child({Int(settings.method) + 2})"))[1..]
+  names = tab.texts(css(".report td:first-child"))
+  column = tab.texts(css(".report td:nth-child({Int(settings.method) + 2})"))
+  expect List.filled_by(names.size, at => "{names[at]}: {column[at]}")[1..]
     == figures(scenario, expected)
 }
 
