@@ -20,6 +20,7 @@ only in Chromium.
 4. At the end, a report says what each had to send again, and what other window sizes would cost.
    It counts the mishaps that each method met, and says that their luck differed if any struck just
    one. It starts open, can be folded down to its verdict, and stays as it's left until a reload.
+   In "Resends when an earlier copy wasn't lost", a copy that's discarded or late counts as not lost.
 
 A click on a moving packet opens its own menu, even where it meets an ACK's dot, a cross or an alarm.
 The alarm is still drawn over it. There are two limits: a tag stays on top of everything, and where

@@ -81,7 +81,7 @@ pub fn measures(comparison: Comparison) -> List<Measure> {
     measure(comparison, "Sent again", run => list_resends(run.final_tally().resent)),
     measure(
       comparison,
-      "Resends of a packet that wasn't lost",
+      "Resends when an earlier copy wasn't lost",
       run => "{run.final_tally().needless}",
     ),
     measure(comparison, "Discarded as out of order", run => "{run.final_tally().discarded}"),

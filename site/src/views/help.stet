@@ -30,6 +30,7 @@ pub view Help(on.close) {
       </section>
       <Numbers/>
       <Narrowing/>
+      <Counting/>
     </div>
   </dialog.Dialog>
 }
@@ -113,6 +114,16 @@ view Narrowing() {
     <p>
       "A packet that's out can't be called back. So if any lie beyond the new size, the window "
       "closes as their ACKs come, and nothing new is sent until there's room."
+    </p>
+  </section>
+}
+
+view Counting() {
+  <section>
+    <h3>"Reading the report"</h3>
+    <p>
+      "“Resends when an earlier copy wasn't lost” counts each resend of a packet that the link had "
+      "already let through once. A copy that's discarded or late counts as not lost."
     </p>
   </section>
 }
