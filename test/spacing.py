@@ -14,7 +14,13 @@ Box = collections.namedtuple("Box", "x y width height")
 Number = collections.namedtuple("Number", "text box font_size classes")
 
 LONGEST = "?message=The%20quick%20brown%20fox%20jump"
-SLOWEST = f"{LONGEST}&timeout=20&mishaps=" + ".".join(f"packet-0-{n}-lost" for n in range(1, 61))
+LOSSES = "&timeout=20&mishaps=" + ".".join(f"packet-0-{n}-lost" for n in range(1, 61))
+
+# The page's layout changes at 740 and 1120 pixels, and the report's near 930 and 1240.
+WIDTHS = [360, 390, 430, 480, 600, 739, 740, 940, 1120, 1250, 1366, 1920]
+
+SPILLS = """() => [...document.querySelectorAll('#ladders, .report, .chart, .chart button')]
+    .some(it => it.scrollWidth > it.clientWidth)"""
 
 faults = []
 
@@ -103,9 +109,25 @@ with Tab() as tab:
     tab.open(LONGEST)
     check_buffer(numbers_at("24 letters", 360, 740))
 
-    open_at_end(SLOWEST)
+    open_at_end(LONGEST + LOSSES)
     for size in [(360, 740), (1366, 680)]:
         figures = check_charts(numbers_at("60 losses", *size))
         expect(figures[:2] + figures[-2:] == ["1392", "1392", "1231", "1231"], f"the figures are {figures}")
+
+    # The charts' figures have from one digit to four, and forced colors put a border round each pair.
+    for query in ["?message=a", "", LONGEST, "?message=a" + LOSSES]:
+        open_at_end(query)
+        for width, is_forced in [(width, False) for width in WIDTHS] + [(1366, True), (360, True)]:
+            tab.set_colors("light", is_forced)
+            check_charts(numbers_at(f"{query[:50]!r}, forced colors {is_forced},", width, 740))
+            expect(not tab.run(SPILLS), "something spills out of the charts")
+
+    for count, bits in [(11, 0), (16, 0), (19, 0), (21, 0), (24, 0), (24, 1), (24, 3), (24, 4)]:
+        tab.open(f"?message={'x' * count}&bits={bits}")
+        carried = [number % 2**bits if bits else number for number in range(count)]
+        for width in WIDTHS:
+            shown = check_buffer(numbers_at(f"{count} letters and {bits} bits", width, 740))
+            may_skip = max(carried) > 9 and count > 16 and width < 1366
+            expect(shown == carried or (may_skip and shown == carried[::2]), f"the buffer has {shown}")
 
 sys.exit("\n".join(faults) or None)
