@@ -39,6 +39,10 @@ go-back-N's bars are solid, selective repeat's are hollow, and the chosen window
 A screen reader can read each buffer cell's packet, state and letter. Cells are never announced as
 they change.
 
+From 360 pixels wide up, the charts keep every figure, apart from its neighbors. Where eight pairs of
+bars don't fit in a row, they take two rows on the same scale. Where a buffer's two-digit numbers
+would run together, it numbers only every other cell.
+
 The scenario is kept in the address, so a link shares it and Back undoes a change. "How it works"
 has a key to the drawing, and the keyboard's shortcuts. A phone shows one method at a time.
 A link's message loses any line breaks, and all past 600 bytes, since the field couldn't hold them.
@@ -179,6 +183,8 @@ the packet or ACK that was mixed up.
   be clicked, on generated ladders. On a crowded one, a tag may overlap others or sit below its line.
 - That the page can be read with forced colors, light and dark. `test/forced_colors.py` checks its
   pixels, under Chromium's emulation. Cells' names are tested, but not with a real screen reader.
+- That the charts' figures and bars and the buffers' numbers stand apart. `test/spacing.py` measures
+  them at twelve widths, in whatever fonts the machine has.
 - That a moving packet gets a click on its middle, at every tick of three crowded runs.
 
 ## The code

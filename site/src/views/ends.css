@@ -43,6 +43,13 @@ dd { margin: 0; }
   text-align: center;
 }
 
+/* Where two-digit numbers would run together, only every other cell has one. */
+.sender .two-digits .cell { container-type: inline-size; }
+
+@container (width < 11px) {
+  .sender .cell:nth-child(even)::before { content: none; }
+}
+
 .window {
   position: absolute;
   inset-block: -1px;

@@ -46,7 +46,11 @@ pub view Ends(method: Method) {
 view Strip(contents: Buffer, timers: List<Timer> = [], time: F64 = 0.0) {
   live cell_percent = 100.0 / F64(max(contents.cells.size, 1))
 
-  <div class="strip" style.max-width="{contents.cells.size * 32}px">
+  <div
+    class="strip"
+    class.two-digits={contents.cells.any(cell => cell.carried >= 10)}
+    style.max-width="{contents.cells.size * 32}px"
+  >
     for cell in contents.cells {
       <span
         class="cell {cell.state.name}"

@@ -7,28 +7,31 @@ header i { display: inline-block; width: 9px; height: 9px; margin-inline-end: 4p
 .go_back_n { background: var(--rail); }
 .selective_repeat { background: light-dark(#2a9db8, #4cc9e6); }
 
-.chart {
-  display: grid;
-  grid-template-columns: 3.25rem;
-  grid-auto-flow: column;
-  grid-auto-columns: minmax(0, 1fr);
-  align-items: center;
-}
+/* A figure is never squeezed. Short of room, the title goes above, and then the halves take a row each. */
+.chart, .windows { display: flex; flex-wrap: wrap; align-items: center; }
+.chart > small { flex: 1 1 3.25rem; }
+.windows { flex: 999 1 auto; row-gap: 0.4rem; }
+.half { display: flex; flex: 1; }
 
 button {
   display: grid;
-  grid-template: 76px auto / repeat(2, minmax(0, 20px));
+  flex: 1;
+  min-width: min-content;
+  grid-template: 76px auto / repeat(2, minmax(min-content, 17px));
   place-content: center;
   align-items: end;
-  gap: 0 1px;
-  padding: 2px 0 0;
+  gap: 0 4px;
+  padding: 2px 4px 0;
   border-radius: 6px;
   font: 10px var(--mono);
   text-align: center;
 }
 
 button:is(:hover, [aria-pressed="true"]) { background: color-mix(in srgb, var(--rail) 11%, transparent); }
-.bar i { display: block; height: max(1px, var(--share) * 60px); border-radius: 3px 3px 0 0; }
+
+/* A pair's bars are wider than its figures, and so closer together. */
+.bar i { display: block; margin-inline: -1.5px; height: max(1px, var(--share) * 60px); border-radius: 3px 3px 0 0; }
+
 .size { grid-column: 1 / -1; font: 700 12px/1.6 var(--mono); }
 .stopped { display: grid; justify-content: center; font-size: 13px; }
 header .stopped { display: inline-grid; }

@@ -49,28 +49,38 @@ view Chart(cost: Cost, trials: List<Trial>) {
 
   <div class="chart {cost.name}" role="group" aria-label={cost.title}>
     <small>{cost.title}</small>
-    for trial in trials {
-      readings = Method.all.map(method => reading(method, cost.under(trial.comparison, method)))
-      <button
-        class="plain"
-        aria-label="{cost.title} with window {trial.window}: {readings.join(", ")}"
-        aria-pressed={trial.window == lab.scenario.window}
-        on.click={changes.set_window(trial.window)}
-      >
-        for method in Method.all {
-          <span class="bar">
-            if cost.under(trial.comparison, method) is some(amount) {
-              {amount}
-              <i class={method.name} style.--share={F64(amount) / F64(max(@highest, 1))}></i>
-            } else {
-              <span class="stopped"><MixUpMark/></span>
-            }
-          </span>
-        }
-        <span class="size">{trial.window}</span>
-      </button>
-    }
+    <div class="windows">
+      for i, half in trials.chunks(largest_window / 2) key i {
+        <div class="half">
+          for trial in half { <Pair cost={cost} trial={trial} highest={@highest}/> }
+        </div>
+      }
+    </div>
   </div>
+}
+
+// Both methods' bars for one window size.
+view Pair(cost: Cost, trial: Trial, highest: Int) {
+  live readings = Method.all.map(method => reading(method, cost.under(trial.comparison, method)))
+
+  <button
+    class="plain"
+    aria-label="{cost.title} with window {trial.window}: {@readings.join(", ")}"
+    aria-pressed={trial.window == lab.scenario.window}
+    on.click={changes.set_window(trial.window)}
+  >
+    for method in Method.all {
+      <span class="bar">
+        if cost.under(trial.comparison, method) is some(amount) {
+          {amount}
+          <i class={method.name} style.--share={F64(amount) / F64(max(highest, 1))}></i>
+        } else {
+          <span class="stopped"><MixUpMark/></span>
+        }
+      </span>
+    }
+    <span class="size">{trial.window}</span>
+  </button>
 }
 
 fn reading(method: Method, amount: Int?) -> Text {

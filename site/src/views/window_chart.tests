@@ -30,8 +30,9 @@ test "the charts use the chosen timeout, count every copy, and stop at the last 
 test "a bar for 1 is an eighth as high as a bar for 8" {
   tab = open_tab("/")
   tab.click("Skip to the end")
-  expect tab.texts(css(".resends button:last-child .bar")) == ["8", "1"]
-  heights = tab.bounding_boxes(css(".resends button:last-child i")).map(box => box.height)
+  widest = ".resends [aria-label*='window 8']"
+  expect tab.texts(css("{widest} .bar")) == ["8", "1"]
+  heights = tab.bounding_boxes(css("{widest} i")).map(box => box.height)
   expect heights[0] > 0.0 and heights[0] == 8.0 * heights[1]
 }
 
