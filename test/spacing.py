@@ -89,6 +89,13 @@ def check_buffer(numbers):
     return [int(it.text) for it in shown if "go_back_n" in it.classes]
 
 
+def check_ruler(numbers):
+    ticks = [it for it in numbers if "ruler" in it.classes]
+    cells = [it for it in numbers if "sending" in it.classes]
+    touching = [a.text for a in ticks if any(gap(a.box, b.box) < LEAST_GAP for b in cells)]
+    expect(ticks and cells and not touching, f"ticks run into the margin, such as {touching[:1]}")
+
+
 def open_at_end(query):
     tab.open(query)
     tab.click("Skip to the end")
@@ -111,7 +118,9 @@ with Tab() as tab:
 
     open_at_end(LONGEST + LOSSES)
     for size in [(360, 740), (1366, 680)]:
-        figures = check_charts(numbers_at("60 losses", *size))
+        numbers = numbers_at("60 losses", *size)
+        check_ruler(numbers)
+        figures = check_charts(numbers)
         expect(figures[:2] + figures[-2:] == ["1392", "1392", "1231", "1231"], f"the figures are {figures}")
 
     # The charts' figures have from one digit to four, and forced colors put a border round each pair.
