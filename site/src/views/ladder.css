@@ -17,8 +17,11 @@
   flex: none;
 }
 
+/* A long number grows to the left, away from the margin. */
 .ruler span {
   position: absolute;
+  right: 2px;
+  min-width: calc(100% - 2px);
   translate: 0 -50%;
   font: 0.65rem var(--mono);
   color: var(--muted-foreground);
