@@ -102,3 +102,38 @@ test "the focus stays in a phone's sheet, and goes back to its button when the r
   wait(1s)
   expect tab.is_visible("Pause") and tab.is_focused("Set up")
 }
+
+test "the play button gets the focus when Back disables the button of a menu that was clicked open" {
+  tab = open_tab("/")
+  for button in ["Stop and wait", "Lost packet", "Narrow window"] { tab.click(button) }
+  tab.back()
+  expect tab.is_focused(play_button)
+}
+
+test "the play button gets the focus when Back removes the tag of a menu that was clicked open" {
+  tab = open_tab("/")
+  for button in ["Lost ACK", "Skip to the end"] { tab.click(button) }
+  tab.type("Time", "20")
+  tab.click(css("#flight-go_back_n-packet-7-1"))
+  expect tab.is_visible("Lose it")
+  tab.back()
+  expect tab.is_focused(play_button)
+}
+
+test "the play button gets the focus when a rewind, a replay or Back takes the table away" {
+  set_time_limit(2m)
+  tab = open_tab("/")
+  for button in ["Lost ACK", "Skip to the end"] { tab.click(button) }
+  tab.press_in("Fold the report", "tab")
+  expect tab.count(css(":focus table")) == 1
+  if each(some("home"), some("p"), none) is some(key) { tab.press(key) } else { tab.back() }
+  expect tab.is_focused(play_button)
+}
+
+test "the focus stays in a phone's sheet when Clear disables itself" {
+  tab = open_tab("/")
+  tab.resize(390, 800)
+  for button in ["Set up", "Clear"] { tab.tap(button) }
+  expect tab.is_disabled("Clear") and tab.is_visible("Done")
+  expect tab.count(css("dialog :focus:not(:disabled)")) == 1
+}
