@@ -1,0 +1,148 @@
+import test_tabs { BrowserTab, css, open_tab }
+
+with test_tabs
+
+const tag = css("#flight-go_back_n-packet-8-1")
+const line_end = css(".crossing:has(#flight-go_back_n-packet-8-1) .head")
+
+// Each kind of thing that can have the focus, and can be taken away.
+type Holder =
+  | clear
+  | eraser
+  | tag
+  | menu_by_key
+  | menu_by_tag
+  | menu_by_line
+  | narrow_menu
+  | table
+  | bars
+  | field
+  | help
+  | speed
+
+// This is the end of "Lost ACK", and Back leads to the given link.
+fn open_with_focus(holder: Holder, earlier: Str = "/") -> BrowserTab {
+  tab = open_tab(earlier)
+  tab.set_frame_rate(4)
+  for button in ["Lost ACK", "Skip to the end"] { tab.click(button) }
+  match holder {
+    :clear => tab.focus("Clear")
+    :eraser => tab.focus("Let through: Reply to packet 1")
+    :tag => tab.focus(tag)
+    :menu_by_key => tab.press_in(tag, "enter")
+    :menu_by_tag => tab.click(tag)
+    :menu_by_line => tab.click(line_end)
+    :narrow_menu => tab.click("Narrow window")
+    :table => tab.press_in("Fold the report", "tab")
+    :bars => tab.focus(css(".ticks [aria-pressed=true]"))
+    :field => tab.focus("Message")
+    :help => tab.click("How it works")
+    :speed => tab.focus("Speed")
+  }
+
+  expect tab.count(css(":focus")) == 1
+  tab
+}
+
+fn each_holder() -> Holder { Holder.all[each(0..Holder.all.size)] }
+
+test "after Back, the play button has the focus, unless what had it is still there" {
+  set_time_limit(3m)
+  holder = each_holder()
+  tab = open_with_focus(holder, earlier: "/?message=a&window=1")
+  tab.back()
+  expect tab.is_focused(match holder {
+    :field => "Message"
+    :help => "Close"
+    :speed => "Speed"
+    else => "Play"
+  })
+}
+
+test "after Back to an empty message, which has no play button, its field has the focus" {
+  set_time_limit(3m)
+  holder = each_holder()
+  tab = open_with_focus(holder, earlier: "/?message=")
+  tab.back()
+  expect tab.is_focused(if holder == :help { "Close" } else { "Message" })
+}
+
+test "when the window shrinks to a phone's, and all is drawn anew, the play button has the focus" {
+  set_time_limit(3m)
+  tab = open_with_focus(each_holder())
+  tab.resize(360, 740)
+  expect tab.is_focused("Replay")
+}
+
+test "a menu that's dismissed leaves the focus on a control" {
+  set_time_limit(2m)
+  (holder, heir) = each(
+    (Holder.menu_by_key, tag),
+    (Holder.menu_by_tag, tag),
+    (Holder.menu_by_line, "Replay"),
+    (Holder.narrow_menu, "Narrow window"),
+  )
+
+  tab = open_with_focus(holder)
+  tab.press("escape")
+  expect tab.is_focused(heir)
+}
+
+fn open_sheet(earlier: Str) -> BrowserTab {
+  tab = open_tab(earlier)
+  tab.set_frame_rate(4)
+  tab.resize(390, 800)
+  for button in ["Set up", "Lost ACK"] { tab.click(button) }
+  tab
+}
+
+test "whatever Back takes away in a phone's sheet, the focus stays within it" {
+  set_time_limit(2m)
+  tab = open_sheet("/?message=")
+  tab.focus(each("Clear", "Surprise me", "Let through: Reply to packet 1"))
+  tab.back()
+  expect tab.is_focused(css("dialog .mishaps"))
+}
+
+test "when a wider window takes the sheet away, the play button has the focus" {
+  tab = open_sheet("/")
+  tab.resize(1280, 800)
+  expect tab.is_focused(css(".play"))
+}
+
+test "on a phone with no message, the button for the sheet gets the focus" {
+  tab = open_sheet("/?message=")
+  tab.click("Done")
+  tab.focus(css(".play"))
+  tab.back()
+  expect tab.is_focused("Set up")
+}
+
+test "a student who clicks away from a control isn't given another, even if it then goes" {
+  tab = open_with_focus(:bars)
+  tab.click(css(".go_back_n h2"))
+  expect tab.count(css(":focus")) == 0
+  tab.press("home")
+  expect tab.value("Time") == "0" and tab.count(css(":focus")) == 0
+}
+
+test "erasing what starts no replay leaves the focus on the list, even in a phone's sheet" {
+  set_time_limit(2m)
+  (extra, eraser) = each(
+    ("mishaps=packet-2-2-lost", "Let through: Packet 2 (copy 2)"),
+    ("narrow=99-1", "Erase the narrowing"),
+  )
+
+  tab = open_tab("/?message=Packet%20storm&{extra}")
+  tab.click("Skip to the end")
+  is_phone = each(false, true)
+  if is_phone {
+    tab.resize(390, 800)
+    tab.click("Set up")
+  }
+
+  tab.press_in(eraser, "enter")
+  expect tab.is_focused(css(".mishaps"))
+  if is_phone { tab.click("Done") }
+  expect tab.is_visible("Tick 27 of 27")
+}
