@@ -30,8 +30,11 @@ Go-back-N's commentary says that its timer starts again when an ACK slides the w
 sent packet unacknowledged. If it times out while it still owes resends, the commentary says that
 it's starting over, and names the packets that it hadn't reached.
 
-If a replay, a rewind or Back removes or disables the control that has the focus, the play button
-gets it, unless a phone's sheet is in the way. The focus otherwise stays put.
+Whatever removes or disables the thing that has the focus, the keyboard is left somewhere to go on
+from. After a replay, a rewind, Back or a change of layout, that's the play button. In a phone's
+sheet it's the list of mishaps, as it is after an erasure that starts no replay. An empty message
+has no play button, so the message's field gets the focus, or else "Set up". A menu gives it back
+to where it was, if it can. The focus otherwise stays put.
 
 With forced colors, as in Windows' high contrast, a cell shows its state by its fill and its bands,
 just as in the key. On the time bar a loss is then a diamond and a timeout a ring. In the charts,
@@ -197,6 +200,7 @@ It's all in site/src, but for the scripts in test/, which look at the built page
 | `rules/step.stet`, `rules/history.stet`, `rules/safety.stet` | What one tick may do, and what follows for a whole run. Only proofs use them. |
 | `display/` | Plain functions that turn a run into positions, cells and words. |
 | `lab`, `playback`, `changes` | The scenario, the clock, and the changes that move both. |
+| `focus` | Where the keyboard's focus goes when what had it has gone. |
 | `views/` | The markup, with each file's styles and page tests beside it. |
 
 The page uses Stet's look, icons, menus, dialog, tabs, toasts, tooltips, shortcuts and

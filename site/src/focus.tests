@@ -21,10 +21,11 @@ type Holder =
   | speed
 
 // This is the end of "Lost ACK", and Back leads to the given link.
-fn open_with_focus(holder: Holder, earlier: Str = "/") -> BrowserTab {
+fn open_with_focus(holder: Holder, earlier: Str = "/", width: Int = 1280) -> BrowserTab {
   tab = open_tab(earlier)
   tab.set_frame_rate(4)
   for button in ["Lost ACK", "Skip to the end"] { tab.click(button) }
+  tab.resize(width, 800)
   match holder {
     :clear => tab.focus("Clear")
     :eraser => tab.focus("Let through: Reply to packet 1")
@@ -57,6 +58,14 @@ test "after Back, the play button has the focus, unless what had it is still the
     :speed => "Speed"
     else => "Play"
   })
+}
+
+test "on a phone, it's the play button that gets the focus, and not the panel round the ladder" {
+  set_time_limit(2m)
+  holder = each(Holder.tag, :menu_by_tag, :menu_by_line, :table)
+  tab = open_with_focus(holder, earlier: "/?message=a&window=1", width: 390)
+  tab.back()
+  expect tab.is_focused("Play")
 }
 
 test "after Back to an empty message, which has no play button, its field has the focus" {

@@ -1,9 +1,7 @@
 // The clock that both ladders share.
-import page
+import ./focus
 import ./lab
 import ./rules/settings { Method }
-
-const focused_control = ":enabled:focus"
 
 pub table Speed | label: Str | ticks_a_second: F64 {
   slow          | "Slow"     | 0.75
@@ -39,19 +37,9 @@ fn move_to(moment: F64) {
   @furthest = max(@furthest, @time)
 }
 
-// Going back takes away the report, and a replay the later tags too. The keyboard needs somewhere
-// to go on from if it was on one of those.
 fn jump_to(target: Int) {
   move_to(F64(target))
-  rescue_focus()
-}
-
-action rescue_focus() {
-  overlap if running
-
-  if not page.exists(focused_control) { return }
-  await next_draw()
-  if not page.exists(focused_control) { Window.focus("play") }
+  focus.follow_jump()
 }
 
 pub fn pause() { @is_playing = false }

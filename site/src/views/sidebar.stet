@@ -39,6 +39,7 @@ pub view TopBar() {
   <header class="top-bar">
     <Title>"Tap any packet to lose or delay it."</Title>
     <button
+      id="set-up"
       on.click={
         playback.pause()
         @shows_sheet = true
