@@ -20,15 +20,17 @@ only in Chromium.
 4. At the end, a report says what each had to send again, and what other window sizes would cost.
    It counts the mishaps that each method met, and says that their luck differed if any struck just
    one. It starts open, can be folded down to its verdict, and stays as it's left until a reload.
-   In "Resends when an earlier copy wasn't lost", a copy that's discarded or late counts as not lost.
+   For "Resends when an earlier copy wasn't lost", a discarded or late copy counts as not lost.
 
-A click on a moving packet opens its own menu, even where it meets an ACK's dot, a cross or an alarm.
-The alarm is still drawn over it. There are two limits: a tag stays on top of everything, and where
-two packets coincide, either may get the click. A mix-up's mark lies over the packets that it freezes.
+A click on a moving packet opens its own menu, even where it meets an ACK's dot, a cross or an
+alarm. The alarm is still drawn over it. There are two limits: a tag stays on top of everything, and
+where two packets coincide, either may get the click. A mix-up's mark lies over the packets that it
+freezes.
 
 Go-back-N's commentary says that its timer starts again when an ACK slides the window and leaves a
 sent packet unacknowledged. If it times out while it still owes resends, the commentary says that
-it's starting over, and names the packets that it hadn't reached.
+it's starting over, and names the packets that it hadn't reached. The commentary keeps its height,
+and scrolls if there's more to say. Only a mix-up, which is told last, makes it grow.
 
 Whatever removes or disables the thing that has the focus, the keyboard is left somewhere to go on
 from. After a replay, a rewind, Back or a change of layout, that's the play button. In a phone's
@@ -42,13 +44,14 @@ go-back-N's bars are solid, selective repeat's are hollow, and the chosen window
 A screen reader can read each buffer cell's packet, state and letter. Cells are never announced as
 they change.
 
-From 360 pixels wide up, the charts keep every figure, apart from its neighbors. Where eight pairs of
-bars don't fit in a row, they take two rows on the same scale. Where a buffer's two-digit numbers
+From 360 pixels wide up, the charts keep every figure, apart from its neighbors. Where eight pairs
+of bars don't fit in a row, they take two rows on the same scale. Where a buffer's two-digit numbers
 would run together, it numbers only every other cell.
 
 The scenario is kept in the address, so a link shares it and Back undoes a change. "How it works"
-has a key to the drawing, and the keyboard's shortcuts. A phone shows one method at a time.
-A link's message loses any line breaks, and all past 600 bytes, since the field couldn't hold them.
+has a key to the drawing, and the keyboard's shortcuts. A phone shows one method at a time. A link
+with no `message` opens "Lost packet", whatever else it has. A link's message loses any line breaks,
+and all past 600 bytes, since the field couldn't hold them.
 
 ## The model
 
@@ -68,7 +71,8 @@ The brief leaves these open, and they're settled as follows.
   what comes early.
 - A mishap strikes one copy of one packet, or the reply to that copy, under both methods. If a
   method never sends that copy, the list of mishaps says so. A mishap that only one method meets
-  still counts in the comparison.
+  still counts in the comparison. Erasing one that neither meets starts no replay, even in a phone's
+  sheet.
 - There can be 60 mishaps at once, including any that neither method meets, and a 61st is refused.
   That keeps a shared link from hanging the page.
 
@@ -110,21 +114,17 @@ These were left open, and are settled as follows.
   listed with the mishaps, but never counted as one. Clear and the classic cases remove it, and
   changing a setting keeps it. A link has `narrow=8-3`: the tick, from 0 up, and the size, from 1
   to 7. Anything else there is ignored.
-
-**For the owner: what if packets are already out beyond the new size?** Taking that size at once
-would show "4 of 2 out", and the brief says that the sender never exceeds its window. So there, and
-only there, the window closes by stages. It still reaches to the last unacknowledged packet, and
-draws in as ACKs come: "4 of 4 out", "3 of 3 out", "2 of 2 out". New packets go by the new size from
-the narrowing's own tick, and those that are out are timed and resent as ever. The commentary tells
-each stage.
-
-These were left open too, and are settled as follows.
-
+- If any packet is already out beyond the new size, the window closes by stages, so that it's never
+  exceeded. It still reaches to the last unacknowledged packet, and draws in as ACKs come: "4 of 4
+  out", "3 of 3 out", "2 of 2 out". It does so even when few packets are out, as in "2 of 8 out".
+  The commentary tells each stage.
+- New packets go by the new size from the narrowing's own tick. Those that are out are timed and
+  resent as ever, so resends aren't slowed.
 - A run has ended once it stops or its link falls silent. So a narrowing at its very last tick does
   nothing, but one that comes while a spare copy is still crossing is shown.
 - The clock pauses while the control's menu is open. Each narrowing is its own step for Back.
-- Erasing a narrowing replays from its tick, unless both runs end before that. In a phone's sheet
-  it replays from the start, as every change there does.
+- Erasing a narrowing replays from its tick, or from the start if it's done in a phone's sheet. If
+  both runs end before that tick, it starts no replay, even in the sheet.
 - A link's tick and size are plain digits, and a tick that doesn't fit in an Int is ignored.
 
 ## What's proved

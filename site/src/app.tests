@@ -101,3 +101,8 @@ test "a link with a narrowing that can't be read has none" {
   tab = open_tab("/?message=Packet%20storm&narrow={each("2-0", "2-8", "2", "x-2")}")
   expect tab.is_visible("Tick 0 of 27") and tab.count(css(".mishaps li")) == 0
 }
+
+test "a link with no message opens “Lost packet”, whatever else it has" {
+  tab = open_tab(each("/?narrow=8-3", "/?window=2&bits=2"))
+  expect tab.texts(css(".lessons [aria-pressed=true]")) == ["Lost packet"]
+}

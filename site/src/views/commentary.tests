@@ -179,3 +179,19 @@ test "the commentary tells of a narrowing in its place, and of when the new wind
 
   expect told_at(open_tab("/?message=Packet%20storm&narrow={narrow}"), method, tick) == told
 }
+
+test "the commentary keeps its height when it has more to say than fits" {
+  tab = open_tab("/?message=Packet%20storm&window=8&mishaps=packet-2-1-lost&narrow=9-2")
+  tab.resize(390, 800)
+  tab.click("Selective repeat")
+  tab.type("Time", "0")
+  frame = tab.bounding_box(css(".commentary"))
+  tab.type("Time", "16")
+  expect tab.bounding_box(css(".commentary")) == frame
+  last_sentence = css(".commentary span:last-child")
+  before = tab.bounding_box(last_sentence)
+  expect before.y + before.height > frame.y + frame.height
+  tab.scroll_by(css(".commentary"), 0.0, 200.0)
+  after = tab.bounding_box(last_sentence)
+  expect after.y + after.height <= frame.y + frame.height
+}

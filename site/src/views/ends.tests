@@ -208,3 +208,16 @@ test "a cell's name for screen readers adds the number that it carries" {
   expect spoken(tab, ".go_back_n .receiver")
     == ["Packet 0: not received", "Packet 1: not received", "Packet 2 (number 0): not received"]
 }
+
+test "the window closes by stages even when few packets are out" {
+  // Selective repeat has just packets 0 and 7 out.
+  losses = "packet-0-1-lost.packet-7-1-lost"
+  tab = open_tab("/?message=Packet%20storm&window=8&timeout=20&mishaps={losses}&narrow=16-2")
+  expect in_use_at(tab, 16)[1] == "2 of 8 out"
+}
+
+test "a narrowing doesn't slow resends" {
+  tab = open_tab("/?message=Packet%20storm&window=8&mishaps=packet-0-1-lost&narrow=8-1")
+  expect in_use_at(tab, 17)[0] == "8 of 8 out"
+  expect tab.texts(css(".go_back_n .tally span")) == ["16 sent", "8 resent"]
+}
