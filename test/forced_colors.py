@@ -143,7 +143,7 @@ def check_key():
             expect(all(it == style for it in styles), f"{state} isn't as the key shows it")
 
 
-# Each is a link, and the buttons to press. Between them, they draw all that the page can.
+# Each is a link, and the buttons to press. Between them, they show each part of a laptop's page.
 SCENES = [
     ("", []),
     ("", ["Go-back-N: Packet 5 at tick 9"]),
