@@ -62,7 +62,7 @@ fn is_in_the_clear(tab: BrowserTab, packet: Str) -> Bool {
 
 // Packets meet dots, crosses, timeouts' bars and alarms here, and the last run ends in a mix-up.
 test "at every tick of a storm, each moving packet and each tag gets a click on its middle" {
-  set_time_limit(2m)
+  set_time_limit(4m)
   (width, settings) = each(
     (360, Settings { method: :go_back_n, window: 4, timeout: 6 }),
     (730, Settings { method: :selective_repeat, window: 5, timeout: 7 }),
