@@ -106,3 +106,15 @@ test "a link with no message opens “Lost packet”, whatever else it has" {
   tab = open_tab(each("/?narrow=8-3", "/?window=2&bits=2"))
   expect tab.texts(css(".lessons [aria-pressed=true]")) == ["Lost packet"]
 }
+
+test "a tag shows the carried number, a cell's name adds it, and tips and mishaps leave it out" {
+  tab = open_tab("/?message=abcdefghijklmnopqr&bits=4&mishaps=packet-17-1-lost")
+  tab.type("Time", "33")
+  expect tab.texts(css("#flight-go_back_n-packet-17-1")) == ["1 r"]
+  cell = css(".go_back_n .sender .cell:nth-child(18)")
+  expect tab.name_of(cell) == "Packet 17 (number 1): awaiting ACK, letter r"
+  expect tab.attribute(cell, "data-tip") == "Packet 17: awaiting ACK"
+  expect tab.attribute(css(".landmarks.go_back_n .loss"), "data-tip")
+    == "Go-back-N: Packet 17 is lost"
+  expect tab.texts(css(".mishaps li span")) == ["Packet 17 is lost"]
+}

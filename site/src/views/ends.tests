@@ -221,3 +221,19 @@ test "a narrowing doesn't slow resends" {
   expect in_use_at(tab, 17)[0] == "8 of 8 out"
   expect tab.texts(css(".go_back_n .tally span")) == ["16 sent", "8 resent"]
 }
+
+test "a window that slides and narrows at one tick is framed where it ends up" {
+  tab = open_tab("/?message=Packet%20storm&narrow=8-3")
+  tab.set_reduced_motion(true)
+  tab.type("Time", "7")
+  for method in Method.all {
+    expect framed_cells(tab, ".{method.name} .sender") == [0, 1, 2, 3]
+  }
+
+  tab.type("Time", "8")
+  for method in Method.all {
+    expect framed_cells(tab, ".{method.name} .sender") == [1, 2, 3]
+  }
+
+  expect framed_cells(tab, ".selective_repeat .receiver") == [4, 5, 6, 7]
+}

@@ -72,3 +72,11 @@ test "the sender's margin has a row for a narrowing, and keeps the new size" {
 
   expect row_at(tab, ".selective_repeat .receiving", 4) == "P 1 2 3"
 }
+
+test "a window that slides and narrows at one tick has one row, and then slides at its new size" {
+  tab = open_tab("/?message=Packet%20storm&narrow=8-3")
+  tab.type("Time", "9")
+  for method in Method.all {
+    expect [8, 9].map(tick => row_at(tab, ".{method.name} .sending", tick)) == ["1 2 3", "2 3 4"]
+  }
+}

@@ -1,4 +1,4 @@
-import test_tabs { css, open_tab }
+import test_tabs { css, open_tab, wait }
 
 with test_tabs
 
@@ -77,4 +77,15 @@ test "a narrowing doesn't count toward the most mishaps" {
   tab = open_tab("/?message=Hi&mishaps={losses}&narrow=0-1")
   tab.click("Surprise me")
   expect tab.count(css(".mishaps li")) == 61
+}
+
+test "a surprise is refused, with a reason, when all that both methods send has had a mishap" {
+  tab = open_tab("/?message=a&timeout=20&mishaps=packet-0-1-1.ack-0-1-2")
+  listed: List<Text> = ["Packet 0 is 1 tick late", "Reply to packet 0 is 2 ticks late"]
+  expect tab.texts(css(".mishaps li span")) == listed
+  tab.click("Surprise me")
+  expect tab.is_visible("All that both methods send has had a mishap already.")
+  wait(1s)
+  expect tab.texts(css(".mishaps li span")) == listed
+  expect tab.is_visible("Tick 0 of 11") and tab.is_visible("Play")
 }

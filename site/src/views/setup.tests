@@ -99,3 +99,15 @@ test "a link's bits outlast every other change" {
   for button in ["Surprise me", "Clear"] { tab.click(button) }
   expect tab.value("Sequence numbers") == "4"
 }
+
+test "changes in a row to one field are one step for Back" {
+  fields = ["Message", "Window size"]
+  tab = open_tab("/?message=Hi")
+  for key in ["end", "a", "b", "c"] { tab.press_in("Message", key) }
+  for _ in 0..2 { tab.press_in("Window size", "right") }
+  expect fields.map(field => tab.value(field)) == ["Hiabc", "6"]
+  tab.back()
+  expect fields.map(field => tab.value(field)) == ["Hiabc", "4"]
+  tab.back()
+  expect fields.map(field => tab.value(field)) == ["Hi", "4"]
+}

@@ -68,3 +68,14 @@ test "each method has its own marks on the timeline" {
   tips = Method.all.map(it => tab.attribute(css(".landmarks.{it.name} .alarm"), "data-tip") else "")
   expect tips == ["Go-back-N: timeout at tick 19", "Selective repeat: timeout at tick 12"]
 }
+
+test "the slow speed is three ticks in four seconds, and only a step's commentary is announced" {
+  tab = open_at_start()
+  tab.type("Speed", "Slow")
+  tab.click("Play")
+  wait(4600ms)
+  expect tab.is_visible("Tick 3 of 44")
+  expect tab.count(css(".commentary[aria-live=off]")) == 2
+  tab.click("Step forward")
+  expect tab.count(css(".commentary[aria-live=polite]")) == 2
+}

@@ -87,3 +87,21 @@ test "the charts apply a narrowing at each window size" {
   tab.click("Skip to the end")
   expect tab.texts(css(".ticks .bar")) == List<Text>.filled(2, "96") + List<Text>.filled(14, "49")
 }
+
+test "the charts mark just the window sizes at which a method runs out of numbers" {
+  tab = open_tab("/?message=Packet%20storm&bits=3&mishaps=ack-0-1-lost")
+  tab.click("Skip to the end")
+  expect tab.texts(css(".ticks .bar:nth-child(1)"))
+    == ["106", "50", "35", "28", "26", "22", "21", "20"]
+  expect tab.texts(css(".ticks .bar:nth-child(2)")) == ["106", "59", "44", "37", "", "", "", ""]
+  expect tab.texts(css(".ticks button:has(.bar:nth-child(2) .mix-up-mark) .size"))
+    == ["5", "6", "7", "8"]
+}
+
+test "a narrowing can save every window size from a mix-up" {
+  tab = open_tab("/?message=Packet%20storm&bits=2&mishaps=packet-2-1-lost&narrow=2-2")
+  tab.click("Skip to the end")
+  expect tab.count(css(".charts .mix-up-mark")) == 0
+  expect tab.texts(css(".ticks .bar:nth-child(1)")).join(" ") == "106 60 60 60 60 60 60 60"
+  expect tab.texts(css(".ticks .bar:nth-child(2)")).join(" ") == "106 59 59 59 59 59 59 59"
+}
