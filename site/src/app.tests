@@ -1,4 +1,5 @@
 import test_tabs { css, open_tab, role, wait }
+import ./testing/steps { open_at }
 
 with test_tabs
 
@@ -108,8 +109,7 @@ test "a link with no message opens “Lost packet”, whatever else it has" {
 }
 
 test "a tag shows the carried number, a cell's name adds it, and tips and mishaps leave it out" {
-  tab = open_tab("/?message=abcdefghijklmnopqr&bits=4&mishaps=packet-17-1-lost")
-  tab.type("Time", "33")
+  tab = open_at("/?message=abcdefghijklmnopqr&bits=4&mishaps=packet-17-1-lost", 33)
   expect tab.texts(css("#flight-go_back_n-packet-17-1")) == ["1 r"]
   cell = css(".go_back_n .sender .cell:nth-child(18)")
   expect tab.name_of(cell) == "Packet 17 (number 1): awaiting ACK, letter r"

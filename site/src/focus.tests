@@ -1,4 +1,5 @@
 import test_tabs { BrowserTab, css, open_tab }
+import ./testing/steps { open_at_end, open_sheet }
 
 with test_tabs
 
@@ -97,17 +98,10 @@ test "a menu that's dismissed leaves the focus on a control" {
   expect tab.is_focused(heir)
 }
 
-fn open_sheet(earlier: Str) -> BrowserTab {
-  tab = open_tab(earlier)
-  tab.set_frame_rate(4)
-  tab.resize(390, 800)
-  for button in ["Set up", "Lost ACK"] { tab.click(button) }
-  tab
-}
-
 test "whatever Back takes away in a phone's sheet, the focus stays within it" {
   set_time_limit(2m)
   tab = open_sheet("/?message=")
+  tab.click("Lost ACK")
   tab.focus(each("Clear", "Surprise me", "Let through: Reply to packet 1"))
   tab.back()
   expect tab.is_focused(css("dialog .mishaps"))
@@ -115,12 +109,14 @@ test "whatever Back takes away in a phone's sheet, the focus stays within it" {
 
 test "when a wider window takes the sheet away, the play button has the focus" {
   tab = open_sheet("/")
+  tab.click("Lost ACK")
   tab.resize(1280, 800)
   expect tab.is_focused(css(".play"))
 }
 
 test "on a phone with no message, the button for the sheet gets the focus" {
   tab = open_sheet("/?message=")
+  tab.click("Lost ACK")
   tab.click("Done")
   tab.focus(css(".play"))
   tab.back()
@@ -142,8 +138,7 @@ test "erasing what starts no replay leaves the focus on the list, even in a phon
     ("narrow=99-1", "Erase the narrowing"),
   )
 
-  tab = open_tab("/?message=Packet%20storm&{extra}")
-  tab.click("Skip to the end")
+  tab = open_at_end("/?message=Packet%20storm&{extra}")
   is_phone = each(false, true)
   if is_phone {
     tab.resize(390, 800)

@@ -1,4 +1,5 @@
-import test_tabs { BrowserTab, css, open_tab, wait }
+import test_tabs { css, open_tab, wait }
+import ./testing/steps { open_at_end }
 
 with test_tabs
 
@@ -6,16 +7,9 @@ const play_button = css(".play")
 const widest_bars = "Packets resent with window 8: Go-back-N 8, Selective repeat 1"
 const second_copy = "Go-back-N: Packet 2 (copy 2) at tick 19"
 
-fn open_at_end() -> BrowserTab {
-  tab = open_tab("/")
-  tab.set_frame_rate(4)
-  tab.resize(1366, 680)
-  tab.click("Skip to the end")
-  tab
-}
-
 test "the play button gets the focus after Enter on a chart's bars" {
-  tab = open_at_end()
+  tab = open_at_end("/")
+  tab.set_frame_rate(4)
   tab.press_in(widest_bars, "enter")
   expect tab.value("Window size") == "8"
   expect tab.is_focused(play_button)
@@ -23,7 +17,9 @@ test "the play button gets the focus after Enter on a chart's bars" {
 
 test "the play button gets the focus when losing a packet takes its tag away" {
   set_time_limit(2m)
-  tab = open_at_end()
+  tab = open_at_end("/")
+  tab.set_frame_rate(4)
+  tab.resize(1366, 680)
   tab.type("Speed", "Fast")
   tab.click("Fold the report")
   tab.scroll_by(css("#ladders"), 0.0, -400.0)
@@ -37,7 +33,8 @@ test "the play button gets the focus when losing a packet takes its tag away" {
 
 test "whatever takes the focused control away, the play button gets the focus" {
   set_time_limit(2m)
-  tab = open_at_end()
+  tab = open_at_end("/")
+  tab.set_frame_rate(4)
   (control, key) = each(
     (widest_bars, "space"),
     ("Ticks to finish with window 4: Go-back-N 44, Selective repeat 37", "enter"),
@@ -54,7 +51,8 @@ test "whatever takes the focused control away, the play button gets the focus" {
 }
 
 test "the play button gets the focus when Back takes a tag away" {
-  tab = open_at_end()
+  tab = open_at_end("/")
+  tab.set_frame_rate(4)
   tab.click("Wide window")
   tab.click("Skip to the end")
   tab.focus(css("#flight-go_back_n-packet-15-1"))
@@ -64,7 +62,8 @@ test "the play button gets the focus when Back takes a tag away" {
 
 test "a control that outlasts the replay keeps the focus" {
   set_time_limit(2m)
-  tab = open_at_end()
+  tab = open_at_end("/")
+  tab.set_frame_rate(4)
   (control, key) = each(
     ("Message", "x"),
     ("Window size", "right"),
@@ -79,7 +78,8 @@ test "a control that outlasts the replay keeps the focus" {
 }
 
 test "a tag that outlasts the replay gets the focus back from its menu" {
-  tab = open_at_end()
+  tab = open_at_end("/")
+  tab.set_frame_rate(4)
   tab.press_in("Go-back-N: Packet 1 at tick 1", "enter")
   tab.press_in("Lose it", "enter")
   wait(1s)
@@ -93,7 +93,8 @@ test "a replay doesn't take the focus if nothing had it" {
 }
 
 test "the focus stays in a phone's sheet, and goes back to its button when the replay begins" {
-  tab = open_at_end()
+  tab = open_at_end("/")
+  tab.set_frame_rate(4)
   tab.resize(360, 740)
   tab.click("Set up")
   tab.press_in("Let through: Packet 2", "enter")

@@ -1,5 +1,6 @@
 import test_tabs { BrowserTab, css, open_tab }
 import ../display/buffer { CellState }
+import ../testing/steps { open_at }
 
 with test_tabs
 
@@ -59,8 +60,7 @@ test "each window's frame is round the right cells" {
 }
 
 test "after go-back-N's timeout, its packets wait their turn to be resent" {
-  tab = open_tab("/")
-  tab.type("Time", "20")
+  tab = open_at("/", 20)
   expect letters_in(tab, ".go_back_n .resent") == "ck"
   expect letters_in(tab, ".go_back_n .overdue") == "et"
 }
@@ -74,15 +74,13 @@ test "a packet that has timed out still counts as out" {
 }
 
 test "a timer is drawn under its own packet" {
-  tab = open_tab("/?message=abcd")
-  tab.type("Time", "9")
+  tab = open_at("/?message=abcd", 9)
   expect tab.attribute(css(".go_back_n .timer"), "style") == "left: 50%; width: 25%;"
 }
 
 test "each timer runs down from its own start, over the chosen timeout" {
   // The packets left at ticks 0, 1 and 2.
-  tab = open_tab("/?message=abc&timeout=20")
-  tab.type("Time", "5")
+  tab = open_at("/?message=abc&timeout=20", 5)
   widths = [3, 2, 1].map(place => {
     tab.attribute(css(".selective_repeat .timer:nth-last-child({place}) span"), "style") else ""
   })

@@ -1,4 +1,5 @@
 import test_tabs { BrowserTab, css, open_tab }
+import ../testing/steps { menu_of, open_at, open_at_end }
 
 with test_tabs
 
@@ -10,8 +11,7 @@ fn line_of(tab: BrowserTab, label: Str) -> List<Text> {
 
 // Tick t is 22 × (t + 1) pixels down.
 test "each line runs from when its flight left to when it ended" {
-  tab = open_tab("/")
-  tab.click("Skip to the end")
+  tab = open_at_end("/")
   expect line_of(tab, "Go-back-N: Packet 1 at tick 1") == ["0%", "44", "100%", "132"]
   expect line_of(tab, "Go-back-N: ACK 0 at tick 4") == ["100%", "110", "0%", "198"]
   expect line_of(tab, "Go-back-N: Packet 2 at tick 2, lost") == ["0%", "66", "50%", "110"]
@@ -31,8 +31,7 @@ test "the ladder grows with the clock, and what's rewound stays as a trace" {
 }
 
 test "on screen, a lost packet's line ends at its cross" {
-  tab = open_tab("/")
-  tab.type("Time", "5")
+  tab = open_at("/", 5)
   line = tab.bounding_box(css(".go_back_n .lost .trail"))
   cross = tab.bounding_box(css(".go_back_n .lost .head"))
   expect cross.x < line.x + line.width < cross.x + cross.width
@@ -40,8 +39,7 @@ test "on screen, a lost packet's line ends at its cross" {
 }
 
 test "a delayed packet's line ends later, and each tag says what its flight carries" {
-  tab = open_tab("/?message=abc&mishaps=packet-1-1-2")
-  tab.click("Skip to the end")
+  tab = open_at_end("/?message=abc&mishaps=packet-1-1-2")
   expect line_of(tab, "Go-back-N: Packet 1 at tick 1, 2 ticks late") == ["0%", "44", "100%", "176"]
   expect tab.texts(css(".go_back_n .tag")).join(", ")
     == "0 a, 1 b, 2 c, ACK 0, ACK 0, ACK 1, 2 c, ACK 2"
@@ -50,40 +48,25 @@ test "a delayed packet's line ends later, and each tag says what its flight carr
   expect tab.texts(css(".delayed .tag")) == ["1 b", "1 b"]
 }
 
-// Unlike a plain click, this fails if something else lies over the tag's middle.
-fn pick(tab: BrowserTab, tag: Str) -> List<Text> {
-  box = tab.bounding_box(css(tag))
-  tab.point_at(css(tag), box.width / 2.0, box.height / 2.0)
-  tab.click(css(tag))
-  tab.texts(css(".subject small"))
-}
-
 test "either of two ACKs can be picked at the tick when they leave together" {
   tab = open_tab("/")
   tab.click("Late packet")
   tab.type("Time", "7")
-  expect pick(tab, "#flight-selective_repeat-ack-1-1") == ["Reply to packet 1"]
+  expect menu_of(tab, css("#flight-selective_repeat-ack-1-1")) == ["ACK 1", "Reply to packet 1"]
 }
 
 test "the first of four ACKs that are lost together can still be picked" {
   // Packets 2, 6 and 8 all arrive at tick 14, with the second copy of packet 2.
   delays = "packet-2-1-8.packet-6-1-4.packet-8-1-2"
   losses = ["2-1", "6-1", "8-1", "2-2"].map(reply => "ack-{reply}-lost").join(".")
-  tab = open_tab("/?message=abcdefghi&window=8&timeout=8&mishaps={delays}.{losses}")
-  tab.type("Time", "16")
-  expect pick(tab, "#flight-selective_repeat-ack-2-1") == ["Reply to packet 2"]
-}
-
-fn open_storm(bits: Str) -> BrowserTab {
-  tab = open_tab("/?message=Packet%20storm&bits={bits}&mishaps=packet-2-1-lost")
-  tab.click("Skip to the end")
-  tab
+  tab = open_at("/?message=abcdefghi&window=8&timeout=8&mishaps={delays}.{losses}", 16)
+  expect menu_of(tab, css("#flight-selective_repeat-ack-2-1")) == ["ACK 2", "Reply to packet 2"]
 }
 
 const ninth_tags = css("#flight-go_back_n-packet-9-1, #flight-go_back_n-ack-9-1")
 
 test "with 3 bits, the tags and the sender's buffer wrap, and both methods finish as before" {
-  tab = open_storm("3")
+  tab = open_at_end("/?message=Packet%20storm&mishaps=packet-2-1-lost&bits=3")
   expect tab.texts(ninth_tags) == ["1 o", "ACK 1"]
   expect tab.texts(css(".ticks [aria-pressed=true] .bar")) == ["44", "37"]
   numbers = List.filled_by(12, at => {
@@ -94,5 +77,6 @@ test "with 3 bits, the tags and the sender's buffer wrap, and both methods finis
 }
 
 test "a link's invalid bits leave the numbers unlimited" {
-  expect open_storm(each("0", "5", "x")).texts(ninth_tags) == ["9 o", "ACK 9"]
+  tab = open_at_end("/?message=Packet%20storm&mishaps=packet-2-1-lost&bits={each("0", "5", "x")}")
+  expect tab.texts(ninth_tags) == ["9 o", "ACK 9"]
 }

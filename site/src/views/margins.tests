@@ -1,4 +1,5 @@
 import test_tabs { BrowserTab, css, open_tab, role, wait }
+import ../testing/steps { open_at, open_at_end }
 
 with test_tabs
 
@@ -7,8 +8,7 @@ fn row_at(tab: BrowserTab, side: Str, tick: Int) -> Text {
 }
 
 test "the margins record each window as it changes" {
-  tab = open_tab("/")
-  tab.click("Skip to the end")
+  tab = open_at_end("/")
   expect row_at(tab, ".go_back_n .sending", 8) == "1 2 3 4"
   expect row_at(tab, ".go_back_n .sending", 11) == ""
   expect row_at(tab, ".go_back_n .sending", 44) == "done"
@@ -19,8 +19,7 @@ test "the margins record each window as it changes" {
 }
 
 test "a timeout's bar runs for ten ticks from when its timer was started" {
-  tab = open_tab("/")
-  tab.click("Skip to the end")
+  tab = open_at_end("/")
   expect tab.attribute(css(".go_back_n .timeout"), "style") == "top: 220px; height: 220px;"
   expect tab.attribute(css(".selective_repeat .timeout"), "style") == "top: 66px; height: 220px;"
 }
@@ -56,15 +55,13 @@ test "a packet that's discarded as another is delivered is still noted" {
 }
 
 test "the margins show the numbers that the packets carry" {
-  tab = open_tab("/?message=abcdefghijk&bits=3")
-  tab.click("Skip to the end")
+  tab = open_at_end("/?message=abcdefghijk&bits=3")
   expect row_at(tab, ".go_back_n .sending", 17) == "6 7 0 1"
   expect row_at(tab, ".selective_repeat .receiving", 14) == "g 7 0 1"
 }
 
 test "the sender's margin has a row for a narrowing, and keeps the new size" {
-  tab = open_tab("/?message=Packet%20storm&narrow=2-2")
-  tab.click("Skip to the end")
+  tab = open_at_end("/?message=Packet%20storm&narrow=2-2")
   for method in Method.all {
     expect [1, 2, 8].map(tick => row_at(tab, ".{method.name} .sending", tick))
       == ["0 1 2 3", "0 1", "1 2"]
@@ -74,8 +71,7 @@ test "the sender's margin has a row for a narrowing, and keeps the new size" {
 }
 
 test "a window that slides and narrows at one tick has one row, and then slides at its new size" {
-  tab = open_tab("/?message=Packet%20storm&narrow=8-3")
-  tab.type("Time", "9")
+  tab = open_at("/?message=Packet%20storm&narrow=8-3", 9)
   for method in Method.all {
     expect [8, 9].map(tick => row_at(tab, ".{method.name} .sending", tick)) == ["1 2 3", "2 3 4"]
   }

@@ -1,10 +1,10 @@
 import test_tabs { css, open_tab, wait }
+import ../testing/steps { open_at }
 
 with test_tabs
 
 test "mishaps are listed in order, and say which method never meets them" {
-  tab = open_tab("/")
-  tab.type("Time", "21")
+  tab = open_at("/", 21)
   tab.click("Go-back-N: Packet 3 (copy 2) at tick 20")
   tab.click("Delay it by 2 ticks")
   expect tab.texts(css(".mishaps li span"))
@@ -66,8 +66,7 @@ test "a narrowing that does nothing is still listed" {
 }
 
 test "erasing a narrowing that comes after the end leaves the clock alone" {
-  tab = open_tab("/?message=Packet%20storm&narrow=99-1")
-  tab.type("Time", "5")
+  tab = open_at("/?message=Packet%20storm&narrow=99-1", 5)
   tab.click("Erase the narrowing")
   expect tab.is_visible("Tick 5 of 27") and tab.count(css(".mishaps li")) == 0
 }

@@ -1,16 +1,11 @@
-import test_tabs { BrowserTab, css, open_tab, wait }
+import test_tabs { css, open_tab, wait }
+import ../testing/steps { open_at }
 
 with test_tabs
 
-fn open_at(tick: Int) -> BrowserTab {
-  tab = open_tab("/")
-  tab.set_frame_rate(15)
-  tab.type("Time", "{tick}")
-  tab
-}
-
 test "losing a packet on one ladder loses it on both, and replays from when it first left" {
-  tab = open_at(30)
+  tab = open_at("/", 30)
+  tab.set_frame_rate(15)
   tab.click("Go-back-N: Packet 6 at tick 27")
   tab.click("Lose it")
   expect tab.value("Time") == "20"
@@ -21,7 +16,7 @@ test "losing a packet on one ladder loses it on both, and replays from when it f
 }
 
 test "a delayed ACK strikes the reply to the same packet, whatever number that carries" {
-  tab = open_at(10)
+  tab = open_at("/", 10)
   tab.click("Selective repeat: ACK 3 at tick 7")
   tab.click("Delay it by 4 ticks")
   expect tab.is_visible("Go-back-N: ACK 1 at tick 7, 4 ticks late")
@@ -29,7 +24,7 @@ test "a delayed ACK strikes the reply to the same packet, whatever number that c
 }
 
 test "a lost packet can be let through again" {
-  tab = open_at(5)
+  tab = open_at("/", 5)
   tab.click("Go-back-N: Packet 2 at tick 2, lost")
   tab.click("Let it through")
   tab.click("Skip to the end")
@@ -37,7 +32,8 @@ test "a lost packet can be let through again" {
 }
 
 test "a packet can be caught in flight, and Escape leaves it unharmed" {
-  tab = open_at(1)
+  tab = open_at("/", 1)
+  tab.set_frame_rate(15)
   tab.click("Play")
   wait(800ms)
   tab.click(css(".go_back_n .head.moving", text: "P"))
@@ -49,8 +45,7 @@ test "a packet can be caught in flight, and Escape leaves it unharmed" {
 }
 
 test "a third copy is named, shown as resent, and can be lost like any other" {
-  tab = open_tab("/?message=a&mishaps=ack-0-2-lost.packet-0-1-lost")
-  tab.type("Time", "21")
+  tab = open_at("/?message=a&mishaps=ack-0-2-lost.packet-0-1-lost", 21)
   expect tab.texts(css(".ends .resent")) == ["a", "a"]
   tab.click("Go-back-N: Packet 0 (copy 3) at tick 20")
   tab.click("Lose it")
@@ -70,8 +65,7 @@ test "the menu has a tick by what happens to the flight now" {
 }
 
 test "a tag's menu adds the carried number, and its mishap counts from the message's start" {
-  tab = open_tab("/?message=abcd&window=1&bits=1")
-  tab.type("Time", "21")
+  tab = open_at("/?message=abcd&window=1&bits=1", 21)
   tab.click("Go-back-N: ACK 2 (number 0) at tick 20")
   expect tab.texts(css(".subject > *")) == ["ACK 2 (number 0)", "Reply to packet 2 (number 0)"]
   tab.press("escape")

@@ -1,15 +1,10 @@
 import test_tabs { BrowserTab, css, open_tab }
+import ../testing/steps { open_at, open_at_end }
 
 with test_tabs
 
 // Go-back-N stops at tick 11, and selective repeat finishes at 37.
 const storm = "/?message=Packet%20storm&bits=2&mishaps=packet-2-1-lost"
-
-fn open_at(address: Str, tick: Int) -> BrowserTab {
-  tab = open_tab(address)
-  tab.type("Time", "{tick}")
-  tab
-}
 
 fn style_of(tab: BrowserTab, selector: Str) -> Text? { tab.attribute(css(selector), "style") }
 
@@ -65,8 +60,7 @@ test "losing the ACK that was mixed up lets the run go further" {
 
 test "the tag of a slow flight that froze as it left is still on its ladder" {
   // Both stop at tick 6, just after packet 5 has left.
-  tab = open_tab("/?message=abcdefgh&window=8&bits=1&mishaps=packet-0-1-lost.packet-5-1-8")
-  tab.click("Skip to the end")
+  tab = open_at_end("/?message=abcdefgh&window=8&bits=1&mishaps=packet-0-1-lost.packet-5-1-8")
   sheet = tab.bounding_box(css("#sheet"))
   expect tab.bounding_boxes(css(".tag")).all(tag => tag.y + tag.height <= sheet.y + sheet.height)
 }

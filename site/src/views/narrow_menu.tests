@@ -1,4 +1,5 @@
 import test_tabs { BrowserTab, css, open_tab, wait }
+import ../testing/steps { report_row }
 
 with test_tabs
 
@@ -10,15 +11,11 @@ fn narrow(tab: BrowserTab, tick: Int, size: Int) {
   tab.click(size.with_noun("packet", "packets"))
 }
 
-// Go-back-N's figure in this row of the report, and then selective repeat's.
-fn reported(tab: BrowserTab, measure: Str) -> List<Text> {
+// Skips to the end, and gives how each method's run ended.
+fn play_out(tab: BrowserTab) -> List<Text> {
   tab.click("Skip to the end")
-  cells = tab.texts(css(".report td"))
-  at = cells.find(measure) else panic("the report has no such row")
-  cells[at + 1..at + 3]
+  report_row(tab, "All acknowledged at")
 }
-
-fn endings(tab: BrowserTab) -> List<Text> { reported(tab, "All acknowledged at") }
 
 test "the control offers each size below the chosen window, and is disabled if there's none" {
   tab = open_tab(storm)
@@ -34,22 +31,22 @@ test "a narrowing replays from the clock's tick, goes in the link, and is undone
   narrow(tab, 2, 2)
   expect tab.is_visible("Tick 2 of 49") and tab.is_visible("Pause")
   expect tab.address().ends_with("&narrow=2-2")
-  expect endings(tab) == ["tick 49", "tick 49"]
-  expect reported(tab, "Sent again") == ["nothing", "nothing"]
+  expect play_out(tab) == ["tick 49", "tick 49"]
+  expect report_row(tab, "Sent again") == ["nothing", "nothing"]
   expect tab.is_visible("Go-back-N: Packet 2 at tick 8")
   expect tab.is_visible("Selective repeat: Packet 2 at tick 8")
   tab.back()
-  expect endings(tab) == ["tick 27", "tick 27"]
+  expect play_out(tab) == ["tick 27", "tick 27"]
 }
 
 test "a second narrowing replaces the first, and replays from the earlier of their ticks" {
   tab = open_tab("/?message=Packet%20storm&narrow=8-3")
-  expect endings(tab) == ["tick 34", "tick 34"]
+  expect play_out(tab) == ["tick 34", "tick 34"]
   narrow(tab, 20, 2)
   expect tab.value("Time") == "8" and tab.address().ends_with("&mishaps=&narrow=20-2")
   narrow(tab, 0, 1)
   expect tab.texts(css(".mishaps li span")) == ["Window narrows to 1 at tick 0"]
-  expect tab.value("Time") == "0" and endings(tab) == ["tick 96", "tick 96"]
+  expect tab.value("Time") == "0" and play_out(tab) == ["tick 96", "tick 96"]
   tab.back()
   expect tab.address().ends_with("&narrow=20-2")
 }
@@ -57,9 +54,9 @@ test "a second narrowing replaces the first, and replays from the earlier of the
 test "a narrowing isn't counted among the mishaps met" {
   tab = open_tab("/")
   narrow(tab, 2, 2)
-  expect reported(tab, "Sent again") == ["packets 2, 3", "packet 2"]
-  expect endings(tab) == ["tick 60", "tick 59"]
-  expect reported(tab, "Mishaps met") == ["1", "1"]
+  expect play_out(tab) == ["tick 60", "tick 59"]
+  expect report_row(tab, "Sent again") == ["packets 2, 3", "packet 2"]
+  expect report_row(tab, "Mishaps met") == ["1", "1"]
 }
 
 test "a narrowing leaves the receiver's window, the warning and the blame as they were" {
@@ -67,16 +64,16 @@ test "a narrowing leaves the receiver's window, the warning and the blame as the
   tab.click("Too few numbers")
   narrow(tab, 2, 2)
   expect tab.is_visible("Unsafe window for selective repeat")
-  expect endings(tab) == ["tick 36", "stopped at tick 14"]
-  expect reported(tab, "Packets sent in all") == ["8", "4"]
+  expect play_out(tab) == ["tick 36", "stopped at tick 14"]
+  expect report_row(tab, "Packets sent in all") == ["8", "4"]
   expect tab.texts(css(".delivered-text")) == ["“Encore”", "“En”"]
   expect tab.texts(css(".commentary .stop")) == [
     "Mix-up! The receiver takes packet 0 (copy 2) for packet 4, as both carry number 0. "
       + "The run stops, and too large a window is to blame.",
   ]
   narrow(tab, 0, 1)
-  expect endings(tab) == ["tick 78", "tick 78"]
-  expect reported(tab, "Packets sent in all") == ["9", "9"]
+  expect play_out(tab) == ["tick 78", "tick 78"]
+  expect report_row(tab, "Packets sent in all") == ["9", "9"]
 }
 
 test "the clock holds still while the menu is open, and the keyboard can choose" {

@@ -1,4 +1,5 @@
 import test_tabs { BrowserTab, css, open_tab, wait }
+import ../testing/steps { open_at_end, report_row }
 
 with test_tabs
 
@@ -28,8 +29,7 @@ test "a clean link is a draw" {
 }
 
 test "a method has finished at its last new ACK, even if a spare copy is still crossing" {
-  tab = open_tab("/?message=a&timeout=5")
-  tab.click("Skip to the end")
+  tab = open_at_end("/?message=a&timeout=5")
   expect tab.is_visible("Tick 13 of 13")
   expect verdict_of(tab) == ["Each method resent 1 packet.", "They finished together."]
   expect tab.texts(css(".report td:nth-child(2)"))
@@ -38,8 +38,7 @@ test "a method has finished at its last new ACK, even if a spare copy is still c
 
 test "every extra copy is reported, and is needless once any earlier copy got through" {
   // Copy 1 is lost. Copy 2 leaves at tick 10 and arrives, but its ACK is lost. Copy 3 leaves at 20.
-  tab = open_tab("/?message=a&timeout=10&mishaps=packet-0-1-lost.ack-0-2-lost")
-  tab.click("Skip to the end")
+  tab = open_at_end("/?message=a&timeout=10&mishaps=packet-0-1-lost.ack-0-2-lost")
   expect verdict_of(tab) == ["Each method resent 2 packets.", "They finished together."]
   for column in [2, 3] {
     expect tab.texts(css(".report td:nth-child({column})"))
@@ -50,50 +49,37 @@ test "every extra copy is reported, and is needless once any earlier copy got th
   expect tab.texts(css(".go_back_n .resend .tag")) == ["0 a", "0 a"]
 }
 
-fn report_on(address: Str) -> BrowserTab {
-  tab = open_tab(address)
-  tab.click("Skip to the end")
-  tab
-}
-
-fn report_on_abcd(mishaps: Str) -> BrowserTab { report_on("/?message=abcd&mishaps={mishaps}") }
-
-// The two methods' figures in the row that has this name.
-fn row(tab: BrowserTab, name: Str) -> List<Text> {
-  cells = tab.texts(css(".report td"))
-  at = cells.find_where(cell => cell == name) else return []
-  cells[at + 1..at + 3]
-}
-
 test "the row of needless resends is named for what it counts" {
   // Both copies that are lost get resent, but packet 3's first had arrived and been discarded.
   name = "Resends when an earlier copy wasn't lost"
-  tab = report_on("/?message=Packet%20storm&mishaps=packet-2-1-lost.packet-3-2-lost")
-  expect row(tab, name) == ["7", "0"]
-  expect row(report_on("/"), name) == ["3", "0"]
+  tab = open_at_end("/?message=Packet%20storm&mishaps=packet-2-1-lost.packet-3-2-lost")
+  expect report_row(tab, name) == ["7", "0"]
+  expect report_row(open_at_end("/"), name) == ["3", "0"]
 }
 
 test "the report says that a mishap struck only go-back-N" {
-  tab = report_on_abcd("packet-0-1-lost.packet-1-2-lost")
-  expect row(tab, "All acknowledged at") == ["tick 38", "tick 18"]
+  tab = open_at_end("/?message=abcd&mishaps=packet-0-1-lost.packet-1-2-lost")
+  expect report_row(tab, "All acknowledged at") == ["tick 38", "tick 18"]
   expect tab.texts(css(".report hgroup .luck"))
     == ["Their luck differed: 1 mishap struck only go-back-N, and 0 struck only selective repeat."]
-  expect row(tab, "Mishaps met") == ["2", "1"]
+  expect report_row(tab, "Mishaps met") == ["2", "1"]
 }
 
 test "a mishap that neither method meets counts nowhere" {
-  tab = report_on_abcd("packet-0-1-lost.packet-0-5-lost")
-  expect row(tab, "All acknowledged at") == ["tick 21", "tick 18"]
+  tab = open_at_end("/?message=abcd&mishaps=packet-0-1-lost.packet-0-5-lost")
+  expect report_row(tab, "All acknowledged at") == ["tick 21", "tick 18"]
   expect not tab.has_text(css(".report"), "luck")
-  expect row(tab, "Mishaps met") == ["1", "1"]
+  expect report_row(tab, "Mishaps met") == ["1", "1"]
 }
 
 test "luck differs when the methods meet as many mishaps, but not the same ones" {
-  tab = report_on_abcd("ack-0-1-lost.packet-0-2-lost.packet-2-1-lost.packet-3-2-lost")
-  expect row(tab, "All acknowledged at") == ["tick 45", "tick 28"]
+  tab = open_at_end(
+    "/?message=abcd&mishaps=ack-0-1-lost.packet-0-2-lost.packet-2-1-lost.packet-3-2-lost"
+  )
+  expect report_row(tab, "All acknowledged at") == ["tick 45", "tick 28"]
   expect tab.texts(css(".report hgroup .luck"))
     == ["Their luck differed: 1 mishap struck only go-back-N, and 1 struck only selective repeat."]
-  expect row(tab, "Mishaps met") == ["3", "3"]
+  expect report_row(tab, "Mishaps met") == ["3", "3"]
 }
 
 // How many pixels of the ladders show above the report.
@@ -120,7 +106,7 @@ test "on a laptop, folding the report makes room for the ladders" {
 // These are the narrowest screen, the narrowest with both methods, and a laptop's.
 test "on any screen, the report folds to its whole verdict and opens again, and the clock stays" {
   set_time_limit(2m)
-  tab = report_on_abcd("packet-0-1-lost.packet-1-2-lost")
+  tab = open_at_end("/?message=abcd&mishaps=packet-0-1-lost.packet-1-2-lost")
   (width, least_room) = each((320, 50.0), (740, 220.0), (1366, 300.0))
   tab.resize(width, 680)
   whole_verdict = tab.texts(css(".report hgroup"))
@@ -155,16 +141,16 @@ test "the report stays as it was left, through replays and changes of scenario" 
 
 test "the verdict tells of a stop and compares nothing, until there are enough numbers" {
   losses = "ack-0-1-lost.ack-1-1-lost.ack-2-1-lost"
-  tab = report_on("/?message=Encore&window=3&bits=2&mishaps={losses}")
+  tab = open_at_end("/?message=Encore&window=3&bits=2&mishaps={losses}")
   expect verdict_of(tab) == ["Selective repeat stopped at tick 14, with 3 letters delivered."]
   expect tab.texts(css(".delivered-text")) == ["“Encore”", "“Enc”"]
-  expect row(tab, "Packets sent in all") == ["9", "6"]
-  expect row(tab, "Timeouts") == ["1", "3"]
-  expect row(tab, "All acknowledged at") == ["tick 28", "stopped at tick 14"]
+  expect report_row(tab, "Packets sent in all") == ["9", "6"]
+  expect report_row(tab, "Timeouts") == ["1", "3"]
+  expect report_row(tab, "All acknowledged at") == ["tick 28", "stopped at tick 14"]
   tab.type("Sequence numbers", "3 bits")
   tab.click("Skip to the end")
   expect verdict_of(tab) == ["Each method resent 3 packets.", "They finished together."]
-  expect row(tab, "All acknowledged at") == ["tick 28", "tick 28"]
+  expect report_row(tab, "All acknowledged at") == ["tick 28", "tick 28"]
   tab.back()
   expect tab.value("Sequence numbers") == "2"
 }
@@ -173,47 +159,48 @@ const stale_copy = "window=1&mishaps=ack-0-1-4.packet-0-2-8"
 
 test "a stale copy stops both methods, even if their senders have every ACK" {
   (message, delivered) = each(("Boo!", "“Bo”"), ("ab", "“ab”"))
-  tab = report_on("/?message={message}&bits=1&{stale_copy}")
+  tab = open_at_end("/?message={message}&bits=1&{stale_copy}")
   expect verdict_of(tab) == [
     "Go-back-N stopped at tick 22, with 2 letters delivered. "
       + "Selective repeat stopped at tick 22, with 2 letters delivered.",
   ]
   expect tab.texts(css(".delivered-text")) == [delivered, delivered]
-  expect row(tab, "Packets sent in all") == List.filled(2, if message == "ab" { "3" } else { "4" })
-  expect row(tab, "All acknowledged at") == List.filled(2, "stopped at tick 22")
+  expect report_row(tab, "Packets sent in all")
+    == List.filled(2, if message == "ab" { "3" } else { "4" })
+  expect report_row(tab, "All acknowledged at") == List.filled(2, "stopped at tick 22")
 }
 
 test "a second bit makes the stale copy harmless" {
-  tab = report_on("/?message=Boo!&bits=2&{stale_copy}")
-  expect row(tab, "All acknowledged at") == ["tick 36", "tick 36"]
+  tab = open_at_end("/?message=Boo!&bits=2&{stale_copy}")
+  expect report_row(tab, "All acknowledged at") == ["tick 36", "tick 36"]
 }
 
 const storm = "/?message=Packet%20storm&mishaps=packet-2-1-lost"
 
 test "a stopped method's figures count up to the stop" {
-  tab = report_on("{storm}&bits=2")
+  tab = open_at_end("{storm}&bits=2")
   expect verdict_of(tab) == ["Go-back-N stopped at tick 11, with 2 letters delivered."]
   expect tab.texts(css(".report td:nth-child(2)"))
     == ["nothing", "0", "1", "0", "6", "stopped at tick 11", "1"]
-  expect row(tab, "All acknowledged at")[1] == "tick 37"
+  expect report_row(tab, "All acknowledged at")[1] == "tick 37"
 }
 
 test "a timer that's due later in the mix-up's tick never runs out" {
-  tab = report_on("{storm}&bits=1")
+  tab = open_at_end("{storm}&bits=1")
   expect tab.texts(css(".report td:nth-child(3)"))
     == ["nothing", "0", "0", "0", "6", "stopped at tick 12", "1"]
   expect tab.texts(css(".delivered-text")) == ["“Pa”", "“Pa”"]
 }
 
 test "a method doesn't meet a mishap on what it would have sent after its stop" {
-  tab = report_on("{storm}.packet-11-1-lost&bits=2")
-  expect row(tab, "Mishaps met") == ["1", "2"]
+  tab = open_at_end("{storm}.packet-11-1-lost&bits=2")
+  expect report_row(tab, "Mishaps met") == ["1", "2"]
   expect tab.texts(css(".luck"))
     == ["Their luck differed: 0 mishaps struck only go-back-N, and 1 struck only selective repeat."]
 }
 
 test "an unsafe window does no harm on a clean link" {
-  tab = report_on("/?message=abcdefghijklmnopqrstuvwx&window=8&bits=1")
+  tab = open_at_end("/?message=abcdefghijklmnopqrstuvwx&window=8&bits=1")
   expect tab.is_visible("Unsafe window for go-back-N and selective repeat")
-  expect row(tab, "All acknowledged at") == ["tick 31", "tick 31"]
+  expect report_row(tab, "All acknowledged at") == ["tick 31", "tick 31"]
 }

@@ -1,10 +1,10 @@
 import test_tabs { css, open_tab }
+import ../testing/steps { open_at_end }
 
 with test_tabs
 
 test "a new message starts from the top, and arrives whole" {
-  tab = open_tab("/")
-  tab.click("Skip to the end")
+  tab = open_at_end("/")
   tab.type("Message", "Ça va 🙂")
   expect tab.value("Time") == "0"
   expect tab.is_visible("7 packets, a letter in each")
@@ -47,8 +47,7 @@ test "each change leaves the other choices as they were" {
 }
 
 test "a link sends only what the message's field shows" {
-  tab = open_tab("/?message=a%0Ab%0D%0Ac")
-  tab.click("Skip to the end")
+  tab = open_at_end("/?message=a%0Ab%0D%0Ac")
   expect tab.value("Message") == "abc"
   expect tab.texts(css(".delivered-text")) == ["“abc”", "“abc”"]
 }

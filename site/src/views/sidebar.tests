@@ -1,15 +1,8 @@
 import test_tabs { BrowserTab, css, open_tab, wait }
 import ../rules/lessons { Lesson }
+import ../testing/steps { open_sheet }
 
 with test_tabs
-
-fn open_sheet(address: Str) -> BrowserTab {
-  tab = open_tab(address)
-  tab.set_frame_rate(4)
-  tab.resize(360, 740)
-  tab.click("Set up")
-  tab
-}
 
 test "the classic case that's already chosen also starts when the sheet is closed" {
   tab = open_sheet("/")

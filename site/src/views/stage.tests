@@ -5,6 +5,7 @@ import ../rules/narrowing { Narrowing }
 import ../rules/samples { Sample }
 import ../rules/scenario { Scenario }
 import ../rules/settings { Settings }
+import ../testing/steps { open_at_end }
 
 with test_tabs
 
@@ -104,8 +105,7 @@ test "the page shows what the textbook says at every tick of a storm with a narr
 // These are the narrowest screens with one method, with both, and with the sidebar too.
 test "no text of the stage is cut off at its side, whatever the letters" {
   set_time_limit(2m)
-  tab = open_tab("/?message={each("W", "😀", "語", "a%09").repeat(24)}&window=8")
-  tab.click("Skip to the end")
+  tab = open_at_end("/?message={each("W", "😀", "語", "a%09").repeat(24)}&window=8")
   for width in [320, 740, 1120] {
     tab.resize(width, 740)
     parts = ["html", "#ladders", ".ends", ".delivered-text", ".commentary", ".report", ".transport"]

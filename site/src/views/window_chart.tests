@@ -1,10 +1,10 @@
-import test_tabs { css, open_tab }
+import test_tabs { css }
+import ../testing/steps { open_at_end }
 
 with test_tabs
 
 test "one loss costs go-back-N a whole window, and selective repeat one packet" {
-  tab = open_tab("/")
-  tab.click("Skip to the end")
+  tab = open_at_end("/")
   expect tab.texts(css(".resends .bar:has(.go_back_n)")).join(" ") == "1 2 3 4 5 6 7 8"
   expect tab.texts(css(".resends .bar:has(.selective_repeat)")).join(" ") == "1 1 1 1 1 1 1 1"
   expect tab.attribute(css(".resends [aria-pressed=true] .go_back_n"), "style") == "--share: 0.5;"
@@ -12,8 +12,7 @@ test "one loss costs go-back-N a whole window, and selective repeat one packet" 
 }
 
 test "clicking a window size replays with it" {
-  tab = open_tab("/")
-  tab.click("Skip to the end")
+  tab = open_at_end("/")
   tab.click("Ticks to finish with window 1: Go-back-N 106, Selective repeat 106")
   expect tab.value("Window size") == "1"
   expect tab.is_visible("Tick 0 of 106")
@@ -21,15 +20,13 @@ test "clicking a window size replays with it" {
 
 test "the charts use the chosen timeout, count every copy, and stop at the last new ACK" {
   // Copies leave at ticks 0, 5 and 10. The second one's ACK is back at 13, and the third's at 18.
-  tab = open_tab("/?message=a&timeout=5&mishaps=packet-0-1-lost")
-  tab.click("Skip to the end")
+  tab = open_at_end("/?message=a&timeout=5&mishaps=packet-0-1-lost")
   expect tab.texts(css(".ticks .bar")) == List.filled(16, "13")
   expect tab.texts(css(".resends .bar")) == List.filled(16, "2")
 }
 
 test "a bar for 1 is an eighth as high as a bar for 8" {
-  tab = open_tab("/")
-  tab.click("Skip to the end")
+  tab = open_at_end("/")
   widest = ".resends [aria-label*='window 8']"
   expect tab.texts(css("{widest} .bar")) == ["8", "1"]
   heights = tab.bounding_boxes(css("{widest} i")).map(box => box.height)
@@ -40,8 +37,7 @@ test "every bar is as high as its own figure, on its chart's scale, or else a ha
   set_time_limit(2m)
 
   // Selective repeat wins the first, go-back-N the second, and in the third nothing is resent.
-  tab = open_tab(each("/", "/?message=abcdef&mishaps=ack-1-1-lost", "/?message=abcdef"))
-  tab.click("Skip to the end")
+  tab = open_at_end(each("/", "/?message=abcdef&mishaps=ack-1-1-lost", "/?message=abcdef"))
   for cost in Cost.all {
     figures = tab.texts(css(".{cost.name} .bar")).filter_map(text => text.to_int())
     bars = tab.bounding_boxes(css(".{cost.name} .bar i"))
@@ -58,8 +54,7 @@ test "every bar is as high as its own figure, on its chart's scale, or else a ha
 
 test "a run that stops has a mark in place of its bar, and its window can still be chosen" {
   losses = "ack-0-1-lost.ack-1-1-lost.ack-2-1-lost"
-  tab = open_tab("/?message=Encore&window=3&bits=2&mishaps={losses}")
-  tab.click("Skip to the end")
+  tab = open_at_end("/?message=Encore&window=3&bits=2&mishaps={losses}")
   expect tab.texts(css(".ticks .bar:nth-child(1)"))
     == ["78", "36", "28", "", "20", "13", "13", "13"]
   expect tab.texts(css(".ticks .bar:nth-child(2)")) == ["78", "45", "", "", "", "", "", ""]
@@ -77,20 +72,17 @@ test "a run that stops doesn't count toward the scale" {
   // Go-back-N resends 3 packets with this window, and with a window of 5 it stops after
   // resending 5.
   losses = "ack-0-1-lost.ack-1-1-lost.ack-2-1-lost"
-  tab = open_tab("/?message=Encore&window=3&timeout=8&bits=2&mishaps={losses}")
-  tab.click("Skip to the end")
+  tab = open_at_end("/?message=Encore&window=3&timeout=8&bits=2&mishaps={losses}")
   expect tab.attribute(css(".resends [aria-pressed=true] .go_back_n"), "style") == "--share: 1;"
 }
 
 test "the charts apply a narrowing at each window size" {
-  tab = open_tab("/?message=Packet%20storm&narrow=2-2")
-  tab.click("Skip to the end")
+  tab = open_at_end("/?message=Packet%20storm&narrow=2-2")
   expect tab.texts(css(".ticks .bar")) == List<Text>.filled(2, "96") + List<Text>.filled(14, "49")
 }
 
 test "the charts mark just the window sizes at which a method runs out of numbers" {
-  tab = open_tab("/?message=Packet%20storm&bits=3&mishaps=ack-0-1-lost")
-  tab.click("Skip to the end")
+  tab = open_at_end("/?message=Packet%20storm&bits=3&mishaps=ack-0-1-lost")
   expect tab.texts(css(".ticks .bar:nth-child(1)"))
     == ["106", "50", "35", "28", "26", "22", "21", "20"]
   expect tab.texts(css(".ticks .bar:nth-child(2)")) == ["106", "59", "44", "37", "", "", "", ""]
@@ -99,8 +91,7 @@ test "the charts mark just the window sizes at which a method runs out of number
 }
 
 test "a narrowing can save every window size from a mix-up" {
-  tab = open_tab("/?message=Packet%20storm&bits=2&mishaps=packet-2-1-lost&narrow=2-2")
-  tab.click("Skip to the end")
+  tab = open_at_end("/?message=Packet%20storm&bits=2&mishaps=packet-2-1-lost&narrow=2-2")
   expect tab.count(css(".charts .mix-up-mark")) == 0
   expect tab.texts(css(".ticks .bar:nth-child(1)")).join(" ") == "106 60 60 60 60 60 60 60"
   expect tab.texts(css(".ticks .bar:nth-child(2)")).join(" ") == "106 59 59 59 59 59 59 59"
