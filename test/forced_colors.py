@@ -149,7 +149,7 @@ SCENES = [
     ("", ["Go-back-N: Packet 5 at tick 9"]),
     ("", ["How it works"]),
     ("?message=abcdef&timeout=6&mishaps=packet-1-1-4.ack-0-1-lost&narrow=3-2", ["Narrow window"]),
-    ("?message=Encore&window=3&bits=2&mishaps=ack-0-1-lost.ack-1-1-lost.ack-2-1-lost", ["Skip to the end"]),
+    ("", ["Too few numbers", "Skip to the end"]),
 ]
 
 # Elements are of a kind if they, their parents and any ACK that they're in have the same classes.

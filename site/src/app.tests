@@ -1,4 +1,5 @@
 import test_tabs { css, open_tab, role, wait }
+import ./testing/addresses { no_mishaps }
 import ./testing/steps { open_at }
 
 with test_tabs
@@ -90,7 +91,7 @@ test "random use never breaks the page" {
 }
 
 test "a link's narrowing takes effect, and outlasts a change to any setting" {
-  tab = open_tab("/?message=Packet%20storm&narrow=8-3")
+  tab = open_tab("{no_mishaps}&narrow=8-3")
   expect tab.is_visible("Tick 0 of 34")
   for field in ["Message", "Window size", "Timeout"] { tab.type(field, "7") }
   expect tab.address().ends_with("?message=7&window=7&timeout=7&mishaps=&narrow=8-3")
@@ -99,7 +100,7 @@ test "a link's narrowing takes effect, and outlasts a change to any setting" {
 }
 
 test "a link with a narrowing that can't be read has none" {
-  tab = open_tab("/?message=Packet%20storm&narrow={each("2-0", "2-8", "2", "x-2")}")
+  tab = open_tab("{no_mishaps}&narrow={each("2-0", "2-8", "2", "x-2")}")
   expect tab.is_visible("Tick 0 of 27") and tab.count(css(".mishaps li")) == 0
 }
 

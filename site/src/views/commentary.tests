@@ -1,4 +1,5 @@
 import test_tabs { BrowserTab, css, open_tab }
+import ../testing/addresses { no_mishaps, too_few_numbers }
 
 with test_tabs
 
@@ -118,8 +119,7 @@ const blames_delay = "The run stops, and a delay is to blame."
 const zero_for_four = "The receiver takes packet 0 (copy 2) for packet 4, as both carry number 0."
 
 test "a mix-up is blamed on an unsafe window, and stays told while the other method plays on" {
-  losses = "ack-0-1-lost.ack-1-1-lost.ack-2-1-lost"
-  tab = open_tab("/?message=Encore&window=3&bits=2&mishaps={losses}")
+  tab = open_tab(too_few_numbers)
   expect_mix_up(tab, :selective_repeat, 14, zero_for_four, blames_window)
   expect told_at(tab, :selective_repeat, 28).starts_with("Mix-up!")
   expect tab.texts(css(".when")) == ["Tick 28", "Tick 14"]
@@ -177,7 +177,7 @@ test "the commentary tells of a narrowing in its place, and of when the new wind
     ),
   )
 
-  expect told_at(open_tab("/?message=Packet%20storm&narrow={narrow}"), method, tick) == told
+  expect told_at(open_tab("{no_mishaps}&narrow={narrow}"), method, tick) == told
 }
 
 test "the commentary keeps its height when it has more to say than fits" {

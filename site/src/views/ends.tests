@@ -1,5 +1,6 @@
 import test_tabs { BrowserTab, css, open_tab }
 import ../display/buffer { CellState }
+import ../testing/addresses { lost_packet, no_mishaps }
 import ../testing/steps { open_at }
 
 with test_tabs
@@ -106,7 +107,7 @@ fn in_use_at(tab: BrowserTab, tick: Int) -> List<Text> {
 }
 
 test "a narrowing changes the sender's window from its tick on, but not the receiver's" {
-  tab = open_tab("/?message=Packet%20storm&narrow=2-2")
+  tab = open_tab("{no_mishaps}&narrow=2-2")
   tab.set_reduced_motion(true)
   expect in_use_at(tab, 1) == ["2 of 4 out", "2 of 4 out"]
   expect in_use_at(tab, 2) == ["2 of 2 out", "2 of 2 out"]
@@ -115,7 +116,7 @@ test "a narrowing changes the sender's window from its tick on, but not the rece
 }
 
 test "a narrowing comes after its tick's ACKs, and before its sending" {
-  tab = open_tab("/?message=Packet%20storm&narrow=8-3")
+  tab = open_tab("{no_mishaps}&narrow=8-3")
   expect in_use_at(tab, 7) == ["4 of 4 out", "4 of 4 out"]
   expect in_use_at(tab, 8) == ["3 of 3 out", "3 of 3 out"]
   expect tab.texts(css(".tally span:first-child")) == ["4 sent", "4 sent"]
@@ -124,7 +125,7 @@ test "a narrowing comes after its tick's ACKs, and before its sending" {
 }
 
 test "with more out than the new size, the window closes as ACKs come and is never exceeded" {
-  tab = open_tab("/?message=Packet%20storm&narrow=5-2")
+  tab = open_tab("{no_mishaps}&narrow=5-2")
   for (tick, size) in [(5, 4), (7, 4), (8, 3), (9, 2), (10, 2)] {
     expect in_use_at(tab, tick) == List.filled(2, "{size} of {size} out")
   }
@@ -134,7 +135,7 @@ test "with more out than the new size, the window closes as ACKs come and is nev
 
 test "each method's window closes as far as its own unacknowledged packets allow" {
   // Go-back-N has packets 2 to 5 out at tick 19, and selective repeat just packet 2.
-  tab = open_tab("/?message=Packet%20storm&mishaps=packet-2-1-lost&narrow=19-2")
+  tab = open_tab("{lost_packet}&narrow=19-2")
   expect in_use_at(tab, 19) == ["4 of 4 out", "1 of 2 out"]
 }
 
@@ -221,7 +222,7 @@ test "a narrowing doesn't slow resends" {
 }
 
 test "a window that slides and narrows at one tick is framed where it ends up" {
-  tab = open_tab("/?message=Packet%20storm&narrow=8-3")
+  tab = open_tab("{no_mishaps}&narrow=8-3")
   tab.set_reduced_motion(true)
   tab.type("Time", "7")
   for method in Method.all {

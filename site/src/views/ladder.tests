@@ -1,4 +1,5 @@
 import test_tabs { BrowserTab, css, open_tab }
+import ../testing/addresses { lost_packet }
 import ../testing/steps { menu_of, open_at, open_at_end }
 
 with test_tabs
@@ -66,7 +67,7 @@ test "the first of four ACKs that are lost together can still be picked" {
 const ninth_tags = css("#flight-go_back_n-packet-9-1, #flight-go_back_n-ack-9-1")
 
 test "with 3 bits, the tags and the sender's buffer wrap, and both methods finish as before" {
-  tab = open_at_end("/?message=Packet%20storm&mishaps=packet-2-1-lost&bits=3")
+  tab = open_at_end("{lost_packet}&bits=3")
   expect tab.texts(ninth_tags) == ["1 o", "ACK 1"]
   expect tab.texts(css(".ticks [aria-pressed=true] .bar")) == ["44", "37"]
   numbers = List.filled_by(12, at => {
@@ -77,6 +78,6 @@ test "with 3 bits, the tags and the sender's buffer wrap, and both methods finis
 }
 
 test "a link's invalid bits leave the numbers unlimited" {
-  tab = open_at_end("/?message=Packet%20storm&mishaps=packet-2-1-lost&bits={each("0", "5", "x")}")
+  tab = open_at_end("{lost_packet}&bits={each("0", "5", "x")}")
   expect tab.texts(ninth_tags) == ["9 o", "ACK 9"]
 }

@@ -1,4 +1,5 @@
 import test_tabs { css, open_tab }
+import ../testing/addresses { too_few_numbers }
 
 with test_tabs
 
@@ -19,8 +20,7 @@ test "a classic case sets everything up, and its moral goes once that's changed"
 test "the two cases on sequence numbers set their bits" {
   tab = open_tab("/")
   tab.click("Too few numbers")
-  expect tab.address()
-    == "/?message=Encore&window=3&timeout=10&bits=2&mishaps=ack-0-1-lost.ack-1-1-lost.ack-2-1-lost"
+  expect tab.address() == too_few_numbers
   expect tab.has_text(css(".moral"), "half of the numbers")
   expect tab.texts(css(".setup .warning")) == ["Unsafe window for selective repeat"]
   tab.click("Stale copy")

@@ -1,4 +1,5 @@
 import test_tabs { BrowserTab, css, open_tab, role, wait }
+import ../testing/addresses { no_mishaps }
 import ../testing/steps { open_at, open_at_end }
 
 with test_tabs
@@ -61,7 +62,7 @@ test "the margins show the numbers that the packets carry" {
 }
 
 test "the sender's margin has a row for a narrowing, and keeps the new size" {
-  tab = open_at_end("/?message=Packet%20storm&narrow=2-2")
+  tab = open_at_end("{no_mishaps}&narrow=2-2")
   for method in Method.all {
     expect [1, 2, 8].map(tick => row_at(tab, ".{method.name} .sending", tick))
       == ["0 1 2 3", "0 1", "1 2"]
@@ -71,7 +72,7 @@ test "the sender's margin has a row for a narrowing, and keeps the new size" {
 }
 
 test "a window that slides and narrows at one tick has one row, and then slides at its new size" {
-  tab = open_at("/?message=Packet%20storm&narrow=8-3", 9)
+  tab = open_at("{no_mishaps}&narrow=8-3", 9)
   for method in Method.all {
     expect [8, 9].map(tick => row_at(tab, ".{method.name} .sending", tick)) == ["1 2 3", "2 3 4"]
   }

@@ -1,4 +1,5 @@
 import test_tabs { css, open_tab, wait }
+import ../testing/addresses { lost_packet, no_mishaps }
 import ../testing/steps { open_at }
 
 with test_tabs
@@ -34,7 +35,7 @@ test "each surprise adds one new mishap" {
 }
 
 test "a narrowing is listed with the mishaps, and erasing it replays from its tick" {
-  tab = open_tab("/?message=Packet%20storm&mishaps=packet-2-1-lost&narrow=8-3")
+  tab = open_tab("{lost_packet}&narrow=8-3")
   expect tab.texts(css(".mishaps li span")) == ["Packet 2 is lost", "Window narrows to 3 at tick 8"]
   tab.press_in("Erase the narrowing", "enter")
   expect tab.texts(css(".mishaps li span")) == ["Packet 2 is lost"]
@@ -43,7 +44,7 @@ test "a narrowing is listed with the mishaps, and erasing it replays from its ti
 }
 
 test "erasing a narrowing brings back the run without it" {
-  tab = open_tab("/?message=Packet%20storm&narrow=2-2")
+  tab = open_tab("{no_mishaps}&narrow=2-2")
   tab.click("Erase the narrowing")
   expect tab.is_visible("Tick 2 of 27") and tab.is_disabled("Clear")
 }
@@ -59,14 +60,14 @@ test "Clear and the classic cases remove a narrowing, with or without a mishap" 
 
 test "a narrowing that does nothing is still listed" {
   (tick, size) = each((99, 1), (2, 6), (Int.max_value(), 1))
-  tab = open_tab("/?message=Packet%20storm&narrow={tick}-{size}")
+  tab = open_tab("{no_mishaps}&narrow={tick}-{size}")
   expect tab.texts(css(".mishaps li span")) == ["Window narrows to {size} at tick {tick}"]
   tab.click("Skip to the end")
   expect tab.is_visible("Tick 27 of 27") and tab.count(css(".report td", text: "tick 27")) == 2
 }
 
 test "erasing a narrowing that comes after the end leaves the clock alone" {
-  tab = open_at("/?message=Packet%20storm&narrow=99-1", 5)
+  tab = open_at("{no_mishaps}&narrow=99-1", 5)
   tab.click("Erase the narrowing")
   expect tab.is_visible("Tick 5 of 27") and tab.count(css(".mishaps li")) == 0
 }

@@ -1,16 +1,17 @@
 import test_tabs { BrowserTab, css, open_tab }
+import ../testing/addresses { lost_packet, too_few_numbers }
 import ../testing/steps { open_at, open_at_end }
 
 with test_tabs
 
 // Go-back-N stops at tick 11, and selective repeat finishes at 37.
-const storm = "/?message=Packet%20storm&bits=2&mishaps=packet-2-1-lost"
+const mixed_up_ack = "{lost_packet}&bits=2"
 
 fn style_of(tab: BrowserTab, selector: Str) -> Text? { tab.attribute(css(selector), "style") }
 
 // Tick t is 22 × (t + 1) pixels down.
 test "a mix-up is marked on the rail where it happens, once it has happened" {
-  tab = open_at(storm, 10)
+  tab = open_at(mixed_up_ack, 10)
   expect tab.count(css(".ladder .mix-up-mark")) == 0
   tab.type("Time", "11")
   expect tab.count(css(".ladder .mix-up-mark")) == 1
@@ -21,15 +22,14 @@ test "a mix-up is marked on the rail where it happens, once it has happened" {
 }
 
 test "the time bar marks a mix-up for the method that has it" {
-  losses = "ack-0-1-lost.ack-1-1-lost.ack-2-1-lost"
-  tab = open_tab("/?message=Encore&window=3&bits=2&mishaps={losses}")
+  tab = open_tab(too_few_numbers)
   mark = ".landmarks i:has(.mix-up-mark)"
   expect style_of(tab, mark) == "left: 50%;"
   expect tab.attribute(css(mark), "data-tip") == "Selective repeat: mix-up at tick 14"
 }
 
 test "timers and flights freeze at the mix-up, while the other method plays on" {
-  tab = open_at(storm, 30)
+  tab = open_at(mixed_up_ack, 30)
 
   // The timer was started, and packet 5 left, at tick 9.
   crossing = ".crossing:has(#flight-go_back_n-packet-5-1)"
@@ -42,7 +42,7 @@ test "timers and flights freeze at the mix-up, while the other method plays on" 
 
 test "a loss that was still to come is marked on neither the ladder nor the time bar" {
   // Packet 5 would have been lost at tick 11, just after the mix-up.
-  tab = open_at("{storm}.packet-5-1-lost", 20)
+  tab = open_at("{lost_packet}.packet-5-1-lost&bits=2", 20)
   for marks in [".loss[data-tip]", ".lost .head:not(.moving)"] {
     expect tab.count(css(".go_back_n {marks}")) == 1
     expect tab.count(css(".selective_repeat {marks}")) == 2
@@ -50,7 +50,7 @@ test "a loss that was still to come is marked on neither the ladder nor the time
 }
 
 test "losing the ACK that was mixed up lets the run go further" {
-  tab = open_at(storm, 11)
+  tab = open_at(mixed_up_ack, 11)
   tab.click("Go-back-N: ACK 1 at tick 7")
   tab.click("Lose it")
   expect tab.value("Time") == "7"

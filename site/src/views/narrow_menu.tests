@@ -1,9 +1,8 @@
 import test_tabs { BrowserTab, css, open_tab, wait }
+import ../testing/addresses { no_mishaps }
 import ../testing/steps { report_row }
 
 with test_tabs
-
-const storm = "/?message=Packet%20storm"
 
 fn narrow(tab: BrowserTab, tick: Int, size: Int) {
   tab.type("Time", "{tick}")
@@ -18,7 +17,7 @@ fn play_out(tab: BrowserTab) -> List<Text> {
 }
 
 test "the control offers each size below the chosen window, and is disabled if there's none" {
-  tab = open_tab(storm)
+  tab = open_tab(no_mishaps)
   tab.click("Narrow window")
   expect tab.texts(css("[role=menuitem]")) == ["1 packet", "2 packets", "3 packets"]
   tab.press("escape")
@@ -27,7 +26,7 @@ test "the control offers each size below the chosen window, and is disabled if t
 }
 
 test "a narrowing replays from the clock's tick, goes in the link, and is undone by Back" {
-  tab = open_tab(storm)
+  tab = open_tab(no_mishaps)
   narrow(tab, 2, 2)
   expect tab.is_visible("Tick 2 of 49") and tab.is_visible("Pause")
   expect tab.address().ends_with("&narrow=2-2")
@@ -40,7 +39,7 @@ test "a narrowing replays from the clock's tick, goes in the link, and is undone
 }
 
 test "a second narrowing replaces the first, and replays from the earlier of their ticks" {
-  tab = open_tab("/?message=Packet%20storm&narrow=8-3")
+  tab = open_tab("{no_mishaps}&narrow=8-3")
   expect play_out(tab) == ["tick 34", "tick 34"]
   narrow(tab, 20, 2)
   expect tab.value("Time") == "8" and tab.address().ends_with("&mishaps=&narrow=20-2")
@@ -77,7 +76,7 @@ test "a narrowing leaves the receiver's window, the warning and the blame as the
 }
 
 test "the clock holds still while the menu is open, and the keyboard can choose" {
-  tab = open_tab(storm)
+  tab = open_tab(no_mishaps)
   tab.set_frame_rate(4)
   tab.type("Time", "2")
   tab.click("Play")
@@ -91,7 +90,7 @@ test "the clock holds still while the menu is open, and the keyboard can choose"
 test "the control and its longest menu are within reach on a phone and a short laptop" {
   set_time_limit(2m)
   (width, height) = each((320, 568), (740, 600), (1366, 680))
-  tab = open_tab("/?message=Packet%20storm&window=8")
+  tab = open_tab("{no_mishaps}&window=8")
   tab.resize(width, height)
   tab.type("Time", "9")
   controls = tab.bounding_boxes(css(".transport :is(button, input, select)"))

@@ -1,4 +1,5 @@
 import test_tabs { BrowserTab, css, open_tab, wait }
+import ../testing/addresses { lost_packet, too_few_numbers }
 import ../testing/steps { open_at_end, report_row }
 
 with test_tabs
@@ -52,7 +53,7 @@ test "every extra copy is reported, and is needless once any earlier copy got th
 test "the row of needless resends is named for what it counts" {
   // Both copies that are lost get resent, but packet 3's first had arrived and been discarded.
   name = "Resends when an earlier copy wasn't lost"
-  tab = open_at_end("/?message=Packet%20storm&mishaps=packet-2-1-lost.packet-3-2-lost")
+  tab = open_at_end("{lost_packet}.packet-3-2-lost")
   expect report_row(tab, name) == ["7", "0"]
   expect report_row(open_at_end("/"), name) == ["3", "0"]
 }
@@ -140,8 +141,7 @@ test "the report stays as it was left, through replays and changes of scenario" 
 }
 
 test "the verdict tells of a stop and compares nothing, until there are enough numbers" {
-  losses = "ack-0-1-lost.ack-1-1-lost.ack-2-1-lost"
-  tab = open_at_end("/?message=Encore&window=3&bits=2&mishaps={losses}")
+  tab = open_at_end(too_few_numbers)
   expect verdict_of(tab) == ["Selective repeat stopped at tick 14, with 3 letters delivered."]
   expect tab.texts(css(".delivered-text")) == ["“Encore”", "“Enc”"]
   expect report_row(tab, "Packets sent in all") == ["9", "6"]
@@ -175,10 +175,8 @@ test "a second bit makes the stale copy harmless" {
   expect report_row(tab, "All acknowledged at") == ["tick 36", "tick 36"]
 }
 
-const storm = "/?message=Packet%20storm&mishaps=packet-2-1-lost"
-
 test "a stopped method's figures count up to the stop" {
-  tab = open_at_end("{storm}&bits=2")
+  tab = open_at_end("{lost_packet}&bits=2")
   expect verdict_of(tab) == ["Go-back-N stopped at tick 11, with 2 letters delivered."]
   expect tab.texts(css(".report td:nth-child(2)"))
     == ["nothing", "0", "1", "0", "6", "stopped at tick 11", "1"]
@@ -186,14 +184,14 @@ test "a stopped method's figures count up to the stop" {
 }
 
 test "a timer that's due later in the mix-up's tick never runs out" {
-  tab = open_at_end("{storm}&bits=1")
+  tab = open_at_end("{lost_packet}&bits=1")
   expect tab.texts(css(".report td:nth-child(3)"))
     == ["nothing", "0", "0", "0", "6", "stopped at tick 12", "1"]
   expect tab.texts(css(".delivered-text")) == ["“Pa”", "“Pa”"]
 }
 
 test "a method doesn't meet a mishap on what it would have sent after its stop" {
-  tab = open_at_end("{storm}.packet-11-1-lost&bits=2")
+  tab = open_at_end("{lost_packet}.packet-11-1-lost&bits=2")
   expect report_row(tab, "Mishaps met") == ["1", "2"]
   expect tab.texts(css(".luck"))
     == ["Their luck differed: 0 mishaps struck only go-back-N, and 1 struck only selective repeat."]

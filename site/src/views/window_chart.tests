@@ -1,4 +1,5 @@
-import test_tabs { css }
+import test_tabs { css, open_tab }
+import ../testing/addresses { lost_packet, no_mishaps, too_few_numbers }
 import ../testing/steps { open_at_end }
 
 with test_tabs
@@ -53,8 +54,7 @@ test "every bar is as high as its own figure, on its chart's scale, or else a ha
 }
 
 test "a run that stops has a mark in place of its bar, and its window can still be chosen" {
-  losses = "ack-0-1-lost.ack-1-1-lost.ack-2-1-lost"
-  tab = open_at_end("/?message=Encore&window=3&bits=2&mishaps={losses}")
+  tab = open_at_end(too_few_numbers)
   expect tab.texts(css(".ticks .bar:nth-child(1)"))
     == ["78", "36", "28", "", "20", "13", "13", "13"]
   expect tab.texts(css(".ticks .bar:nth-child(2)")) == ["78", "45", "", "", "", "", "", ""]
@@ -71,13 +71,14 @@ test "a run that stops has a mark in place of its bar, and its window can still 
 test "a run that stops doesn't count toward the scale" {
   // Go-back-N resends 3 packets with this window, and with a window of 5 it stops after
   // resending 5.
-  losses = "ack-0-1-lost.ack-1-1-lost.ack-2-1-lost"
-  tab = open_at_end("/?message=Encore&window=3&timeout=8&bits=2&mishaps={losses}")
+  tab = open_tab(too_few_numbers)
+  tab.type("Timeout", "8")
+  tab.click("Skip to the end")
   expect tab.attribute(css(".resends [aria-pressed=true] .go_back_n"), "style") == "--share: 1;"
 }
 
 test "the charts apply a narrowing at each window size" {
-  tab = open_at_end("/?message=Packet%20storm&narrow=2-2")
+  tab = open_at_end("{no_mishaps}&narrow=2-2")
   expect tab.texts(css(".ticks .bar")) == List<Text>.filled(2, "96") + List<Text>.filled(14, "49")
 }
 
@@ -91,7 +92,7 @@ test "the charts mark just the window sizes at which a method runs out of number
 }
 
 test "a narrowing can save every window size from a mix-up" {
-  tab = open_at_end("/?message=Packet%20storm&bits=2&mishaps=packet-2-1-lost&narrow=2-2")
+  tab = open_at_end("{lost_packet}&bits=2&narrow=2-2")
   expect tab.count(css(".charts .mix-up-mark")) == 0
   expect tab.texts(css(".ticks .bar:nth-child(1)")).join(" ") == "106 60 60 60 60 60 60 60"
   expect tab.texts(css(".ticks .bar:nth-child(2)")).join(" ") == "106 59 59 59 59 59 59 59"
