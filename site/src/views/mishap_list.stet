@@ -2,6 +2,7 @@
 import icons { Icon }
 import ../changes
 import ../display/words
+import ../focus
 import ../lab
 import ../rules/link { Trip }
 import ../rules/settings { Method }
@@ -11,7 +12,8 @@ pub view MishapList() {
     .map((trip, mishap) => (trip, mishap))
     .sorted_by(((trip, _)) => (trip.number, trip.attempt, Int(trip.leg)))
 
-  <section class="mishaps" tabindex="-1">
+  // The tabindex lets the list take the focus, as an heir or from a row that's erased.
+  <section id={focus.mishap_list_id} class="mishaps" tabindex="-1">
     <header>
       <h2>"Mishaps"</h2>
       <button

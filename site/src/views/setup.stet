@@ -1,6 +1,7 @@
 // The fields for the message, the window, the timeout and the sequence numbers.
 import ../changes
 import ../display/words
+import ../focus
 import ../lab
 import ../rules/link { round_trip_ticks }
 import ../rules/numbering
@@ -13,7 +14,7 @@ pub view Setup() {
   // The sliders need the arrow keys, which would otherwise step the clock.
   <section class="setup" aria-label="Setup" on.keydown={event.stop_propagation()}>
     <div>
-      <label for="message">"Message"</label>
+      <label for={focus.message_field_id}>"Message"</label>
       if lab.scenario.is_cut_short() {
         <small class="warning" role="alert">"Only {most_letters} letters will be sent"</small>
       } else {
@@ -22,7 +23,7 @@ pub view Setup() {
         </small>
       }
       <input
-        id="message"
+        id={focus.message_field_id}
         autocomplete="off"
         maxlength={longest_typed}
         value={lab.scenario.message}

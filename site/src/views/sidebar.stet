@@ -4,6 +4,7 @@ import icons { Icon }
 import router
 import widgets/dialog
 import widgets/toasts
+import ../focus
 import ../playback
 import ./help { Help }
 import ./lesson_picker { LessonPicker }
@@ -39,7 +40,7 @@ pub view TopBar() {
   <header class="top-bar">
     <Title>"Tap any packet to lose or delay it."</Title>
     <button
-      id="set-up"
+      id={focus.sheet_button_id}
       on.click={
         playback.pause()
         @shows_sheet = true

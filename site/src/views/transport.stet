@@ -1,6 +1,7 @@
 // The controls that play, step and rewind the clock.
 import icons { Icon }
 import ../display/words
+import ../focus
 import ../lab
 import ../playback { Speed }
 import ../rules/settings { Method }
@@ -54,7 +55,7 @@ pub view Transport() {
 }
 
 view PlayButton() {
-  <button id="play" class="primary play" on.click={playback.play_or_pause()}>
+  <button id={focus.play_button_id} class="primary play" on.click={playback.play_or_pause()}>
     if playback.is_playing {
       <Icon name={icons.pause}/>"Pause"
     } else if playback.is_at_end {
