@@ -116,7 +116,7 @@ pub fn Exchange.new(
   take letters: List<Text>,
   settings: Settings,
   mishaps: Mishaps,
-  narrowing: Narrowing? = none,
+  narrowing: Narrowing?,
 ) -> Exchange {
   claim result.letters == letters and result.sender.settings == settings and result.now == 0
   claim step.is_start(result) and step.sends_are_told(result) and step.obeys(result, narrowing)
@@ -131,7 +131,7 @@ pub fn Exchange.new(
 }
 
 // Arrivals come before timers, so an ACK that comes at the last moment is still in time.
-pub fn Exchange.tick(edit self, mishaps: Mishaps, narrowing: Narrowing? = none) {
+pub fn Exchange.tick(edit self, mishaps: Mishaps, narrowing: Narrowing?) {
   proved require @mix_up is none
   claim @letters == old @letters and @sender.settings == old @sender.settings
   claim @now == old @now + 1 and @sender.window <= old @sender.window

@@ -5,8 +5,9 @@ import ./settings { Method }
 fn exchange_at(now: Int, method: Method, trip: Trip, mishap: Mishap) -> Exchange {
   var mishaps = Mishaps()
   mishaps[trip] = mishap
-  var exchange = Exchange(["a", "b", "c"], Settings { method, window: 3, timeout: 10 }, mishaps)
-  for _ in 0..now { exchange.tick(mishaps) }
+  var exchange =
+    Exchange(["a", "b", "c"], Settings { method, window: 3, timeout: 10 }, mishaps, none)
+  for _ in 0..now { exchange.tick(mishaps, none) }
   exchange
 }
 

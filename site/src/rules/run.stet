@@ -35,7 +35,7 @@ pub fn Run.new(
   letters: List<Text>,
   settings: Settings,
   mishaps: Mishaps,
-  narrowing: Narrowing? = none,
+  narrowing: Narrowing?,
 ) -> Run {
   claim result.settings == settings
   claim every frame in result.frames {
@@ -46,7 +46,7 @@ pub fn Run.new(
   claim result.stops() or result.last_frame().receiver.delivered == letters
   claim every flight in result.flights { flight.mishap == mishaps.get(flight.trip) }
 
-  var exchange = Exchange(letters, settings, mishaps, narrowing: narrowing)
+  var exchange = Exchange(letters, settings, mishaps, narrowing)
   var frames: List<Exchange> = [exchange]
 
   // Each mishap strikes one trip, so sooner or later the link runs out of them and this ends.
@@ -58,7 +58,7 @@ pub fn Run.new(
       if was_launched(flight, frames) { flight.mishap == mishaps.get(flight.trip) }
     }
 
-    exchange.tick(mishaps, narrowing: narrowing)
+    exchange.tick(mishaps, narrowing)
     frames.push(exchange)
   }
 

@@ -17,7 +17,7 @@ fn letters(count: Int) -> List<Text> { List.filled_by(count, n => "<{n}>") }
 
 fn with_second_lost(method: Method) -> Run {
   mishaps = mishaps_of([Strike { leg: :packet, number: 1, attempt: 1, mishap: :lost }])
-  Run(letters(4), Settings { method, window: 4, timeout: 10 }, mishaps)
+  Run(letters(4), Settings { method, window: 4, timeout: 10 }, mishaps, none)
 }
 
 test "one loss costs go-back-N the rest of its window" {
@@ -53,13 +53,8 @@ fn snapshot_of(frame: Exchange) -> Snapshot {
   }
 }
 
-fn expect_textbook_run(
-  count: Int,
-  settings: Settings,
-  mishaps: Mishaps,
-  narrowing: Narrowing? = none,
-) {
-  run = Run(letters(count), settings, mishaps, narrowing: narrowing)
+fn expect_textbook_run(count: Int, settings: Settings, mishaps: Mishaps, narrowing: Narrowing?) {
+  run = Run(letters(count), settings, mishaps, narrowing)
   expected = textbook(count, settings, mishaps, narrowing)
   expect run.flights.map(flight => line_of(flight, run)) == expected.lines
   expect run.mix_up().map(it => Stop { trip: it.flight.trip, taken_for: it.taken_for })
@@ -95,26 +90,21 @@ test "every packet, ACK and figure is just as the textbook says" (
   settings: Settings,
   strikes: List<Strike>,
 ) {
-  expect_textbook_run(count, each_numbering(settings), mishaps_of(strikes))
+  expect_textbook_run(count, each_numbering(settings), mishaps_of(strikes), none)
 }
 
 test "the textbook agrees on any message, with mishaps aimed at its ladder" (drawn: Sample) {
   sample = drawn.each_numbering()
-  expect_textbook_run(
-    sample.count,
-    sample.settings,
-    sample.scenario().mishaps,
-    narrowing: sample.narrowing,
-  )
+  expect_textbook_run(sample.count, sample.settings, sample.scenario().mishaps, sample.narrowing)
 }
 
 fn each_method() -> Method { each(Method.go_back_n, :selective_repeat) }
 
 test "the textbook agrees on the longest message, with the most mishaps" {
   settings = Settings { method: each_method(), window: each(1..9), timeout: each(5..21) }
-  mishaps = aimed_mishaps(most_letters, settings, most_mishaps, 1)
+  mishaps = aimed_mishaps(most_letters, settings, most_mishaps, 1, none)
   expect mishaps.size == most_mishaps
-  expect_textbook_run(most_letters, settings, mishaps)
+  expect_textbook_run(most_letters, settings, mishaps, none)
 }
 
 test "the textbook agrees when every mishap falls on one packet, or on its replies" {
@@ -123,11 +113,11 @@ test "the textbook agrees when every mishap falls on one packet, or on its repli
   number = each(0, most_letters - 1)
   var mishaps = Mishaps()
   for attempt in 1..=most_mishaps { mishaps[Trip { leg, number, attempt }] = :lost }
-  expect_textbook_run(most_letters, settings, mishaps)
+  expect_textbook_run(most_letters, settings, mishaps, none)
 }
 
 test "nothing is resent on a clean link if the timer outlasts a round trip" (settings: Settings) {
-  resent = Run(letters(12), each_numbering(settings), Mishaps()).final_tally().resent
+  resent = Run(letters(12), each_numbering(settings), Mishaps(), none).final_tally().resent
   expect resent.is_empty() == (settings.timeout >= 8)
 }
 
@@ -139,10 +129,10 @@ test "a mishap changes nothing that happened before its packet left" (
 ) {
   settings = each_numbering(drawn)
   var mishaps = mishaps_of(strikes)
-  before = Run(letters(6), settings, mishaps)
+  before = Run(letters(6), settings, mishaps, none)
   victim = before.flights[pick % before.flights.size]
   mishaps[victim.trip] = mishap
-  after = Run(letters(6), settings, mishaps)
+  after = Run(letters(6), settings, mishaps, none)
   expect after.frames[..victim.departs] == before.frames[..victim.departs]
 }
 
@@ -150,9 +140,8 @@ test "until it stops, a run is just as it would be with unlimited numbers" (samp
   settings = Settings { ..sample.settings, bits: Bits.of(each(1..5)) }
   mishaps = sample.scenario().mishaps
   narrowing = sample.narrowing
-  run = Run(letters(sample.count), settings, mishaps, narrowing: narrowing)
-  unlimited =
-    Run(letters(sample.count), Settings { ..settings, bits: none }, mishaps, narrowing: narrowing)
+  run = Run(letters(sample.count), settings, mishaps, narrowing)
+  unlimited = Run(letters(sample.count), Settings { ..settings, bits: none }, mishaps, narrowing)
   for tick in 0..run.last_tick() { expect run.events_at(tick) == unlimited.events_at(tick) }
 
   last_events = run.last_frame().events
@@ -171,14 +160,14 @@ test "with a safe window and no delays, no losses can stop a run" (sample: Sampl
   settings = Settings { ..sample.settings, window, bits }
   var losses = Sample { ..sample, settings: Settings { ..settings, bits: none } }.scenario().mishaps
   for _, edit mishap in losses { mishap = :lost }
-  expect not Run(letters(sample.count), settings, losses, narrowing: sample.narrowing).stops()
+  expect not Run(letters(sample.count), settings, losses, sample.narrowing).stops()
 }
 
 test "the textbook agrees on where the longest message stops, with any bits and window" {
   bits = Bits.of(each(1..5))
   settings = Settings { method: each_method(), window: each(1..9), timeout: each(5, 7, 10), bits }
-  mishaps = aimed_mishaps(most_letters, settings, each(0, 4, most_mishaps), 1)
-  expect_textbook_run(most_letters, settings, mishaps)
+  mishaps = aimed_mishaps(most_letters, settings, each(0, 4, most_mishaps), 1, none)
+  expect_textbook_run(most_letters, settings, mishaps, none)
 }
 
 // A narrowing that's drawn at random seldom falls inside a run, so this picks one of its ticks.
@@ -188,10 +177,10 @@ test "the textbook agrees on a narrowing at any tick, and until then the run is 
 ) {
   sample = Sample { ..drawn.each_numbering(), narrowing: none }
   mishaps = sample.scenario().mishaps
-  plain = Run(letters(sample.count), sample.settings, mishaps)
+  plain = Run(letters(sample.count), sample.settings, mishaps, none)
   narrowing = Narrowing { tick: pick % plain.frames.size, size: each(1, 2, 5) }
-  expect_textbook_run(sample.count, sample.settings, mishaps, narrowing: narrowing)
-  narrowed = Run(letters(sample.count), sample.settings, mishaps, narrowing: narrowing)
+  expect_textbook_run(sample.count, sample.settings, mishaps, narrowing)
+  narrowed = Run(letters(sample.count), sample.settings, mishaps, narrowing)
   expect narrowed.frames[..narrowing.tick] == plain.frames[..narrowing.tick]
   if narrowing.size >= sample.settings.window or narrowing.tick == plain.last_tick() {
     expect narrowed.frames == plain.frames
@@ -200,10 +189,10 @@ test "the textbook agrees on a narrowing at any tick, and until then the run is 
 
 test "the textbook agrees on every narrowing of a short run with a few mishaps" {
   settings = Settings { method: each_method(), window: each(4, 8), timeout: each(5, 10) }
-  mishaps = aimed_mishaps(10, settings, 4, 1)
-  for tick in 0..=Run(letters(10), settings, mishaps).frames.size {
+  mishaps = aimed_mishaps(10, settings, 4, 1, none)
+  for tick in 0..=Run(letters(10), settings, mishaps, none).frames.size {
     for size in 1..=settings.window - 1 {
-      expect_textbook_run(10, settings, mishaps, narrowing: Narrowing { tick, size })
+      expect_textbook_run(10, settings, mishaps, Narrowing { tick, size })
     }
   }
 }
@@ -211,6 +200,6 @@ test "the textbook agrees on every narrowing of a short run with a few mishaps" 
 test "the textbook agrees on the longest message, narrowed among the most mishaps" {
   settings = Settings { method: each_method(), window: 8, timeout: each(5, 20) }
   narrowing = Narrowing { tick: each(0, 7, 30), size: each(1, 7) }
-  mishaps = aimed_mishaps(most_letters, settings, most_mishaps, 1, narrowing: narrowing)
-  expect_textbook_run(most_letters, settings, mishaps, narrowing: narrowing)
+  mishaps = aimed_mishaps(most_letters, settings, most_mishaps, 1, narrowing)
+  expect_textbook_run(most_letters, settings, mishaps, narrowing)
 }

@@ -13,7 +13,7 @@ pub fn aimed_mishaps(
   settings: Settings,
   clicks: Int,
   seed: u64,
-  narrowing: Narrowing? = none,
+  narrowing: Narrowing?,
 ) -> Mishaps {
   var rng = random.new(seed)
   var mishaps = Mishaps()
@@ -54,7 +54,7 @@ pub fn Sample.scenario(self) -> Scenario {
     window: @settings.window,
     timeout: @settings.timeout,
     bits: @settings.bits,
-    mishaps: aimed_mishaps(@count, @settings, @clicks, @seed, narrowing: @narrowing),
+    mishaps: aimed_mishaps(@count, @settings, @clicks, @seed, @narrowing),
     narrowing: @narrowing,
   }
 }

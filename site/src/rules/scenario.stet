@@ -93,7 +93,7 @@ pub fn Scenario.run(self, method: Method) -> Run {
   claim result.stops() or result.last_frame().receiver.delivered == @letters()
   claim if @bits is none { not result.stops() }
 
-  Run(@letters(), @settings(method), @mishaps, narrowing: @narrowing)
+  Run(@letters(), @settings(method), @mishaps, @narrowing)
 }
 
 // Both methods under the same mishaps, and on the same clock.
