@@ -1,11 +1,17 @@
-import ../rules/address
+import ../rules/address { Query }
 import ../rules/model { textbook }
 import ../rules/samples { Sample }
 
 test "two letters that go-back-N delivers at one tick are both in its row" {
   // Packet 2 leaves at tick 2 and packet 3 at tick 8, and these delays bring both in at tick 14.
-  scenario = address.read_scenario("abcd", "3", "20", "packet-2-1-8.packet-3-1-2")
-  rows = receiver_rows(scenario.run(:go_back_n))
+  query = Query {
+    message: "abcd",
+    window: "3",
+    timeout: "20",
+    mishaps: "packet-2-1-8.packet-3-1-2",
+  }
+
+  rows = receiver_rows(address.read_scenario(query).run(:go_back_n))
   expect rows.map(row => "{row.tick}: {row.cells.map(cell => cell.letter).join("")}")
     == ["4: a", "5: b", "14: cd"]
 }
@@ -53,7 +59,7 @@ test "each packet that arrives is in its tick's row, as kept or as refused" (dra
 
 // Go-back-N's note at this tick, with a window of 4 and a timeout of 5.
 fn note_at(tick: Int, message: Str, mishaps: Str) -> Text? {
-  run = address.read_scenario(message, "4", "5", mishaps).run(:go_back_n)
+  run = address.read_scenario(Query { message, window: "4", timeout: "5", mishaps }).run(:go_back_n)
   receiver_rows(run).first_where(row => row.tick == tick)?.note
 }
 

@@ -7,6 +7,37 @@ import ./settings { Bits, Timeout, WindowSize }
 // Each unit that the field counts takes at most three bytes.
 const most_message_bytes = 3 * longest_typed
 
+// An address's parts, decoded but not yet read. One that it leaves out is empty.
+pub data Query {
+  message: Text,
+  window: Text = "",
+  timeout: Text = "",
+  bits: Text = "",
+  mishaps: Text = "",
+  narrow: Text = "",
+}
+
+// `part` looks one up by its name. An address with no message has no scenario.
+pub fn find_query(part: fn(Str) -> Text?) -> Query? {
+  Query {
+    message: try part("message"),
+    window: part("window") else "",
+    timeout: part("timeout") else "",
+    bits: part("bits") else "",
+    mishaps: part("mishaps") else "",
+    narrow: part("narrow") else "",
+  }
+}
+
+pub fn write_scenario(scenario: Scenario) -> Href {
+  Scenario { message, window, timeout, bits, mishaps, narrowing } = scenario
+  var written: Href = "?message={message}&window={window}&timeout={timeout}"
+  if bits is some(width) { written = "{written}&bits={width}" }
+  written = "{written}&mishaps={write_mishaps(mishaps)}"
+  if narrowing is some(it) { written = "{written}&narrow={write_narrowing(it)}" }
+  written
+}
+
 // This gives a list such as "packet-2-1-lost.ack-3-1-4", where the 4 is a delay.
 pub fn write_mishaps(mishaps: Mishaps) -> Text { mishaps.map(write_mishap).join(".") }
 
@@ -57,20 +88,13 @@ proof fn replacing_with_nothing_filters(text: [u8], unwanted: u8) {
   }
 }
 
-// A link may have been edited or cut short, so any part that can't be read is left out.
-pub fn read_scenario(
-  message: Str,
-  window: Str,
-  timeout: Str,
-  mishaps: Str,
-  bits: Str = "",
-  narrow: Str = "",
-) -> Scenario {
+// An address may have been edited or cut short, so any part that can't be read is left out.
+pub fn read_scenario(query: Query) -> Scenario {
   claim fits_field(result.message)
-  claim if fits_field(message) { result.message == message }
+  claim if fits_field(query.message) { result.message == query.message }
 
   // Any other keeps its beginning, and falls short of the limit only to leave a character whole.
-  spec wanted = without_line_breaks(message)
+  spec wanted = without_line_breaks(query.message)
   claim wanted.starts_with(result.message)
   claim if wanted.size <= most_message_bytes {
     result.message.bytes == wanted
@@ -80,32 +104,32 @@ pub fn read_scenario(
 
   claim result.mishaps.size <= most_mishaps
   claim every size: WindowSize {
-    if window == "{size}" { result.window == size }
+    if query.window == "{size}" { result.window == size }
   }
 
   claim every ticks: Timeout {
-    if timeout == "{ticks}" { result.timeout == ticks }
+    if query.timeout == "{ticks}" { result.timeout == ticks }
   }
 
   claim every width: Bits {
-    if bits == "{width}" { result.bits == width }
+    if query.bits == "{width}" { result.bits == width }
   }
 
-  claim if result.bits is some(width) { bits.to_int() == width }
+  claim if result.bits is some(width) { query.bits.to_int() == width }
 
   claim every narrowing: Narrowing {
-    if narrow == "{narrowing.tick}-{narrowing.size}" { result.narrowing == narrowing }
+    if query.narrow == "{narrowing.tick}-{narrowing.size}" { result.narrowing == narrowing }
   }
 
-  one_line = message.replace("\n", "").replace("\r", "")
-  proof replacing_with_nothing_filters(message, '\n')
-  proof replacing_with_nothing_filters(message.bytes.replace("\n", ""), '\r')
+  one_line = query.message.replace("\n", "").replace("\r", "")
+  proof replacing_with_nothing_filters(query.message, '\n')
+  proof replacing_with_nothing_filters(query.message.bytes.replace("\n", ""), '\r')
   var scenario = Scenario { message: one_line.first_bytes(most_message_bytes) }
-  if window.to_int() is some(n) and WindowSize.of(n) is some(size) { scenario.window = size }
-  if timeout.to_int() is some(n) and Timeout.of(n) is some(ticks) { scenario.timeout = ticks }
-  if bits.to_int() is some(n) { scenario.bits = Bits.of(n) }
-  scenario.narrowing = read_narrowing(narrow)
-  for part in mishaps.split('.') {
+  if query.window.to_int() is some(n) and WindowSize.of(n) is some(size) { scenario.window = size }
+  if query.timeout.to_int() is some(n) and Timeout.of(n) is some(ticks) { scenario.timeout = ticks }
+  if query.bits.to_int() is some(n) { scenario.bits = Bits.of(n) }
+  scenario.narrowing = read_narrowing(query.narrow)
+  for part in query.mishaps.split('.') {
     if read_mishap(part) is some((trip, mishap)) { _ = scenario.set_mishap(trip, mishap) }
   }
 

@@ -53,15 +53,11 @@ test "at every tick of a storm, each moving packet and each tag gets a click on 
     (360, Settings { method: :selective_repeat, window: 5, timeout: 7, bits: 2 }),
   )
 
-  Settings { method, window, timeout, bits } = settings
+  Settings { method, bits, .. } = settings
   scenario = Sample { count: 6, settings, clicks: 8, seed: 1 }.scenario()
   run = scenario.run(method)
   expect run.stops() == (bits is not none)
-  tab = open_tab(
-    "/?message={scenario.message}&window={window}&timeout={timeout}&bits={bits else 0}"
-      + "&mishaps={address.write_mishaps(scenario.mishaps)}"
-  )
-
+  tab = open_tab("/{address.write_scenario(scenario)}")
   tab.resize(width, 900)
   tab.click(method.title)
   var clear = 0, covered = 0
