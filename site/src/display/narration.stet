@@ -48,7 +48,7 @@ fn describe(event: Event, before: Sender) -> Sentence {
   match event {
     :sent(flight) => describe_send(flight, bits)
     :lost(flight) => Sentence {
-      text: "{words.flight_name(flight, bits: bits)} is lost, and neither end is told.",
+      text: "{words.flight_name(flight, bits)} is lost, and neither end is told.",
       tone: :loss,
     }
     :received(flight, outcome, reply) => Sentence {
@@ -127,10 +127,12 @@ fn describe_narrowing(window: Int, goal: Int, before: Sender) -> Text {
 
 fn describe_mix_up(mix_up: MixUp, before: Sender) -> Text {
   MixUp { flight, taken_for } = mix_up
+
+  // The sentence ends with the carried number, so the name goes without it.
+  name = words.flight_name(flight, words.place_only)
   mistake = match flight.trip.leg {
-    :packet =>
-      "The receiver takes {words.trip_name(flight.trip).lower_ascii()} for packet {taken_for}"
-    :ack => "The sender takes ACK {flight.number()} for ACK {taken_for}"
+    :packet => "The receiver takes {name.lower_ascii()} for packet {taken_for}"
+    :ack => "The sender takes {name} for ACK {taken_for}"
   }
 
   aside = if taken_for < before.slots.size { "" } else { ", which the message doesn't have" }

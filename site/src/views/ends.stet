@@ -1,5 +1,5 @@
 // One method's two ends as they are now, drawn above its ladder.
-import ../display/buffer { Buffer, Cell, Timer }
+import ../display/buffer { Buffer, Timer }
 import ../display/words
 import ../lab
 import ../playback
@@ -55,9 +55,9 @@ view Strip(contents: Buffer, timers: List<Timer> = [], time: F64 = 0.0) {
       <span
         class="cell {cell.state.name}"
         role="img"
-        aria-label={description(cell)}
+        aria-label={words.cell_description(cell, lab.scenario.bits)}
         data-number={cell.carried}
-        data-tip="Packet {cell.number}: {cell.state.meaning}"
+        data-tip={words.cell_name(cell, words.place_only)}
       >
         if cell.state != :missing { {words.visible(cell.letter)} }
       </span>
@@ -79,12 +79,6 @@ view Strip(contents: Buffer, timers: List<Timer> = [], time: F64 = 0.0) {
       </span>
     }
   </div>
-}
-
-fn description(cell: Cell) -> Text {
-  state = "Packet {words.numbered(cell.number, lab.scenario.bits)}: {cell.state.meaning}"
-  if cell.state == :missing { return state }
-  if cell.letter.is_blank() { "{state}, space" } else { "{state}, letter {cell.letter}" }
 }
 
 fn percent_left(timer: Timer, time: F64) -> F64 {

@@ -40,12 +40,12 @@ pub view MishapList() {
         <li class.lost={mishap == :lost}>
           <Icon name={if mishap == :lost { icons.x } else { icons.snail }}/>
           <div>
-            <span>"{words.trip_name(trip)} is {words.mishap_name(mishap)}"</span>
+            <span>"{words.trip_name(trip, words.place_only)} is {words.mishap_name(mishap)}"</span>
             if unused_note(trip) is some(note) { <small>{note}</small> }
           </div>
           <button
             class="ghost icon small"
-            aria-label="Let through: {words.trip_name(trip)}"
+            aria-label="Let through: {words.trip_name(trip, words.place_only)}"
             data-tip="Let it through"
             on.click={changes.set_mishap(trip, none)}
           >

@@ -11,12 +11,12 @@ const delays: List<Delay> = [2, 4, 8]
 
 pub view MishapMenu(flight: Flight, anchor: Anchor, on.close) {
   live bits = lab.scenario.bits
-  live name = words.flight_name(flight, bits: @bits)
+  live name = words.flight_name(flight, @bits)
 
   <menus.ContextMenu anchor={anchor} popup_label={@name} on.close={on.close()}>
     <div class="subject" aria-hidden="true">
       <b>{@name}</b>
-      if flight.trip.leg == :ack { <small>{words.trip_name(flight.trip, bits: @bits)}</small> }
+      if flight.trip.leg == :ack { <small>{words.trip_name(flight.trip, @bits)}</small> }
     </div>
     <Choice flight={flight} mishap={:lost}><Icon name={icons.x}/>"Lose it"</Choice>
     for delay in delays {

@@ -89,7 +89,7 @@ view Landmarks(method: Method) {
       <i
         class="loss"
         style.left="{percent_of(flight.ends())}%"
-        data-tip="{method.title}: {words.flight_name(flight)} is lost"
+        data-tip="{method.title}: {words.flight_name(flight, words.place_only)} is lost"
       ></i>
     }
     for tick in @run.timeout_ticks() {
