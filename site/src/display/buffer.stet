@@ -38,7 +38,7 @@ pub fn of_sender(exchange: Exchange) -> Buffer {
     state: state_of(sender.slots[number]),
   })
 
-  end = min(sender.base + sender.window, cells.size)
+  end = min(sender.base + sender.current_window, cells.size)
   Buffer { cells, start: sender.base, end }
 }
 

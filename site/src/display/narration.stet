@@ -38,7 +38,7 @@ fn describe_finish(frame: Exchange, message: Str) -> Text {
 // Once ACKs are coming back, nearly every packet fills the window, and that isn't worth saying.
 fn has_just_filled_window(frame: Exchange) -> Bool {
   [:sent(flight)] = frame.events.filter(event => event is not :narrowed(_, _)) else return false
-  end = frame.sender.base + frame.sender.window
+  end = frame.sender.base + frame.sender.current_window
   not flight.is_resend() and frame.sender.next == end and end < frame.letters.size
 }
 
@@ -118,7 +118,7 @@ fn describe_timeout(numbers: [Size], before: Sender) -> Text {
 fn describe_narrowing(window: Int, goal: Int, before: Sender) -> Text {
   if window == goal {
     "The window narrows to {goal}."
-  } else if window < before.window {
+  } else if window < before.current_window {
     "The window narrows to {window}, and will reach {goal} as ACKs come."
   } else {
     "The window will narrow to {goal} as ACKs come."

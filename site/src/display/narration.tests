@@ -1,5 +1,5 @@
 import ../rules/model { Record, textbook }
-import ../rules/narrowing { NarrowSize, Narrowing, Tick }
+import ../rules/narrowing { NarrowSize, Narrowing }
 import ../rules/samples { Sample }
 import ../rules/scenario { Scenario }
 import ../rules/settings { Method, Settings }
@@ -95,7 +95,7 @@ test "go-back-N's timer is said to start again at just the slides that leave a p
 }
 
 // All that's said of narrowing in a run of "Packet storm", with the tick of each sentence.
-fn told_of_narrowing(method: Method, tick: Tick, size: NarrowSize) -> List<Text> {
+fn told_of_narrowing(method: Method, tick: Size, size: NarrowSize) -> List<Text> {
   scenario = Scenario { message: "Packet storm", narrowing: Narrowing { tick, size } }
   run = scenario.run(method)
   run.frames.flat_map(frame => {

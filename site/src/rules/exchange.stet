@@ -134,7 +134,7 @@ pub fn Exchange.new(
 pub fn Exchange.tick(edit self, mishaps: Mishaps, narrowing: Narrowing?) {
   proved require @mix_up is none
   claim @letters == old @letters and @sender.settings == old @sender.settings
-  claim @now == old @now + 1 and @sender.window <= old @sender.window
+  claim @now == old @now + 1 and @sender.current_window <= old @sender.current_window
 
   // A packet is resent only if its timeout rule calls for it now, or did and it's still overdue.
   claim every flight in @in_flight {
@@ -191,7 +191,7 @@ fn Exchange.land_flights(edit self, mishaps: Mishaps) {
   proved require @mix_up is none
   claim @now == old @now and @letters == old @letters and @sender.settings == old @sender.settings
   claim @sender.next == old @sender.next and @sender.base >= old @sender.base
-  claim @sender.window == old @sender.window
+  claim @sender.current_window == old @sender.current_window
   claim @sender.shared_timer_start
     == if @sender.base > old @sender.base { @now } else { old @sender.shared_timer_start }
   claim every n, slot in old @sender.slots {
@@ -219,7 +219,7 @@ fn Exchange.land_flights(edit self, mishaps: Mishaps) {
     invariant @mix_up is none and @receiver.delivered.size >= old @receiver.delivered.size
     invariant @now == now and @letters == old @letters and @sender.settings == old @sender.settings
     invariant @sender.next == old @sender.next and @sender.base >= old @sender.base
-    invariant @sender.window == old @sender.window
+    invariant @sender.current_window == old @sender.current_window
     invariant @sender.shared_timer_start
       == if @sender.base > old @sender.base { now } else { old @sender.shared_timer_start }
     invariant every n, slot in old @sender.slots {
@@ -342,10 +342,19 @@ fn Exchange.check_timers(edit self) {
 // A window that can't close all the way at the narrowing's tick goes on closing at later ones.
 fn Exchange.narrow(edit self, narrowing: Narrowing?) {
   Narrowing { tick, size } = narrowing else return
-  window = @sender.window
-  if @now < tick or window <= size or (@now == tick and @is_over()) { return }
+  if @now < tick { return }
+
+  // It has closed all the way, or was no wider to begin with.
+  before = @sender.current_window
+  if before <= size { return }
+
+  // A narrowing does nothing to a run that has ended. One that began earlier isn't stopped here,
+  // since the run's last ACK may be the one that lets it close.
+  if @now == tick and @is_over() { return }
+
   @sender.narrow(size)
-  if @now == tick or @sender.window < window { @events.push(:narrowed(@sender.window, size)) }
+  after = @sender.current_window
+  if @now == tick or after < before { @events.push(:narrowed(after, size)) }
 }
 
 // The link takes one packet a tick.
@@ -357,8 +366,8 @@ fn Exchange.transmit(edit self, mishaps: Mishaps) {
   @in_flight.push(flight)
 }
 
-// This is the window rule as the receiver sees it: no packet is ever more than a window ahead of
-// what has been delivered.
+// This is the window rule as the receiver sees it: no packet is ever more than the chosen window
+// ahead of what has been delivered.
 pub proof fn sender_stays_close(exchange: Exchange) {
   spec delivered = exchange.receiver.delivered.size
   claim exchange.sender.base <= delivered

@@ -101,7 +101,7 @@ pub proof fn acks_match_the_sender(run: Run, tick: Int, number: Int) {
 // ACKs. That's the window as it is then, which is never more than the chosen one.
 pub proof fn sends_only_within_window(run: Run, packet: Flight, number: Int) {
   require run.flights.has(packet) and packet.trip.leg == :packet
-  require 0 <= number <= packet.trip.number - run.frames[packet.departs].sender.window
+  require 0 <= number <= packet.trip.number - run.frames[packet.departs].sender.current_window
   claim is_acknowledged(run, number, packet.departs)
 
   acks_match_the_sender(run, packet.departs, number)

@@ -48,7 +48,7 @@ fn line_of(flight: Flight, run: Run) -> Line {
 fn snapshot_of(frame: Exchange) -> Snapshot {
   Snapshot {
     out: frame.sender.outstanding_count(),
-    window: frame.sender.window,
+    window: frame.sender.current_window,
     delivered: frame.receiver.delivered.size,
   }
 }

@@ -86,7 +86,7 @@ pub fn Scenario.run(self, method: Method) -> Run {
   // These are the brief's first two rules, in terms of what the student typed and chose.
   claim every frame in result.frames { @message.starts_with(frame.delivered_text()) }
   claim every frame in result.frames {
-    frame.sender.outstanding_count() <= frame.sender.window <= @window
+    frame.sender.outstanding_count() <= frame.sender.current_window <= @window
   }
 
   // A run that delivered nothing would keep those too.

@@ -12,8 +12,8 @@ pub fn Slot.is_outstanding(self) -> Bool { @status is :waiting | :overdue }
 
 pub type Sender {
   pub readonly settings: Settings,
-  // This is the chosen window, until it's narrowed.
-  pub readonly window: WindowSize,
+  // It starts as the chosen window, which is `settings.window`, and a narrowing makes it smaller.
+  pub readonly current_window: WindowSize,
   pub readonly slots: List<Slot>,
   // The window begins at `base`, the oldest packet that isn't acknowledged.
   pub readonly base: Size = 0,
@@ -23,11 +23,13 @@ pub type Sender {
   pub readonly shared_timer_start: Int = 0,
 }
   claim @base <= @next <= @slots.size
-  // The sender never exceeds its window.
-  claim @next - @base <= @settings.window and @window <= @settings.window
+  // The sender never exceeds its window: every packet that's out is inside the current one.
   claim every n, slot in @slots {
-    if slot.is_outstanding() { n < @base + @window }
+    if slot.is_outstanding() { n < @base + @current_window }
   }
+  // The chosen window limits the current one, and all that has been sent from `base` on.
+  claim @next - @base <= @settings.window and @current_window <= @settings.window
+  // Each slot agrees with `base` and `next`, and with its own count of copies.
   claim every n in 0..@base { @slots[n].status == :acknowledged }
   claim if @base < @slots.size { @slots[@base].status != :acknowledged }
   claim every n, slot in @slots { (slot.status == :unsent) == (n >= @next) }
@@ -36,7 +38,7 @@ pub type Sender {
   }
 
 pub fn Sender.new(settings: Settings, packet_count: Size) -> Sender {
-  Sender { settings, window: settings.window, slots: List.filled(packet_count, Slot {}) }
+  Sender { settings, current_window: settings.window, slots: List.filled(packet_count, Slot {}) }
 }
 
 pub fn Sender.is_done(self) -> Bool { @base == @slots.size }
@@ -44,7 +46,7 @@ pub fn Sender.is_done(self) -> Bool { @base == @slots.size }
 // How many packets are out: sent at least once, and not yet acknowledged.
 pub fn Sender.outstanding_count(self) -> Int {
   claim result == @slots.count(slot => slot.attempts > 0 and slot.status != :acknowledged)
-  claim result <= @window
+  claim result <= @current_window
 
   @slots.count(slot => slot.is_outstanding())
 }
@@ -66,7 +68,7 @@ pub fn Sender.identify(self, carried: Size) -> Size? {
 pub fn Sender.acknowledge(edit self, number: Size, now: Int) {
   require number < @next
   claim @settings == old @settings and @next == old @next and @slots.size == old @slots.size
-  claim @window == old @window
+  claim @current_window == old @current_window
   claim every n, slot in old @slots {
     is_covered = n == number or (n < number and @settings.method == :go_back_n)
     @slots[n] == if is_covered { Slot { ..slot, status: :acknowledged } } else { slot }
@@ -121,30 +123,30 @@ pub fn Sender.check_timers(edit self, now: Int) -> List<Size> {
 // A packet that's out can't be called back, so the window closes no further than the last of those.
 // It then has no room for a new one.
 pub fn Sender.narrow(edit self, size: WindowSize) {
-  require size <= @window
-  claim identical(self, Sender { ..old self, window: @window })
-  claim size <= @window <= old @window
-  claim @window == size or @ends_at_outstanding_packet()
+  require size <= @current_window
+  claim identical(self, Sender { ..old self, current_window: @current_window })
+  claim size <= @current_window <= old @current_window
+  claim @current_window == size or @ends_at_outstanding_packet()
 
   last = @slots.find_last_where(slot => slot.is_outstanding()) else @base
-  @window = max(size, last + 1 - @base)
+  @current_window = max(size, last + 1 - @base)
 }
 
 // The window couldn't be any narrower without leaving out a packet that has no ACK.
 pub spec fn Sender.ends_at_outstanding_packet(self) -> Bool {
-  @slots.get(@base + @window - 1) is some(slot) and slot.is_outstanding()
+  @slots.get(@base + @current_window - 1) is some(slot) and slot.is_outstanding()
 }
 
 // The oldest overdue packet goes first, and otherwise a new one if the window has room.
 fn Sender.choose(self) -> Size? {
   if @slots.find_where(slot => slot.status == :overdue) is some(number) { return number }
-  if @next < min(@base + @window, @slots.size) { @next } else { none }
+  if @next < min(@base + @current_window, @slots.size) { @next } else { none }
 }
 
 // Returns the number of the packet to put on the link, if there's one to send.
 pub fn Sender.send(edit self, now: Int) -> Size? {
   claim @settings == old @settings and @base == old @base and @slots.size == old @slots.size
-  claim @window == old @window
+  claim @current_window == old @current_window
   claim if result is some(number) { (old @slots)[number].status is :unsent | :overdue }
   claim every n, slot in old @slots {
     if result == n {
@@ -160,7 +162,8 @@ pub fn Sender.send(edit self, now: Int) -> Size? {
 
   // The sender is idle only when it has to be.
   claim if result is none {
-    @next >= min(@base + @window, @slots.size) and every slot in @slots { slot.status != :overdue }
+    @next >= min(@base + @current_window, @slots.size)
+      and every slot in @slots { slot.status != :overdue }
   }
 
   number = try @choose()
@@ -168,10 +171,4 @@ pub fn Sender.send(edit self, now: Int) -> Size? {
   if number == @next { @next += 1 }
   if number == @base { @shared_timer_start = now }
   number
-}
-
-// This is the window rule in the student's terms. It counts packets, and ignores `base` and `next`.
-pub proof fn never_exceeds_window(sender: Sender) {
-  claim sender.slots.count(slot => slot.attempts > 0 and slot.status != :acknowledged)
-    <= sender.window
 }

@@ -81,7 +81,7 @@ test "a narrowed window covers what's out, and lets nothing new leave until ther
   var sender = with_full_window(method)
   for number in 0..3 {
     sender.narrow(1)
-    expect sender.window == 3 - number and sender.send(8 + number) is none
+    expect sender.current_window == 3 - number and sender.send(8 + number) is none
     sender.acknowledge(number, 8 + number)
   }
 
@@ -92,10 +92,10 @@ test "only a packet that has no ACK holds selective repeat's window open" {
   var sender = with_full_window(:selective_repeat)
   sender.acknowledge(1, 9)
   sender.narrow(1)
-  expect sender.window == 3
+  expect sender.current_window == 3
   sender.acknowledge(2, 10)
   sender.narrow(1)
-  expect sender.window == 1 and sender.send(10) is none
+  expect sender.current_window == 1 and sender.send(10) is none
 }
 
 test "packets that were out at a narrowing are still resent" {

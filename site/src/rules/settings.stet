@@ -19,4 +19,5 @@ pub type Timeout = Int where shortest_timeout <= it <= longest_timeout
 // How wide a sequence number is. Where it's none, numbers are unlimited.
 pub type Bits = Int where 1 <= it <= most_bits
 
+// `window` is the one that the student chose. A narrowing changes only the sender's current one.
 pub data Settings { method: Method, window: WindowSize, timeout: Timeout, bits: Bits? = none }

@@ -49,7 +49,7 @@ pub spec fn clock_moves_on(before: Exchange, after: Exchange) -> Bool {
     and after.now == before.now + 1
     and after.letters == before.letters
     and after.sender.settings == before.sender.settings
-    and after.sender.window <= before.sender.window
+    and after.sender.current_window <= before.sender.current_window
 }
 
 // A flight is on the link from the tick at which it departs until the one at which it ends, unless
@@ -156,13 +156,13 @@ pub spec fn times_out(before: Exchange, after: Exchange, number: Int) -> Bool {
 pub spec fn obeys(exchange: Exchange, narrowing: Narrowing?) -> Bool {
   sender = exchange.sender
   chosen = sender.settings.window
-  Narrowing { tick, size } = narrowing else return sender.window == chosen
+  Narrowing { tick, size } = narrowing else return sender.current_window == chosen
   if exchange.now < tick or chosen <= size or (exchange.now == tick and exchange.is_over()) {
-    return sender.window == chosen
+    return sender.current_window == chosen
   }
 
   is_held_open = sender.ends_at_outstanding_packet() or exchange.mix_up is not none
-  (sender.window == size or (sender.window > size and is_held_open))
+  (sender.current_window == size or (sender.current_window > size and is_held_open))
     and every flight in exchange.in_flight {
       if flight.trip.leg == :packet
           and flight.trip.attempt == 1

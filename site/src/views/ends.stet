@@ -26,7 +26,8 @@ pub view Ends(method: Method) {
     <p class="rule muted">{rule_in_brief(method)}</p>
     <dl>
       <dt>
-        "Sender" <small class="in-use">"{@outstanding} of {@exchange.sender.window} out"</small>
+        "Sender"
+        <small class="in-use">"{@outstanding} of {@exchange.sender.current_window} out"</small>
       </dt>
       <dd class="sender">
         <Strip
