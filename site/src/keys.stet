@@ -1,21 +1,21 @@
-// The keyboard's shortcuts for the clock.
-import widgets/shortcuts { Command }
+// What can be done to the clock, by a keyboard's shortcut or by a button.
+import widgets/shortcuts { Command, Keys }
 import ./playback
 
-pub type Action = play | back | forward | rewind | finish
+pub table Action | label: Str            | shortcut: Keys {
+  play           | "Play or pause"       | "p"
+  back           | "Step back"           | "left"
+  forward        | "Step forward"        | "right"
+  rewind         | "Rewind to the start" | "home"
+  finish         | "Skip to the end"     | "end"
+}
 
-pub const commands: List<Command<Action>> = [
-  Command { id: :play, label: "Play or pause", keys: "p" },
-  Command { id: :back, label: "Step back", keys: "left" },
-  Command { id: :forward, label: "Step forward", keys: "right" },
-  Command { id: :rewind, label: "Rewind to the start", keys: "home" },
-  Command { id: :finish, label: "Skip to the end", keys: "end" },
-]
+pub const commands: List<Command<Action>> =
+  Action.all.map(id => Command { id, label: id.label, keys: id.shortcut })
 
 var listener = shortcuts.Listener()
 
-pub fn press(event: KeyEvent) {
-  chosen = @listener.press(event, commands) else return
+pub fn perform(chosen: Action) {
   match chosen {
     :play => playback.play_or_pause()
     :back => playback.step_back()
@@ -23,4 +23,8 @@ pub fn press(event: KeyEvent) {
     :rewind => playback.seek(0)
     :finish => playback.seek(playback.last_tick)
   }
+}
+
+pub fn press(event: KeyEvent) {
+  if @listener.press(event, commands) is some(chosen) { perform(chosen) }
 }

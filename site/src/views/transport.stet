@@ -1,7 +1,8 @@
 // The controls that play, step and rewind the clock.
-import icons { Icon }
+import icons { Drawing, Icon }
 import ../display/words
 import ../focus
+import ../keys { Action }
 import ../lab
 import ../playback { Speed }
 import ../rules/settings { Method }
@@ -11,39 +12,11 @@ import ./narrow_menu { NarrowMenu }
 pub view Transport() {
   <div class="transport" role="group" aria-label="Playback">
     <div class="buttons">
-      <button
-        class="ghost icon"
-        aria-label="Rewind to the start"
-        data-tip="Rewind to the start"
-        on.click={playback.seek(0)}
-      >
-        <Icon name={icons.skip_back}/>
-      </button>
-      <button
-        class="ghost icon"
-        aria-label="Step back"
-        data-tip="Step back"
-        on.click={playback.step_back()}
-      >
-        <Icon name={icons.chevron_left}/>
-      </button>
+      <IconButton does={:rewind} icon={icons.skip_back}/>
+      <IconButton does={:back} icon={icons.chevron_left}/>
       <PlayButton/>
-      <button
-        class="ghost icon"
-        aria-label="Step forward"
-        data-tip="Step forward"
-        on.click={playback.step_forward()}
-      >
-        <Icon name={icons.chevron_right}/>
-      </button>
-      <button
-        class="ghost icon"
-        aria-label="Skip to the end"
-        data-tip="Skip to the end"
-        on.click={playback.seek(playback.last_tick)}
-      >
-        <Icon name={icons.skip_forward}/>
-      </button>
+      <IconButton does={:forward} icon={icons.chevron_right}/>
+      <IconButton does={:finish} icon={icons.skip_forward}/>
     </div>
     <Timeline/>
     <span class="clock">"Tick {playback.tick} of {playback.last_tick}"</span>
@@ -54,8 +27,19 @@ pub view Transport() {
   </div>
 }
 
+view IconButton(does: Action, icon: Drawing) {
+  <button
+    class="ghost icon"
+    aria-label={does.label}
+    data-tip={does.label}
+    on.click={keys.perform(does)}
+  >
+    <Icon name={icon}/>
+  </button>
+}
+
 view PlayButton() {
-  <button id={focus.play_button_id} class="primary play" on.click={playback.play_or_pause()}>
+  <button id={focus.play_button_id} class="primary play" on.click={keys.perform(:play)}>
     if playback.is_playing {
       <Icon name={icons.pause}/>"Pause"
     } else if playback.is_at_end {
