@@ -1,5 +1,5 @@
 // The mishaps that the student has arranged, and any narrowing.
-import icons { Icon }
+import icons { Drawing, Icon }
 import ../changes
 import ../display/words
 import ../focus
@@ -37,38 +37,45 @@ pub view MishapList() {
     </p>
     <ul>
       for (trip, mishap) in @mishaps key trip {
-        <li class.lost={mishap == :lost}>
-          <Icon name={if mishap == :lost { icons.x } else { icons.snail }}/>
-          <div>
-            <span>"{words.trip_name(trip, words.place_only)} is {words.mishap_name(mishap)}"</span>
-            if unused_note(trip) is some(note) { <small>{note}</small> }
-          </div>
-          <button
-            class="ghost icon small"
-            aria-label="Let through: {words.trip_name(trip, words.place_only)}"
-            data-tip="Let it through"
-            on.click={changes.set_mishap(trip, none)}
-          >
-            <Icon name={icons.eraser}/>
-          </button>
-        </li>
+        name = words.trip_name(trip, words.place_only)
+        <Row
+          class.lost={mishap == :lost}
+          icon={if mishap == :lost { icons.x } else { icons.snail }}
+          eraser_name="Let through: {name}"
+          eraser_tip="Let it through"
+          on.erase={changes.set_mishap(trip, none)}
+        >
+          <span>"{name} is {words.mishap_name(mishap)}"</span>
+          if unused_note(trip) is some(note) { <small>{note}</small> }
+        </Row>
       }
       if lab.scenario.narrowing is some(narrowing) {
-        <li>
-          <Icon name={icons.fold_horizontal}/>
-          <div><span>"Window narrows to {narrowing.size} at tick {narrowing.tick}"</span></div>
-          <button
-            class="ghost icon small"
-            aria-label="Erase the narrowing"
-            data-tip="Erase it"
-            on.click={changes.erase_narrowing()}
-          >
-            <Icon name={icons.eraser}/>
-          </button>
-        </li>
+        <Row
+          icon={icons.fold_horizontal}
+          eraser_name="Erase the narrowing"
+          eraser_tip="Erase it"
+          on.erase={changes.erase_narrowing()}
+        >
+          <span>"Window narrows to {narrowing.size} at tick {narrowing.tick}"</span>
+        </Row>
       }
     </ul>
   </section>
+}
+
+view Row(icon: Drawing, eraser_name: Str, eraser_tip: Str, on.erase, children: view(), ...li) {
+  <li ...>
+    <Icon name={icon}/>
+    <div>children()</div>
+    <button
+      class="ghost icon small"
+      aria-label={eraser_name}
+      data-tip={eraser_tip}
+      on.click={on.erase()}
+    >
+      <Icon name={icons.eraser}/>
+    </button>
+  </li>
 }
 
 // A mishap can lie in wait for a copy that a method never sends.

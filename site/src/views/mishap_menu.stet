@@ -6,6 +6,7 @@ import ../changes
 import ../display/words
 import ../lab
 import ../rules/link { Delay, Flight, Mishap }
+import ./menu_subject { MenuSubject }
 
 const delays: List<Delay> = [2, 4, 8]
 
@@ -14,10 +15,10 @@ pub view MishapMenu(flight: Flight, anchor: Anchor, on.close) {
   live name = words.flight_name(flight, @bits)
 
   <menus.ContextMenu anchor={anchor} popup_label={@name} on.close={on.close()}>
-    <div class="subject" aria-hidden="true">
+    <MenuSubject>
       <b>{@name}</b>
       if flight.trip.leg == :ack { <small>{words.trip_name(flight.trip, @bits)}</small> }
-    </div>
+    </MenuSubject>
     <Choice flight={flight} mishap={:lost}><Icon name={icons.x}/>"Lose it"</Choice>
     for delay in delays {
       <Choice flight={flight} mishap={:delayed(delay)}>

@@ -1,12 +1,5 @@
 .narrow { display: grid; }
 
-.subject {
-  display: block;
-  margin-bottom: 0.25rem;
-  padding: 0.25rem 0.5rem 0.4rem;
-  border-bottom: 1px solid var(--border);
-}
-
 /* Where the time bar needs the room, the label takes two lines. */
 @media (width < 1280px) {
   .narrow { min-width: 3.5rem; }

@@ -5,6 +5,7 @@ import widgets/menus
 import ../changes
 import ../lab
 import ../playback
+import ./menu_subject { MenuSubject }
 
 pub view NarrowMenu() {
   <div class="narrow">
@@ -23,7 +24,7 @@ view Sizes() {
   // The tick mustn't move on while the student chooses.
   task hold_clock { playback.pause() }
 
-  <b class="subject" aria-hidden="true">"At tick {playback.tick}, narrow to"</b>
+  <MenuSubject><b>"At tick {playback.tick}, narrow to"</b></MenuSubject>
   for size in 1..lab.scenario.window {
     <menus.MenuItem on.click={changes.narrow_window(size)}>
       {size.with_noun("packet", "packets")}
