@@ -1,4 +1,5 @@
-// The student's changes to the scenario. Each one also moves the clock to where the replay begins.
+// The student's changes to the scenario. Most also move the clock to where a replay begins, but an
+// eraser doesn't if neither run reaches what it erases.
 import router
 import widgets/toasts
 import ./lab
@@ -65,7 +66,7 @@ pub fn set_timeout(timeout: Timeout) {
 // Unlike a drag along a slider, each choice is its own step for Back.
 pub fn set_bits(bits: Bits?) { start_over(Scenario { ..lab.scenario, bits }) }
 
-pub fn clear_mishaps() {
+pub fn clear_mishaps_and_narrowing() {
   start_over(Scenario { ..lab.scenario, mishaps: Map(), narrowing: none })
 }
 

@@ -5,16 +5,16 @@ import ../rules/link { Flight }
 const tick_height = 22.0
 const top_margin = 22.0
 
-// This lets two labels share a border.
-const label_height = 17.0
+// This lets two tags share a border.
+const tag_height = 17.0
 
-// These are the shares of its crossing at which a flight's label may sit, best first.
-const label_places = [0.1, 0.3, 0.5, 0.7]
+// These are the shares of its crossing at which a flight's tag may sit, best first.
+const tag_places = [0.1, 0.3, 0.5, 0.7]
 
 // If those are all taken, it goes at whichever of these is least crowded.
 const spare_places = List.filled_by(17, n => 0.1 + 0.05 * F64(n))
 
-// Labels may overlap this much, which leaves the middle of each free to be clicked.
+// Tags may overlap this much, which leaves the middle of each free to be clicked.
 const least_clearance = 0.6
 
 // `x` is a percentage of the gap between the rails, and `y` is in pixels.
@@ -43,64 +43,64 @@ pub fn point_on(flight: Flight, share: F64) -> Point {
   Point { x: across * 100.0, y: y_of(time) }
 }
 
-// A flight, and how far along it its label sits. In a crowd, that's some pixels below the line.
-pub data Rung { flight: Flight, label_share: F64, label_drop: F64 = 0.0 }
+// A flight, and how far along it its tag sits. In a crowd, that's some pixels below the line.
+pub data Rung { flight: Flight, tag_share: F64, tag_drop: F64 = 0.0 }
 
-pub fn Rung.label_point(self) -> Point {
-  point = point_on(@flight, @label_share)
-  Point { ..point, y: point.y + @label_drop }
+pub fn Rung.tag_point(self) -> Point {
+  point = point_on(@flight, @tag_share)
+  Point { ..point, y: point.y + @tag_drop }
 }
 
-// A frozen flight's label can lie well below the last tick.
+// A frozen flight's tag can lie well below the last tick.
 pub fn ladder_height(rungs: [Rung], last_tick: Int) -> F64 {
   var height = y_of(F64(last_tick + 2))
-  for rung in rungs { height = max(height, rung.label_point().y + label_height) }
+  for rung in rungs { height = max(height, rung.tag_point().y + tag_height) }
   height
 }
 
-// How far apart two labels are, in labels, on a phone. There, one takes 30% of the gap, and
+// How far apart two tags are, in tags, on a phone. There, one takes 30% of the gap, and
 // crossing.css keeps its middle between 20% and 82%.
 fn distance(a: Point, b: Point) -> F64 {
   across = (a.x.clamp(20.0, 82.0) - b.x.clamp(20.0, 82.0)).abs() / 30.0
-  max(across, (a.y - b.y).abs() / label_height)
+  max(across, (a.y - b.y).abs() / tag_height)
 }
 
-// It's 1 if its label would be clear of these, and 0 if it would be right on top of one.
-fn Rung.clearance(self, labels: [Point]) -> F64 {
-  point = @label_point()
+// It's 1 if its tag would be clear of these, and 0 if it would be right on top of one.
+fn Rung.clearance(self, tags: [Point]) -> F64 {
+  point = @tag_point()
   var least = 1.0
-  for label in labels { least = min(least, distance(point, label)) }
+  for tag in tags { least = min(least, distance(point, tag)) }
   least
 }
 
-fn place_label(flight: Flight, taken: [Point]) -> Rung {
-  // A delayed flight falls steeply, so a label by its rail would take the next flight's place.
-  places = if flight.mishap is some(:delayed(_)) { label_places[1..] } else { label_places[..] }
-  for label_share in places {
-    rung = Rung { flight, label_share }
-    if label_share < reach(flight) and rung.clearance(taken) >= 1.0 { return rung }
+fn place_tag(flight: Flight, taken: [Point]) -> Rung {
+  // A delayed flight falls steeply, so a tag by its rail would take the next flight's place.
+  places = if flight.mishap is some(:delayed(_)) { tag_places[1..] } else { tag_places[..] }
+  for tag_share in places {
+    rung = Rung { flight, tag_share }
+    if tag_share < reach(flight) and rung.clearance(taken) >= 1.0 { return rung }
   }
 
-  // This ends, since there's always room below the last label.
-  var label_drop = 0.0
+  // This ends, since there's always room below the last tag.
+  var tag_drop = 0.0
   loop {
     spares = spare_places
       .filter(share => share <= reach(flight))
-      .map(label_share => Rung { flight, label_share, label_drop })
+      .map(tag_share => Rung { flight, tag_share, tag_drop })
     best = spares.max_by(rung => rung.clearance(taken)) else panic("every flight gets halfway")
     if best.clearance(taken) >= least_clearance { return best }
-    label_drop += label_height / 4.0
+    tag_drop += tag_height / 4.0
   }
 }
 
-// Gives each label the best place that the earlier ones have left.
+// Gives each tag the best place that the earlier ones have left.
 pub fn lay_out(flights: [Flight]) -> List<Rung> {
   var rungs = List<Rung>()
   var taken = List<Point>()
   for flight in flights {
     taken.retain(point => point.y > y_of(F64(flight.departs - 1)))
-    rung = place_label(flight, taken)
-    taken.push(rung.label_point())
+    rung = place_tag(flight, taken)
+    taken.push(rung.tag_point())
     rungs.push(rung)
   }
 

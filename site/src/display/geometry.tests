@@ -13,9 +13,9 @@ test "a flight moves steadily, and stops where it ends" {
   expect progress(ack(0, 2, :delayed(4)), 6.0) == 0.5
 }
 
-test "ACKs that leave together have their labels in different places" {
+test "ACKs that leave together have their tags in different places" {
   rungs = lay_out([ack(0, 6), ack(2, 6), ack(3, 7)])
-  expect rungs.map(rung => rung.label_share) == [0.1, 0.3, 0.3]
+  expect rungs.map(rung => rung.tag_share) == [0.1, 0.3, 0.3]
 }
 
 // Where crossing.css puts a tag's middle on a phone, in pixels. The rails are 136 apart there.
@@ -23,7 +23,7 @@ fn on_phone(point: Point) -> (F64, F64) { ((point.x * 1.36).clamp(27.0, 112.0), 
 
 // The flights whose tags have a later one over their middle. A tag is at most 40 pixels by 18.
 fn hidden(flights: [Flight]) -> List<Trip> {
-  middles = lay_out(flights).map(rung => on_phone(rung.label_point()))
+  middles = lay_out(flights).map(rung => on_phone(rung.tag_point()))
   var trips = List<Trip>()
   for i, (x, y) in middles {
     if middles[i + 1..].any(it => (x - it.0).abs() <= 20.0 and (y - it.1).abs() <= 9.0) {

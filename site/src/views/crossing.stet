@@ -20,7 +20,7 @@ pub view Crossing(method: Method, rung: Rung) {
 
   // The tag is in its place from the start, so the faint trace reaches at least that far.
   live seen =
-    max(geometry.progress(@flight, playback.time_in(method, playback.furthest)), rung.label_share)
+    max(geometry.progress(@flight, playback.time_in(method, playback.furthest)), rung.tag_share)
 
   fn open_menu(anchor: Anchor) {
     playback.pause()
@@ -49,7 +49,7 @@ pub view Crossing(method: Method, rung: Rung) {
         <Head method={method} flight={@flight} place={point_on(@flight, @crossed)}/>
       }
     </div>
-    <Tag method={method} flight={@flight} place={rung.label_point()} on.pick={open_menu(value)}/>
+    <Tag method={method} flight={@flight} place={rung.tag_point()} on.pick={open_menu(value)}/>
   </div>
   if @menu_at is some(anchor) {
     <MishapMenu flight={@flight} anchor={anchor} on.close={@menu_at = none}/>

@@ -26,7 +26,7 @@ pub view MishapList() {
       <button
         class="ghost small"
         disabled={@mishaps.is_empty() and lab.scenario.narrowing is none}
-        on.click={changes.clear_mishaps()}
+        on.click={changes.clear_mishaps_and_narrowing()}
       >
         "Clear"
       </button>
