@@ -4,9 +4,9 @@
 import itertools
 import multiprocessing
 import statistics
-import sys
 
 from support.chromium import Tab
+from support.faults import Faults, exit_with, run_checks
 
 # These are WCAG's least contrasts.
 MARK_CONTRAST = 3.0
@@ -15,31 +15,25 @@ TEXT_CONTRAST = 4.5
 SENDER_STATES = ["unsent", "waiting", "overdue", "resent", "acknowledged"]
 RECEIVER_STATES = ["missing", "held", "delivered"]
 
-faults = []
-
-
-def expect(is_right, fault):
-    if not is_right:
-        faults.append(f"{scheme}: {fault}")
-
 
 def contrast(a, b):
     return (max(a, b) + 0.05) / (min(a, b) + 0.05)
 
 
-def on(element, body, *arguments):
+def on(tab, element, body, *arguments):
     """Runs JavaScript on an element, `it`, which is given as a selector and a match's index."""
     function = f"(selector, index, ...given) => {{ const it = document.querySelectorAll(selector)[index]; {body} }}"
     return tab.run(function, *element, *arguments)
 
 
-def matches(selector):
+def matches(tab, selector):
     count = tab.run("selector => document.querySelectorAll(selector).length", selector)
     return [(selector, index) for index in range(count)]
 
 
-def picture(element, of_text=False):
+def picture(tab, element, of_text=False):
     box = on(
+        tab,
         element,
         """it.scrollIntoView({ block: 'center' })
         const text = new Range()
@@ -51,99 +45,107 @@ def picture(element, of_text=False):
     return tab.picture(*box)
 
 
-def mark_contrast(element):
+def mark_contrast(tab, element):
     """How well what the element paints stands out from what's behind it."""
-    shown = picture(element)
-    on(element, "it.style.visibility = 'hidden'")
-    behind = picture(element)
-    on(element, "it.style.visibility = ''")
+    shown = picture(tab, element)
+    on(tab, element, "it.style.visibility = 'hidden'")
+    behind = picture(tab, element)
+    on(tab, element, "it.style.visibility = ''")
     backdrop = statistics.mode(behind)
     return max(min(contrast(a, b), contrast(a, backdrop)) for a, b in zip(shown, behind))
 
 
-def text_contrast(element):
-    pixels = picture(element, of_text=True)
+def text_contrast(tab, element):
+    pixels = picture(tab, element, of_text=True)
     return contrast(min(pixels), max(pixels))
 
 
-def stands_out(element, has_text):
-    return text_contrast(element) >= TEXT_CONTRAST if has_text else mark_contrast(element) >= MARK_CONTRAST
+def stands_out(tab, element, has_text):
+    if has_text:
+        return text_contrast(tab, element) >= TEXT_CONTRAST
+    return mark_contrast(tab, element) >= MARK_CONTRAST
 
 
-def looks(element, classes):
+def looks(tab, element, classes):
     """Pictures of one element with each class, as ink and paper, so that no hue can help."""
-    paper = 1 if scheme == "light" else 0
-    original = on(element, "return it.className")
+    paper = 1 if tab.scheme == "light" else 0
+    original = on(tab, element, "return it.className")
     pictures = {}
     for name in classes:
-        on(element, "it.classList.remove(...given[0]); it.classList.add(given[1])", classes, name)
-        pictures[name] = [contrast(pixel, paper) >= MARK_CONTRAST for pixel in picture(element)]
-    on(element, "it.className = given[0]", original)
+        on(tab, element, "it.classList.remove(...given[0]); it.classList.add(given[1])", classes, name)
+        pictures[name] = [contrast(pixel, paper) >= MARK_CONTRAST for pixel in picture(tab, element)]
+    on(tab, element, "it.className = given[0]", original)
     return pictures
 
 
-def expect_unlike(element, pictures, names):
+def expect_unlike(faults, element, pictures, names):
     for a, b in itertools.combinations(names, 2):
         share = statistics.mean(x != y for x, y in zip(pictures[a], pictures[b]))
-        expect(share >= 0.1, f"{a} and {b} look alike in {element[0]}")
+        faults.expect(share >= 0.1, f"{a} and {b} look alike in {element[0]}")
 
 
-def expect_marks(selector, count):
-    seen = sum(mark_contrast(mark) >= MARK_CONTRAST for mark in matches(selector))
-    expect(seen == count, f"{seen} of {count} show, of {selector}")
+def expect_marks(tab, faults, selector, count):
+    seen = sum(mark_contrast(tab, mark) >= MARK_CONTRAST for mark in matches(tab, selector))
+    faults.expect(seen == count, f"{seen} of {count} show, of {selector}")
 
 
-def check_cells_and_marks():
+def check_cells(tab, faults):
     tab.open()
     for cell in [(".ends .sender .cell", 8), (".sending .cell", 20)]:
-        expect_unlike(cell, looks(cell, SENDER_STATES + RECEIVER_STATES), SENDER_STATES)
+        expect_unlike(faults, cell, looks(tab, cell, SENDER_STATES + RECEIVER_STATES), SENDER_STATES)
     for cell in [(".ends .receiver .cell", 0), (".receiving .cell", 0)]:
-        expect_unlike(cell, looks(cell, SENDER_STATES + RECEIVER_STATES), RECEIVER_STATES)
+        expect_unlike(faults, cell, looks(tab, cell, SENDER_STATES + RECEIVER_STATES), RECEIVER_STATES)
 
-    expect_marks(".timer span", 2)
-    expect_marks(".selective_repeat .ack .head.moving", 1)
-    expect_marks(".landmarks .loss", 2)
-    expect_marks(".landmarks .alarm", 2)
-    expect_marks(".timeout svg", 2)
-    expect_marks(".timeout", 2)
 
+def check_marks(tab, faults):
+    tab.open()
+    expect_marks(tab, faults, ".timer span", 2)
+    expect_marks(tab, faults, ".selective_repeat .ack .head.moving", 1)
+    expect_marks(tab, faults, ".landmarks .loss", 2)
+    expect_marks(tab, faults, ".landmarks .alarm", 2)
+    expect_marks(tab, faults, ".timeout svg", 2)
+    expect_marks(tab, faults, ".timeout", 2)
+
+
+def check_charts(tab, faults):
+    tab.open()
     tab.click("Skip to the end")
-    expect_marks(".ticks .bar i", 16)
-    expect_marks(".resends .bar i", 16)
+    expect_marks(tab, faults, ".ticks .bar i", 16)
+    expect_marks(tab, faults, ".resends .bar i", 16)
     methods = ["go_back_n", "selective_repeat"]
     for bar in [(".ticks .bar i", 0), (".ticks [aria-pressed=true] i", 0), (".charts header i", 0)]:
-        expect_unlike(bar, looks(bar, methods), methods)
-    for figure in matches(".ticks [aria-pressed=true] > span"):
-        expect(text_contrast(figure) >= TEXT_CONTRAST, "a figure of window 4 can't be read")
+        expect_unlike(faults, bar, looks(tab, bar, methods), methods)
+    for figure in matches(tab, ".ticks [aria-pressed=true] > span"):
+        faults.expect(text_contrast(tab, figure) >= TEXT_CONTRAST, "a figure of window 4 can't be read")
 
     # Nothing is resent here, so each of these bars is a hairline.
     tab.open("?message=a")
     tab.click("Skip to the end")
-    expect_marks(".resends .bar i", 16)
+    expect_marks(tab, faults, ".resends .bar i", 16)
 
 
 STYLE = """const style = getComputedStyle(it)
     return ['color', 'background', 'border', 'box-shadow'].map(name => style.getPropertyValue(name))"""
 
 
-def check_key():
+def check_key(tab, faults):
     """The key tells each end's states apart, and every cell looks as the key shows it."""
     tab.open()
     tab.click("How it works")
-    key = {on(cell, "return it.classList[1]"): on(cell, STYLE) for cell in matches(".key .cell")}
-    expect(list(key) == SENDER_STATES + RECEIVER_STATES, "the key has other states")
-    pictures = looks((".key .cell", 0), list(key))
+    key = {on(tab, cell, "return it.classList[1]"): on(tab, cell, STYLE) for cell in matches(tab, ".key .cell")}
+    faults.expect(list(key) == SENDER_STATES + RECEIVER_STATES, "the key has other states")
+    pictures = looks(tab, (".key .cell", 0), list(key))
     for states in [SENDER_STATES, RECEIVER_STATES]:
-        expect_unlike((".key .cell", 0), pictures, states)
+        expect_unlike(faults, (".key .cell", 0), pictures, states)
     tab.click("Close")
     for tick in [13, 19]:
         tab.seek(tick)
         for state, style in key.items():
-            styles = [on(cell, STYLE) for cell in matches(f".stage .cell.{state}")]
-            expect(all(it == style for it in styles), f"{state} isn't as the key shows it")
+            styles = [on(tab, cell, STYLE) for cell in matches(tab, f".stage .cell.{state}")]
+            faults.expect(all(it == style for it in styles), f"{state} isn't as the key shows it")
 
 
-# Each is a link, and the buttons to press. Between them, they show each part of a laptop's page.
+# Each is an address, and the buttons to press. Between them, they show each part of a laptop's page.
 SCENES = [
     ("", []),
     ("", ["Go-back-N: Packet 5 at tick 9"]),
@@ -166,7 +168,7 @@ KINDS = """() => {
 }"""
 
 
-def check_everything():
+def check_everything(tab, faults):
     """Whatever stands out in the usual colors also does with forced ones."""
     seen = set()
     for query, labels in SCENES:
@@ -175,26 +177,27 @@ def check_everything():
             tab.click(label)
         kinds = {kind: (("*", index), has_text) for kind, index, has_text in tab.run(KINDS) if kind not in seen}
         seen.update(kinds)
-        weak = [kind for kind, sample in kinds.items() if not stands_out(*sample)]
-        tab.set_colors(scheme, is_forced=False)
+        weak = [kind for kind, sample in kinds.items() if not stands_out(tab, *sample)]
+        tab.set_colors(tab.scheme, is_forced=False)
         for kind in weak:
-            expect(not stands_out(*kinds[kind]), f"forced colors hide {kind}")
-        tab.set_colors(scheme, is_forced=True)
+            faults.expect(not stands_out(tab, *kinds[kind]), f"forced colors hide {kind}")
+        tab.set_colors(tab.scheme, is_forced=True)
 
 
-def check(chosen_scheme):
-    """Each scheme has a process of its own, to halve the time."""
-    global scheme, tab
-    scheme = chosen_scheme
+def faults_in(scheme):
+    checks = [check_cells, check_marks, check_charts, check_key, check_everything]
     with Tab() as tab:
         tab.resize(1366, 680, pixel_ratio=2)
         tab.set_colors(scheme, is_forced=True)
-        check_cells_and_marks()
-        check_key()
-        check_everything()
-    return faults
+        return run_checks(tab, checks, Faults().within(scheme))
+
+
+def main():
+    # Each scheme has a process of its own, to halve the time.
+    with multiprocessing.Pool(2) as pool:
+        light, dark = pool.map(faults_in, ["light", "dark"])
+    exit_with(light + dark)
 
 
 if __name__ == "__main__":
-    with multiprocessing.Pool(2, maxtasksperchild=1) as pool:
-        sys.exit("\n".join(sum(pool.map(check, ["light", "dark"]), [])) or None)
+    main()

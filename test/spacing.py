@@ -3,9 +3,9 @@
 
 import collections
 import itertools
-import sys
 
 from support.chromium import Tab
+from support.faults import Faults, exit_with, run_checks
 
 # This is half a digit, in pixels.
 LEAST_GAP = 3
@@ -22,15 +22,8 @@ WIDTHS = [360, 390, 430, 480, 600, 739, 740, 940, 1120, 1250, 1366, 1920]
 SPILLS = """() => [...document.querySelectorAll('#ladders, .report, .chart, .chart button')]
     .some(it => it.scrollWidth > it.clientWidth)"""
 
-faults = []
 
-
-def expect(is_right, fault):
-    if not is_right:
-        faults.append(f"{scene}: {fault}")
-
-
-def drawn_numbers():
+def drawn_numbers(tab):
     """Each text that's just a number, even if a style sheet wrote it, and the classes round it."""
     snapshot = tab.send("DOMSnapshot.captureSnapshot", computedStyles=["font-size"])
     strings, page = snapshot["strings"], snapshot["documents"][0]
@@ -57,19 +50,19 @@ def gap(a, b):
     return max(a.x - b.x - b.width, b.x - a.x - a.width)
 
 
-def expect_apart(numbers, least_font_size):
+def expect_apart(faults, numbers, least_font_size):
     touching = [
         (a.text, b.text) for a, b in itertools.combinations(numbers, 2) if gap(a.box, b.box) < LEAST_GAP
     ]
-    expect(not touching, f"{len(touching)} pairs of numbers run together, such as {touching[:1]}")
-    expect(all(it.font_size >= least_font_size for it in numbers), "the type is too small")
+    faults.expect(not touching, f"{len(touching)} pairs of numbers run together, such as {touching[:1]}")
+    faults.expect(all(it.font_size >= least_font_size for it in numbers), "the type is too small")
 
 
-def check_charts(numbers):
+def expect_clear_charts(tab, faults, numbers):
     """Gives the figures in "Ticks to finish"."""
     figures = [it for it in numbers if "bar" in it.classes]
-    expect(len(figures) == 32, f"the charts have {len(figures)} figures")
-    expect_apart(figures, least_font_size=10)
+    faults.expect(len(figures) == 32, f"the charts have {len(figures)} figures")
+    expect_apart(faults, figures, least_font_size=10)
     pairs = tab.run(
         """() => [...document.querySelectorAll('.chart button')].map(button =>
             [...button.querySelectorAll('i')].map(it => it.getBoundingClientRect())
@@ -78,65 +71,89 @@ def check_charts(numbers):
     pairs = [[Box(*bar) for bar in pair] for pair in pairs]
     within = max(gap(*pair) for pair in pairs)
     between = min(gap(a[1], b[0]) for a, b in itertools.pairwise(pairs))
-    expect(between >= within + LEAST_GAP, f"the pairs of bars are {between} pixels apart")
+    faults.expect(between >= within + LEAST_GAP, f"the pairs of bars are {between} pixels apart")
     return [it.text for it in figures if "ticks" in it.classes]
 
 
-def check_buffer(numbers):
+def expect_clear_buffers(faults, numbers):
     """Gives the numbers over go-back-N's sender."""
     shown = [it for it in numbers if "strip" in it.classes]
-    expect_apart(shown, least_font_size=9)
+    expect_apart(faults, shown, least_font_size=9)
     return [int(it.text) for it in shown if "go_back_n" in it.classes]
 
 
-def check_ruler(numbers):
+def expect_clear_ruler(faults, numbers):
     ticks = [it for it in numbers if "ruler" in it.classes]
     cells = [it for it in numbers if "sending" in it.classes]
     touching = [a.text for a in ticks if any(gap(a.box, b.box) < LEAST_GAP for b in cells)]
-    expect(ticks and cells and not touching, f"ticks run into the margin, such as {touching[:1]}")
+    faults.expect(ticks and cells and not touching, f"ticks run into the margin, such as {touching[:1]}")
 
 
-def open_at_end(query):
+def open_at_end(tab, query):
     tab.open(query)
     tab.click("Skip to the end")
 
 
-def numbers_at(name, width, height):
-    global scene
-    scene = f"{name} at {width}×{height}"
+def numbers_at(tab, width, height=740, is_forced=False):
+    tab.set_colors("light", is_forced)
     tab.resize(width, height)
-    return drawn_numbers()
+    return drawn_numbers(tab)
 
 
-with Tab() as tab:
-    open_at_end("")
-    figures = check_charts(numbers_at("the opening page", 360, 740))
-    expect(figures[:4] == ["106", "106", "60", "59"], f"the figures are {figures}")
+def check_opening_page_on_a_phone(tab, faults):
+    open_at_end(tab, "")
+    figures = expect_clear_charts(tab, faults, numbers_at(tab, 360))
+    faults.expect(figures[:4] == ["106", "106", "60", "59"], f"the figures are {figures}")
 
+
+def check_longest_message_on_a_phone(tab, faults):
     tab.open(LONGEST)
-    check_buffer(numbers_at("24 letters", 360, 740))
+    expect_clear_buffers(faults, numbers_at(tab, 360))
 
-    open_at_end(LONGEST + LOSSES)
-    for size in [(360, 740), (1366, 680)]:
-        numbers = numbers_at("60 losses", *size)
-        check_ruler(numbers)
-        figures = check_charts(numbers)
-        expect(figures[:2] + figures[-2:] == ["1392", "1392", "1231", "1231"], f"the figures are {figures}")
 
-    # The charts' figures have from one digit to four, and forced colors put a border round each pair.
+def check_longest_run(tab, faults):
+    open_at_end(tab, LONGEST + LOSSES)
+    for width, height in [(360, 740), (1366, 680)]:
+        here = faults.within(f"at {width}×{height}")
+        numbers = numbers_at(tab, width, height)
+        expect_clear_ruler(here, numbers)
+        figures = expect_clear_charts(tab, here, numbers)
+        here.expect(figures[:2] + figures[-2:] == ["1392", "1392", "1231", "1231"], f"the figures are {figures}")
+
+
+def check_charts_at_every_width(tab, faults):
+    """The figures have from one digit to four, and forced colors put a border round each pair."""
     for query in ["?message=a", "", LONGEST, "?message=a" + LOSSES]:
-        open_at_end(query)
+        open_at_end(tab, query)
         for width, is_forced in [(width, False) for width in WIDTHS] + [(1366, True), (360, True)]:
-            tab.set_colors("light", is_forced)
-            check_charts(numbers_at(f"{query[:50]!r}, forced colors {is_forced},", width, 740))
-            expect(not tab.run(SPILLS), "something spills out of the charts")
+            here = faults.within(f"{query[:50]!r}, forced colors {is_forced}, {width} wide")
+            expect_clear_charts(tab, here, numbers_at(tab, width, is_forced=is_forced))
+            here.expect(not tab.run(SPILLS), "something spills out of the charts")
 
+
+def check_buffers_at_every_width(tab, faults):
+    """A crowded buffer may number just every other cell."""
     for count, bits in [(11, 0), (16, 0), (19, 0), (21, 0), (24, 0), (24, 1), (24, 3), (24, 4)]:
         tab.open(f"?message={'x' * count}&bits={bits}")
         carried = [number % 2**bits if bits else number for number in range(count)]
-        for width in WIDTHS:
-            shown = check_buffer(numbers_at(f"{count} letters and {bits} bits", width, 740))
+        for is_forced, width in itertools.product([False, True], WIDTHS):
+            here = faults.within(f"{count} letters, {bits} bits, forced colors {is_forced}, {width} wide")
+            shown = expect_clear_buffers(here, numbers_at(tab, width, is_forced=is_forced))
             may_skip = max(carried) > 9 and count > 16 and width < 1366
-            expect(shown == carried or (may_skip and shown == carried[::2]), f"the buffer has {shown}")
+            here.expect(shown == carried or (may_skip and shown == carried[::2]), f"the buffer has {shown}")
 
-sys.exit("\n".join(faults) or None)
+
+def main():
+    checks = [
+        check_opening_page_on_a_phone,
+        check_longest_message_on_a_phone,
+        check_longest_run,
+        check_charts_at_every_width,
+        check_buffers_at_every_width,
+    ]
+    with Tab() as tab:
+        exit_with(run_checks(tab, checks, Faults()))
+
+
+if __name__ == "__main__":
+    main()

@@ -38,6 +38,7 @@ class Tab:
         )
         self.unread = b""
         self.session = {}
+        self.scheme, self.is_forced = None, None
         target = self.send("Target.createTarget", url="about:blank")
         self.session = self.send("Target.attachToTarget", flatten=True, **target)
         self.send("Page.enable")
@@ -97,6 +98,9 @@ class Tab:
         self.settle()
 
     def set_colors(self, scheme, is_forced):
+        if (scheme, is_forced) == (self.scheme, self.is_forced):
+            return
+        self.scheme, self.is_forced = scheme, is_forced
         features = {
             "prefers-color-scheme": scheme,
             "forced-colors": "active" if is_forced else "none",
