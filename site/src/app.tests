@@ -11,6 +11,27 @@ test "the page opens paused, with both methods recovering from a loss" {
   expect tab.texts(css(".delivered-text")) == ["“Pa”", "“Packet”"]
 }
 
+test "the README's example runs as shown" {
+  set_time_limit(2m)
+  tab = open_tab("/")
+  tab.set_frame_rate(4)
+  tab.click("Clear")
+  tab.type("Message", "Hello")
+  wait(10s)
+  expect tab.is_visible("Tick 16 of 16")
+  tab.click("Rewind to the start")
+  tab.click(css(".go_back_n .tag", text: "1 e"))
+  tab.click("Lose it")
+  wait(20s)
+  expect tab.count(css(".lost .head")) == 2
+  expect tab.texts(css(".go_back_n .receiving .note")) == List.filled(3, "discarded")
+  expect tab.texts(css(".selective_repeat .receiving [data-tick='12'] .held")) == ["l", "l", "o"]
+  expect tab.texts(css(".delivered-text")) == ["“Hello”", "“Hello”"]
+  expect tab.is_visible("Tick 29 of 29")
+  expect tab.is_visible("Go-back-N resent 4 packets, and selective repeat resent 1 packet.")
+  expect tab.is_visible("Selective repeat finished 10 ticks sooner.")
+}
+
 test "the address carries the whole scenario to another browser" {
   tab = open_tab("/")
   tab.type("Message", "a&b=c #+é%")

@@ -13,7 +13,7 @@ pub const most_letters = 24
 // in UTF-16's units.
 pub const longest_typed = 200
 
-// Every loss lengthens a run, so without a limit a shared link could hang the page.
+// Every loss lengthens a run, so without a limit a shared address could hang the page.
 pub const most_mishaps = 60
 
 pub data Scenario {
